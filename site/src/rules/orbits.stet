@@ -1,0 +1,67 @@
+// Cuts time into orbits at the shadow entries, and each orbit into slices.
+import ./units { Instant }
+
+pub type SliceCount = Int where 1 <= it <= 720, "Enter a whole number from 1 to 720."
+
+// An orbit has its own shadow entry, and ends just before the next.
+pub data Orbit { start: Instant, end: Instant } where start < end
+
+pub fn Orbit.length(self) -> Int { @end - @start }
+
+// Slices are equal shares of this orbit's own length, so orbits that differ a little still line up.
+pub spec fn Orbit.has(self, time: Int, slice: Int, count: Int) -> Bool {
+  slice * (@end - @start) <= (time - @start) * count < (slice + 1) * (@end - @start)
+}
+
+pub fn Orbit.slice_at(self, time: Instant, count: SliceCount) -> Size {
+  require @start <= time < @end
+  claim result < count
+  claim every slice in 0..count { @has(time, slice, count) == (slice == result) }
+
+  (time - @start) * count / @length()
+}
+
+pub type Orbits { pub readonly all: List<Orbit> }
+  // There's no gap between orbits, and no overlap.
+  claim every at in 1..@all.size { @all[at - 1].end == @all[at].start }
+  claim every later in 0..@all.size {
+    every earlier in 0..later { @all[earlier].end <= @all[later].start }
+  }
+
+// The entries may come in any order, and one that's given twice counts once.
+pub fn Orbits.between(entries: [Instant]) -> Orbits {
+  claim every orbit in result.all { entries.has(orbit.start) and entries.has(orbit.end) }
+  claim every orbit in result.all {
+    every entry in entries { entry <= orbit.start or orbit.end <= entry }
+  }
+
+  // Every entry but the last begins an orbit.
+  claim every entry in entries {
+    if entries.any(other => other > entry) {
+      any orbit in result.all { orbit.start == entry }
+    }
+  }
+
+  times = Set.of(entries).keys().sorted()
+  count = max(times.size - 1, 0)
+  Orbits { all: List.filled_by(count, at => Orbit { start: times[at], end: times[at + 1] }) }
+}
+
+// Returns the position of the one orbit that has this instant, if any does.
+pub fn Orbits.find(self, time: Instant) -> Size? {
+  claim if result is some(found) { found < @all.size }
+  claim every at, orbit in @all { (orbit.start <= time < orbit.end) == (result == at) }
+
+  at = @all.partition_point(orbit => orbit.end <= time)
+  if at < @all.size and @all[at].start <= time { at } else { none }
+}
+
+// The median length. Of two in the middle it's the shorter, since a missed entry only lengthens.
+pub fn Orbits.period(self) -> Int? {
+  if @all.is_empty() { return none }
+  @all.map(orbit => orbit.length()).sorted()[(@all.size - 1) / 2]
+}
+
+// An orbit that's more than a tenth off the period comes from a missed or a false entry, and would
+// smear the curve if it were folded.
+pub fn Orbit.is_regular(self, period: Int) -> Bool { (@length() - period).abs() * 10 <= period }
