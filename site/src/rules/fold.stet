@@ -1,0 +1,61 @@
+// The last stage, which lays the orbits on top of each other and sums up each slice.
+import ./orbits { SliceCount }
+import ./units { Millidegrees }
+
+// A sample that was kept, with the positions of its orbit and its slice.
+pub data Placed { orbit: Size, slice: Size, temperature: Millidegrees }
+
+pub data Summary { samples: Size, low: Millidegrees, median: Millidegrees, high: Millidegrees }
+  where samples > 0 and low <= median <= high
+
+// Returns a summary for each slice, or none for a slice that's empty.
+pub fn fold(kept: [Placed], count: SliceCount) -> List<Summary?> {
+  require kept.all(one => one.slice < count)
+  claim result.size == count
+
+  // A slice is made from all of its own samples, and from nothing else.
+  claim every slice in 0..count { describes(result[slice], temperatures_in(kept, slice)) }
+
+  // No gap is filled in, and no sample is lost or counted twice.
+  claim every slice in 0..count {
+    (result[slice] is none) == kept.all(one => one.slice != slice)
+  }
+
+  claim result.sum(summary => summary?.samples else 0) == kept.size
+
+  var slices = List.filled(count, List<Millidegrees>())
+  for at, placed in kept {
+    invariant every slice in 0..count { slices[slice] == temperatures_in(kept[..at], slice) }
+
+    invariant slices.sum(temperatures => temperatures.size) == at
+
+    slices[placed.slice].push(placed.temperature)
+  }
+
+  slices.map(temperatures => summarize(temperatures))
+}
+
+spec fn temperatures_in(kept: [Placed], slice: Int) -> [Millidegrees] {
+  kept.filter(one => one.slice == slice).map(one => one.temperature)
+}
+
+spec fn describes(summary: Summary?, temperatures: [Millidegrees]) -> Bool {
+  found = summary else return temperatures.size == 0
+  found.samples == temperatures.size
+    and temperatures.has(found.low)
+    and temperatures.has(found.high)
+    and temperatures.all(one => found.low <= one <= found.high)
+    and 2 * temperatures.count(one => one < found.median) <= temperatures.size
+    and 2 * temperatures.count(one => one > found.median) <= temperatures.size
+}
+
+// The median of an even number is halfway between the middle two, with a half rounded up.
+fn summarize(temperatures: [Millidegrees]) -> Summary? {
+  claim describes(result, temperatures)
+
+  if temperatures.is_empty() { return none }
+  sorted = temperatures.sorted()
+  samples = sorted.size
+  median = (sorted[(samples - 1) / 2] + sorted[samples / 2] + 1).floor_div(2)
+  Summary { samples, low: sorted[0], median, high: sorted[samples - 1] }
+}
