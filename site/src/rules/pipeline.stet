@@ -1,0 +1,127 @@
+// Runs one sensor's samples through every stage, and records what became of each.
+import ./fold { Placed, Summary }
+import ./lookup { Table }
+import ./orbits { Orbits, SliceCount }
+import ./repeats { Received, Sample }
+import ./stuck { Reading }
+import ./units { Counts, Instant }
+
+// Why a sample was dropped. It gets the first reason that applies.
+pub table Reason | label: Str {
+  conflicting    | "conflicting copies"
+  no_table       | "no usable calibration table"
+  off_table      | "outside the calibration table"
+  stuck          | "stuck sensor"
+  no_orbit       | "in no orbit"
+  orbit_left_out | "orbit left out"
+}
+
+pub type Fate = kept(Placed) | dropped(Reason)
+
+pub fn Fate.placed(self) -> Placed? {
+  if self is :kept(placed) { placed } else { none }
+}
+
+// How every sensor is folded. `left_out` has the positions of the orbits that aren't.
+pub data Plan { orbits: Orbits, left_out: Set<Size>, slices: SliceCount }
+
+pub data Judged { sample: Sample, fate: Fate }
+
+// A stretch of time in which a sensor was stuck, with both of its ends.
+pub data Stretch { from: Instant, to: Instant, counts: Counts, samples: Int }
+
+pub data Sensor {
+  key name: Text,
+  calibration: Table?,
+  judged: List<Judged>,
+  stretches: List<Stretch>,
+  curve: List<Summary?>,
+}
+
+// With no `stuck_rule`, nothing is masked.
+pub fn process(
+  name: Str,
+  received: [Received],
+  calibration: Table?,
+  stuck_rule: stuck.Rule?,
+  plan: Plan,
+) -> Sensor {
+  // Each sample has one fate, and the curve is the fold of just those that were kept.
+  claim result.judged.map(one => one.sample) == repeats.merge(received)
+  claim result.curve == fold.fold(result.judged.filter_map(one => one.fate.placed()), plan.slices)
+  claim every one in result.judged {
+    if one.fate is :kept(placed) { is_sound(placed, one.sample, calibration, plan) }
+  }
+
+  // Nothing that any dump contradicts reaches a curve.
+  claim every one in result.judged {
+    every other in received {
+      if one.fate is :kept(_) and other.time == one.sample.time {
+        one.sample.counts == other.counts
+      }
+    }
+  }
+
+  samples = repeats.merge(received)
+  (stretches, stuck_times) = find_stuck(samples, stuck_rule)
+  judged = samples.map(sample => Judged {
+    sample,
+    fate: judge(sample, calibration, stuck_times.has(sample.time), plan),
+  })
+
+  curve = fold.fold(judged.filter_map(one => one.fate.placed()), plan.slices)
+  Sensor { name, calibration, judged, stretches, curve }
+}
+
+// A kept sample has its temperature from the table, and lies in the orbit and slice that it names.
+spec fn is_sound(placed: Placed, sample: Sample, calibration: Table?, plan: Plan) -> Bool {
+  counts = sample.counts else return false
+  orbit = plan.orbits.all.get(placed.orbit) else return false
+  calibration?.temperature_at(counts) == placed.temperature
+    and not plan.left_out.has(placed.orbit)
+    and placed.slice < plan.slices
+    and orbit.has(sample.time, placed.slice, plan.slices)
+}
+
+fn judge(sample: Sample, calibration: Table?, is_stuck: Bool, plan: Plan) -> Fate {
+  claim if result is :kept(placed) { not is_stuck and is_sound(placed, sample, calibration, plan) }
+
+  // Nothing is dropped that could have been kept.
+  claim every placed: Placed {
+    if not is_stuck and is_sound(placed, sample, calibration, plan) { result == :kept(placed) }
+  }
+
+  counts = sample.counts else return :dropped(:conflicting)
+  known = calibration else return :dropped(:no_table)
+  temperature = known.temperature_at(counts) else return :dropped(:off_table)
+  if is_stuck { return :dropped(:stuck) }
+  orbit = plan.orbits.find(sample.time) else return :dropped(:no_orbit)
+  if plan.left_out.has(orbit) { return :dropped(:orbit_left_out) }
+  slice = plan.orbits.all[orbit].slice_at(sample.time, plan.slices)
+  :kept(Placed { orbit, slice, temperature })
+}
+
+// A sample whose copies conflict says nothing either way, so it neither ends a run nor adds to one.
+fn find_stuck(samples: [Sample], stuck_rule: stuck.Rule?) -> (List<Stretch>, Set<Instant>) {
+  var stretches = List<Stretch>(), times = Set<Instant>()
+  rule = stuck_rule else return (stretches, times)
+  readings = samples.filter_map(sample => reading_of(sample))
+  for run in stuck.find_runs(readings, rule) {
+    held = readings[run.first..=run.last]
+    (first, last) = (readings[run.first], readings[run.last])
+    stretches.push(Stretch {
+      from: first.time,
+      to: last.time,
+      counts: first.counts,
+      samples: held.size,
+    })
+
+    for reading in held { times.add(reading.time) }
+  }
+
+  (stretches, times)
+}
+
+pub fn reading_of(sample: Sample) -> Reading? {
+  Reading { time: sample.time, counts: try sample.counts }
+}
