@@ -1,0 +1,106 @@
+// Splits pasted text into rows and cells, and reads the values in them.
+import csv
+import zone
+import ../rules/units { Counts, Instant, Millidegrees }
+
+type Seconds = Decimal(6)
+type Celsius = Decimal(3)
+
+// Lines count from 1.
+pub data Row { line: Int, cells: List<Text> } where cells.size > 0
+
+pub data Problem { line: Int, message: Text }
+
+pub data Unreadable { message: Text }
+
+// Blank lines and those that begin with # are passed over. Each line is split by itself, so a
+// damaged one can't swallow those after it.
+pub fn rows(text: Str) -> List<Row> {
+  var found = List<Row>()
+  for at, line in (text.strip_prefix("\u{feff}") else text).lines() {
+    if line.trim().starts_with("#") { continue }
+    cells = split(line)
+    if cells.any(cell => not cell.is_empty()) { found.push(Row { line: at + 1, cells }) }
+  }
+
+  found
+}
+
+// The same, without a first row that has no digits, which can only be a heading.
+pub fn rows_below_heading(text: Str) -> List<Row> {
+  var found = rows(text)
+  if found.first() is some(top) and not top.cells.join("").bytes.any(byte => byte.is_digit()) {
+    _ = found.remove(0)
+  }
+
+  found
+}
+
+fn split(line: Str) -> List<Text> {
+  separators: [csv.Separator; 3] = ['\t', ';', ',']
+  separator = separators.first_where(one => line.bytes.has(one)) else return split_at_spaces(line)
+  if not line.has('"') {
+    return line.split(separator).list().map(cell => Text(cell.trim()))
+  }
+
+  quoted = csv.rows(line, separator) catch _ { return [Text(line)] }
+  quoted.flatten().map(cell => Text(cell.trim()))
+}
+
+// A date and the time of day after it stay in one cell.
+fn split_at_spaces(line: Str) -> List<Text> {
+  var cells = List<Text>()
+  for word in line.words() {
+    if word.find(':') == 2 and edit cells.last() is some(date) {
+      date.add(" {word}")
+    } else {
+      cells.push(word)
+    }
+  }
+
+  cells
+}
+
+// Reads an ISO 8601 time, which is in UTC unless it says otherwise, or a number of seconds.
+pub fn read_time(cell: Str) -> Instant fails Unreadable {
+  instant_of(cell) else fail unreadable(cell, "a time such as 2027-01-05T10:30:00Z")
+}
+
+fn instant_of(cell: Str) -> Instant? {
+  if Seconds.read(cell) is some(seconds) { return Instant.of(seconds.units.floor_div(1000)) }
+
+  // A date alone is more likely a line that was cut short than a sample at midnight.
+  if not cell.has(':') { return none }
+  var parsed = try zone.parse_iso8601(cell)
+  parsed.offset = parsed.offset else 0
+  Instant.of((try parsed.moment()).ms())
+}
+
+pub fn read_counts(cell: Str) -> Counts fails Unreadable {
+  counts_of(cell) else fail unreadable(cell, "a whole number of counts that fits in 32 bits")
+}
+
+fn counts_of(cell: Str) -> Counts? {
+  if cell.strip_prefix("0x") is some(digits) { return Counts.of(try digits.parse_digits(16)) }
+  Counts.of(try cell.to_int())
+}
+
+pub fn read_temperature(cell: Str) -> Millidegrees fails Unreadable {
+  temperature_of(cell) else fail unreadable(cell, "a temperature from -273.15 to 10,000 °C")
+}
+
+// Tables that are copied from a data sheet often have a typographic minus sign.
+fn temperature_of(cell: Str) -> Millidegrees? {
+  rounded = try Celsius.from_float(try cell.replace("−", "-").to_float(), :half_up)
+  Millidegrees.of(rounded.units)
+}
+
+pub fn read_name(cell: Str) -> Text fails Unreadable {
+  if cell.is_empty() { fail unreadable(cell, "a sensor's name") }
+  cell
+}
+
+pub fn unreadable(cell: Str, wanted: Str) -> Unreadable {
+  found = if cell.is_empty() { "A blank" } else { "“{cell.first_bytes(40)}”" }
+  Unreadable { message: "{found} isn't {wanted}." }
+}

@@ -1,0 +1,73 @@
+// Reads a telemetry dump, which has a line for each sample or a column for each sensor.
+import ../rules/repeats { Received }
+import ../rules/units { Counts, Instant }
+import ./cells { Problem, Unreadable }
+
+const sensor_headings: List<Text> = ["sensor", "channel", "mnemonic", "parameter", "name", "id"]
+
+type Layout = no_heading | line_per_sample | column_per_sensor(names: List<Text>)
+
+pub data Contents { by_sensor: Map<Text, List<Received>> = Map(), problems: List<Problem> = [] }
+
+// `dump` is its position among the dumps. A line that has a problem gives no samples at all.
+pub fn read(text: Str, dump: Int) -> Contents {
+  var contents = Contents {}, layout = Layout.no_heading
+  for row in cells.rows(text) {
+    if layout_named_by(row.cells) is some(named) {
+      layout = named
+      continue
+    }
+
+    (time, values) = read_row(row.cells, layout) catch error {
+      contents.problems.push(Problem { line: row.line, message: error.message })
+      continue
+    }
+
+    for (name, counts) in values {
+      contents.by_sensor.get_or_insert(name, [])
+        .push(Received { time, counts, dump, line: row.line })
+    }
+  }
+
+  contents
+}
+
+pub fn Contents.sample_count(self) -> Int { @by_sensor.map((_, received) => received.size).sum() }
+
+// A heading may come anywhere, so that several files can be pasted end to end.
+fn layout_named_by(row: [Text]) -> Layout? {
+  first = row[0].lower_ascii()
+  if not first.contains("time") and first != "utc" { return none }
+  if row.size == 3 and sensor_headings.has(row[1].lower_ascii()) { return :line_per_sample }
+  :column_per_sensor(row[1..])
+}
+
+fn read_row(row: [Text], layout: Layout) -> (Instant, List<(Text, Counts)>) fails Unreadable {
+  time = cells.read_time(row[0])
+  if layout is :column_per_sensor(names) { return (time, read_columns(row[1..], names)) }
+
+  // Without a heading, a number in the middle is far likelier to be counts than a name.
+  if row.size != 3 or (layout is :no_heading and row[1].to_int() is not none) {
+    fail Unreadable {
+      message: "Expected a time, a sensor and its counts, or a heading above that names the columns.",
+    }
+  }
+
+  (time, [(cells.read_name(row[1]), cells.read_counts(row[2]))])
+}
+
+fn read_columns(values: [Text], names: [Text]) -> List<(Text, Counts)> fails Unreadable {
+  if values.size != names.size {
+    fail Unreadable {
+      message: "The heading has {names.size + 1} columns, but this line has {values.size + 1}.",
+    }
+  }
+
+  var found = List<(Text, Counts)>()
+  for at, cell in values {
+    if cell.is_empty() or cell == "NaN" { continue }
+    found.push((cells.read_name(names[at]), cells.read_counts(cell)))
+  }
+
+  found
+}

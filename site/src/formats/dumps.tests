@@ -1,0 +1,31 @@
+fn samples_of(contents: Contents, name: Str) -> List<(Instant, Counts, Int)> {
+  received = contents.by_sensor.get(name) else return []
+  received.map(one => (one.time, one.counts, one.line))
+}
+
+test "a dump can have a line for each sample" {
+  contents = read("2,A,10\n1,B,20\n1,A,30", 0)
+  expect samples_of(contents, "A") == [(2000, 10, 1), (1000, 30, 3)]
+  expect contents.sample_count() == 3 and contents.problems.is_empty()
+}
+
+test "each heading sets the layout below it, and a blank cell is no sample" {
+  contents = read("Time (UTC),A,B\n1,10,\ntime,B,A\n2,20,30\ntime,channel,raw\n3,7,40", 0)
+  expect samples_of(contents, "A") == [(1000, 10, 2), (2000, 30, 4)]
+  expect samples_of(contents, "B") == [(2000, 20, 4)]
+  expect samples_of(contents, "7") == [(3000, 40, 6)]
+  expect contents.problems.is_empty()
+}
+
+test "a damaged line is reported, and none of it is used" {
+  contents = read("time,A,B\n1,10,2#\n2,10\n3,10,20", 0)
+  expect contents.problems.map(problem => problem.line) == [2, 3]
+  expect samples_of(contents, "A") == [(3000, 10, 4)]
+}
+
+test "two columns without their heading aren't taken for sensors named by numbers" {
+  contents = read("1,2011,2300", 0)
+  expect contents.sample_count() == 0 and contents.problems.size == 1
+}
+
+test "any text can be read" (text: Text) { expect read(text, 0).problems.size <= text.lines().size }
