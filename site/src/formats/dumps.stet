@@ -3,6 +3,8 @@ import ../rules/repeats { Received }
 import ../rules/units { Counts, Instant }
 import ./cells { Problem, Unreadable }
 
+const letters = ascii_set_where(c => c is 'a'..='z')
+const time_headings: List<Text> = ["time", "timestamp", "datetime", "date", "utc", "epoch"]
 const sensor_headings: List<Text> = ["sensor", "channel", "mnemonic", "parameter", "name", "id"]
 
 type Layout = no_heading | line_per_sample | column_per_sensor(names: List<Text>)
@@ -37,7 +39,7 @@ pub fn Contents.sample_count(self) -> Int { @by_sensor.map((_, received) => rece
 // A heading may come anywhere, so that several files can be pasted end to end.
 fn layout_named_by(row: [Text]) -> Layout? {
   first = row[0].lower_ascii()
-  if not first.contains("time") and first != "utc" { return none }
+  if not time_headings.has(first.first_bytes(first.bytes.skip(0, letters))) { return none }
   if row.size == 3 and sensor_headings.has(row[1].lower_ascii()) { return :line_per_sample }
   :column_per_sensor(row[1..])
 }

@@ -28,4 +28,9 @@ test "two columns without their heading aren't taken for sensors named by number
   expect contents.sample_count() == 0 and contents.problems.size == 1
 }
 
+test "a ground station's message isn't taken for a heading" {
+  contents = read("time,A,B\ntimeout lost lock\n3,10,20", 0)
+  expect contents.by_sensor.keys() == ["A", "B"] and contents.problems.size == 1
+}
+
 test "any text can be read" (text: Text) { expect read(text, 0).problems.size <= text.lines().size }
