@@ -7,7 +7,7 @@ pub type RunMinutes = Int where 0 <= it <= 1_000_000, "Enter a whole number from
 
 // A run has to reach both limits, so that a fast sensor isn't masked for a few quiet seconds, nor
 // a slow one for two samples that happen to match.
-pub data Rule { samples: RunSamples = 8, minutes: RunMinutes = 15 }
+pub data Rule { samples: RunSamples, minutes: RunMinutes }
 
 pub data Reading { time: Instant, counts: Counts }
 

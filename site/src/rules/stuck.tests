@@ -4,7 +4,7 @@ fn runs_in(counts: [Counts], rule: Rule) -> List<(Size, Size)> {
   find_runs(readings, rule).map(run => (run.first, run.last))
 }
 
-expect runs_in([], Rule {}).is_empty()
+expect runs_in([], Rule { samples: 2, minutes: 0 }).is_empty()
 
 test "runs are found whole, at the start, side by side and at the end" {
   rule = Rule { samples: 3, minutes: 0 }

@@ -1,0 +1,104 @@
+// Runs the pipeline for every sensor, as the engineer has set it up.
+import json { Json }
+import ./lookup { Table }
+import ./orbits { Orbit, Orbits, SliceCount }
+import ./pipeline { Plan, Reason, Sensor }
+import ./repeats { Received }
+import ./stuck
+import ./units { Instant }
+
+// The engineer's own decision about one orbit. It names both ends, so it lapses if a change to the
+// shadow entries makes that a different orbit.
+pub data Choice { start: Instant, end: Instant, is_folded: Bool }
+pub Choice is Json
+
+// `trusted` names the sensors that are never masked.
+pub data Settings {
+  slices: SliceCount = 72,
+  stuck_samples: stuck.RunSamples = 8,
+  stuck_minutes: stuck.RunMinutes = 15,
+  trusted: List<Text> = [],
+  choices: List<Choice> = [],
+}
+
+pub Settings is Json
+
+pub fn Settings.choose(edit self, orbit: Orbit, is_folded: Bool) {
+  @choices.retain(choice => not choice.is_about(orbit))
+  @choices.push(Choice { start: orbit.start, end: orbit.end, is_folded })
+}
+
+pub fn Settings.trust(edit self, sensor: Str, is_trusted: Bool) {
+  @trusted.retain(name => name != sensor)
+  if is_trusted { @trusted.push(sensor) }
+}
+
+fn Choice.is_about(self, orbit: Orbit) -> Bool { @start == orbit.start and @end == orbit.end }
+
+fn Settings.folds(self, orbit: Orbit, period: Int) -> Bool {
+  @choices.first_where(choice => choice.is_about(orbit))?.is_folded else orbit.is_regular(period)
+}
+
+fn Settings.stuck_rule(self, sensor: Str) -> stuck.Rule? {
+  if @trusted.has(sensor) { return none }
+  stuck.Rule { samples: @stuck_samples, minutes: @stuck_minutes }
+}
+
+pub fn plan_for(entries: [Instant], settings: Settings) -> Plan {
+  var plan = Plan { orbits: Orbits.between(entries), left_out: Set(), slices: settings.slices }
+  period = plan.orbits.period() else return plan
+  for at, orbit in plan.orbits.all {
+    if not settings.folds(orbit, period) { plan.left_out.add(at) }
+  }
+
+  plan
+}
+
+// Each dump has what was received from each sensor. The sensors come back in order of name.
+pub fn process_all(
+  dumps: [Map<Text, List<Received>>],
+  tables: Map<Text, Table>,
+  plan: Plan,
+  settings: Settings,
+) -> List<Sensor> {
+  var pooled = Map<Text, List<Received>>()
+  for dump in dumps {
+    for name, received in dump { pooled.get_or_insert(name, []).extend(received) }
+  }
+
+  var sensors = pooled.map((name, received) => {
+    pipeline.process(name, received, tables.get(name), settings.stuck_rule(name), plan)
+  })
+
+  sensors.sort_by(sensor => sensor.name[..])
+  sensors
+}
+
+// Where everything that was received went. `dropped` has a count for each Reason.
+pub type Tally {
+  pub readonly received: Int = 0,
+  pub readonly repeats: Int = 0,
+  pub readonly kept: Int = 0,
+  dropped: Map<Reason, Int> = Map(),
+}
+  claim @received == @repeats + @dropped.values().sum() + @kept
+
+pub fn Tally.of(sensors: [Sensor]) -> Tally {
+  var tally = Tally {}
+  for sensor in sensors {
+    for judged in sensor.judged { tally.add(judged) }
+  }
+
+  tally
+}
+
+fn Tally.add(edit self, judged: pipeline.Judged) {
+  @received += judged.sample.copies.size
+  @repeats += judged.sample.copies.size - 1
+  match judged.fate {
+    :kept(_) => @kept += 1
+    :dropped(reason) => @dropped.get_or_insert(reason, 0) += 1
+  }
+}
+
+pub fn Tally.dropped_as(self, reason: Reason) -> Int { @dropped.get(reason) else 0 }
