@@ -42,7 +42,7 @@ pub data Sensor {
 pub fn process(
   name: Str,
   received: [Received],
-  calibration: Table?,
+  take calibration: Table?,
   stuck_rule: stuck.Rule?,
   plan: Plan,
 ) -> Sensor {

@@ -1,0 +1,83 @@
+// The two files that leave the page: the curves, and an account of every sample.
+import csv
+import fields
+import ../rules/pipeline { Judged, Plan, Sensor }
+import ../rules/repeats { Received }
+import ./show { Celsius, Hundredths }
+
+// Slices count from 1. The angles are exact for every orbit, and the minutes are a typical one's.
+pub data CurveRow {
+  sensor: Text,
+  slice: Int,
+  from_deg: Hundredths,
+  to_deg: Hundredths,
+  from_min: Hundredths,
+  to_min: Hundredths,
+  samples: Int,
+  low_c: Celsius?,
+  median_c: Celsius?,
+  high_c: Celsius?,
+}
+
+CurveRow is csv.Csv
+pub CurveRow is fields.Fields
+
+// An empty slice has a row too, with no temperatures, so that nothing joins up across it.
+pub fn curve_rows(sensors: [Sensor], plan: Plan) -> List<CurveRow> {
+  var rows = List<CurveRow>()
+  period = plan.orbits.period() else return rows
+  for sensor in sensors {
+    for slice, summary in sensor.curve {
+      rows.push(CurveRow {
+        sensor: sensor.name,
+        slice: slice + 1,
+        from_deg: show.ratio(360 * slice, plan.slices),
+        to_deg: show.ratio(360 * (slice + 1), plan.slices),
+        from_min: show.slice_start(slice, plan.slices, period),
+        to_min: show.slice_start(slice + 1, plan.slices, period),
+        samples: summary?.samples else 0,
+        low_c: summary.map(found => show.celsius(found.low)),
+        median_c: summary.map(found => show.celsius(found.median)),
+        high_c: summary.map(found => show.celsius(found.high)),
+      })
+    }
+  }
+
+  rows
+}
+
+pub fn curves_csv(sensors: [Sensor], plan: Plan) -> Text {
+  var out = csv.Writer.for_people(',')
+  out.write_header<CurveRow>()
+  for row in curve_rows(sensors, plan) {
+    out.write_record(row) catch _ { panic("every field of a row fits in a cell") }
+  }
+
+  out.take_text()
+}
+
+pub fn samples_csv(sensors: [Sensor], dump_names: [Text]) -> Text {
+  var out = csv.Writer.for_people(',')
+  out.write_row(["sensor", "time", "counts", "fate", "orbit", "slice", "temperature_c", "copies"])
+  for sensor in sensors {
+    for judged in sensor.judged {
+      sample = judged.sample
+      counts = sample.counts.map(agreed => "{agreed}") else ""
+      start: List<Text> = [sensor.name, show.iso_time(sample.time), counts]
+      out.write_row(start + fate_cells(judged) + [describe_copies(sample.copies, dump_names)])
+    }
+  }
+
+  out.take_text()
+}
+
+fn fate_cells(judged: Judged) -> List<Text> {
+  match judged.fate {
+    :kept(at) => ["kept", "{at.orbit + 1}", "{at.slice + 1}", "{show.celsius(at.temperature)}"]
+    :dropped(reason) => [reason.label, "", "", ""]
+  }
+}
+
+pub fn describe_copies(copies: [Received], dump_names: [Text]) -> Text {
+  copies.map(one => "{dump_names[one.dump]} line {one.line}: {one.counts}").join(" | ")
+}
