@@ -1,0 +1,46 @@
+html, body { background: var(--ground) }
+
+main {
+  max-width: 88rem;
+  margin-inline: auto;
+  padding: 1.25rem clamp(0.75rem, 2.5vw, 2rem) 3rem;
+}
+
+h2 { font-size: 1.1rem; overflow-wrap: anywhere }
+
+.panel {
+  display: grid;
+  grid-template-columns: minmax(0, 1fr);
+  align-content: start;
+  gap: 0.85rem;
+  padding: 1.1rem clamp(0.75rem, 2vw, 1.25rem);
+  border: 1px solid var(--border);
+  border-radius: 12px;
+  background: var(--paper);
+}
+
+.by-sensor { display: grid; grid-template-columns: 11rem minmax(0, 1fr); gap: 1rem; align-items: start }
+.detail { display: grid; grid-template-columns: minmax(0, 1fr); gap: 1rem }
+.sensors { display: grid; gap: 0.5rem }
+
+.tile {
+  display: grid;
+  grid-template-columns: minmax(0, 1fr);
+  gap: 0.15rem;
+  padding: 0.6rem 0.75rem;
+  border: 1px solid var(--border);
+  border-radius: 10px;
+  background: var(--paper);
+  text-align: start;
+}
+.tile:hover { border-color: var(--muted-foreground) }
+.tile[aria-pressed="true"] { border-color: var(--curve); box-shadow: inset 0 0 0 1px var(--curve) }
+.tile strong { overflow: hidden; font-size: 0.85rem; text-overflow: ellipsis; white-space: nowrap }
+.tile small { color: var(--muted-foreground); font-size: 0.75rem }
+.tile svg { width: 100%; height: 2.25rem }
+.tile .median { stroke-width: 1.5 }
+
+@media (max-width: 48rem) {
+  .by-sensor { grid-template-columns: minmax(0, 1fr) }
+  .sensors { grid-auto-flow: column; grid-auto-columns: 9.5rem; overflow-x: auto }
+}
