@@ -1,10 +1,13 @@
 @import "stet/look";
 @import "./styles/frame.css";
+@import "./styles/masthead.css";
+@import "./styles/paste.css";
 @import "./styles/charts.css";
 
 @palette { color: #d9622b; gray: cool }
 
 :root {
+  --gutter: clamp(0.75rem, 2.5vw, 2rem);
   --night: #0d1528;
   --ground: light-dark(#f3f4f7, #090d17);
   --paper: light-dark(#fff, #131a2a);

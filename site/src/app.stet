@@ -1,17 +1,38 @@
+import icons { Icon }
+import widgets/toasts
 import ./project
-import ./views/curve_chart { CurveChart }
-import ./views/sensor_list { BySensor }
+import ./views/stages { StagePanel, StageTabs }
 
 view Page() {
-  <main>
-    <h1>"Temperatures Folded by Orbit"</h1>
-    period = project.period else return
-    <BySensor>
-      view detail(sensor) {
-        <section class="panel">
-          <h2>{sensor.name}</h2><CurveChart sensor={sensor} period={period}/>
-        </section>
-      }
-    </BySensor>
-  </main>
+  if project.is_loading { return }
+  <header class="masthead dark">
+    <div class="title">
+      <Icon name={icons.orbit}/>
+      <hgroup>
+        <h1>"Temperatures Folded by Orbit"</h1>
+        <p>"From overlapping telemetry dumps to one typical orbit, lined up on entering shadow."</p>
+      </hgroup>
+      <StartOver/>
+    </div>
+    <StageTabs/>
+  </header>
+  <main><StagePanel/></main>
+  <toasts.ToastList/>
+}
+
+view StartOver() {
+  fn start_empty() {
+    project.start_empty()
+    stages.go_to_paste()
+  }
+
+  <div class="row">
+    if project.is_example {
+      <span class="muted">"This is a made-up example."</span>
+      <button class="primary" on.click={start_empty()}>"Use my own data"</button>
+    } else {
+      <button class="ghost" on.click={project.load_example()}>"Load the example"</button>
+      <button on.click={start_empty()}>"Clear everything"</button>
+    }
+  </div>
 }

@@ -1,4 +1,5 @@
 import test_tabs { css, open_tab }
+import ./helpers { add_dump, go_to, open_empty, open_mission }
 
 with test_tabs
 
@@ -9,4 +10,71 @@ test "the page opens on the example, and shows the sensor that's chosen" {
   expect tab.count(css(".area .hatched")) == 0
   tab.click("CAMERA")
   expect tab.count(css(".area .hatched")) == 1
+}
+
+const tiles = ".sources .tile small"
+
+test "what's pasted is counted, folded, and still there after a reload" {
+  tab = open_mission()
+  expect tab.texts(css(tiles)) == ["7 samples", "6 samples", "1 table", "3 orbits"]
+  tab.reload()
+  expect tab.texts(css(".sensors small")) == ["−5.0 °C to 30.0 °C", "No calibration table"]
+}
+
+test "the page says what's still missing" {
+  tab = open_empty()
+  go_to(tab, "Fold")
+  expect tab.is_visible("There are no samples yet.")
+  tab.click("Paste your data")
+  add_dump(tab, "0,A,1")
+  go_to(tab, "Fold")
+  expect tab.is_visible("It takes two shadow entries to make an orbit.")
+}
+
+test "a line that can't be read is named until it's mended" {
+  tab = open_empty()
+  add_dump(tab, "0,A,1\n60,A,hot")
+  expect tab.texts(css(".problems li"))
+    == ["Line 2: “hot” isn't a whole number of counts that fits in 32 bits."]
+  expect tab.texts(css(tiles))[0] == "1 sample, 1 problem"
+  tab.type("Telemetry", "0,A,1\n60,A,2")
+  expect tab.count(css(".problems")) == 0
+}
+
+test "a dump that's switched off stays out of the curves" {
+  tab = open_mission()
+  tab.click("Dump 1")
+  tab.click("Use this dump")
+  go_to(tab, "Fold")
+  expect tab.texts(css(".sensors small")) == ["−3.9 °C to 25.0 °C"]
+}
+
+test "removing a dump can be undone, and leaves its neighbor's text alone" {
+  tab = open_mission()
+  tab.click("Dump 1")
+  tab.click("Remove")
+  expect tab.value("Telemetry") == helpers.second_dump
+  tab.click("Undo")
+  expect tab.value("Telemetry") == helpers.first_dump
+  expect tab.texts(css(tiles))[..2] == ["7 samples", "6 samples"]
+}
+
+test "clearing everything and loading the example can be undone" {
+  tab = open_mission()
+  tab.click(each("Clear everything", "Load the example"))
+  expect tab.value("Shadow times") != helpers.entries
+  tab.click("Undo")
+  expect tab.value("Shadow times") == helpers.entries
+  expect tab.texts(css(tiles))[..2] == ["7 samples", "6 samples"]
+}
+
+test "two tabs share their edits, and neither loses the other's" {
+  first = open_mission()
+  second = open_tab("/")
+  go_to(second, "Paste")
+  second.type("Telemetry", "0,A,1")
+  first.type("Shadow times", "0\n100")
+  for tab in [first, second] {
+    expect tab.texts(css(tiles))[..4] == ["1 sample", "6 samples", "1 table", "1 orbit"]
+  }
 }

@@ -1,17 +1,30 @@
 // The page's state: what was pasted, how it's to be processed, and all that follows from those.
+import storage
+import widgets/toasts
 import ./example/example
+import ./formats/cells
 import ./formats/dumps
 import ./formats/shadows
 import ./formats/tables
 import ./rules/analysis { Settings, Tally }
+import ./sources { Source, Sources }
 
-pub var sources = example.sources()
-pub var settings = Settings {}
+const current = "current"
+
+// Dumps can outgrow a slot's 5 MB, so the sources are kept as a record. Until something has been
+// saved there, the page shows the example.
+live saved_sources = storage.records<Sources>("sources")
+live saved_settings = storage.slot("settings", Settings {})
+
+pub live is_loading = @saved_sources.is_loading
+pub live is_example = not @saved_sources.all.has(current)
+pub live pasted = @saved_sources.all.get(current) else example.sources()
+pub live settings = @saved_settings.value
 
 // Each source has a live value of its own, so that editing one doesn't read the others again.
-pub live all_dumps = @sources.dumps
-live calibration_text = @sources.calibration
-live shadows_text = @sources.shadows
+pub live all_dumps = @pasted.dumps
+live calibration_text = @pasted.calibration
+live shadows_text = @pasted.shadows
 
 pub live contents = List.filled_by(@all_dumps.size, at => dumps.read(@all_dumps[at].text, at))
 pub live calibration = tables.read_calibration(@calibration_text)
@@ -21,7 +34,11 @@ pub live plan = analysis.plan_for(@shadow_times.entries, @settings)
 pub live period = @plan.orbits.period()
 
 pub live sensors = analysis.process_all(
-  @contents.map(one => one.by_sensor),
+  List.filled_by(@contents.size, at => if @all_dumps[at].is_used {
+    @contents[at].by_sensor
+  } else {
+    Map()
+  }),
   @calibration.by_sensor,
   @plan,
   @settings,
@@ -33,4 +50,57 @@ pub live tally = Tally.of(@sensors)
 pub live shadow_share = match (@shadow_times.typical_length(), @period) {
   (some(shadow), some(orbit)) if shadow < orbit => F64(shadow) / F64(orbit)
   else => 0.0
+}
+
+pub fn problems_in(source: Source) -> List<cells.Problem> {
+  match source {
+    :dump(id) =>
+      @all_dumps.find_where(dump => dump.id == id).map(at => @contents[at].problems) else []
+    :calibration => @calibration.problems
+    :shadows => @shadow_times.problems
+  }
+}
+
+pub live problem_count = @pasted.in_use().sum(source => problems_in(source).size)
+
+pub fn change(make_change: fn(edit Sources)) {
+  var changed = @pasted
+  make_change(edit changed)
+  @saved_sources.set(current, changed)
+}
+
+pub action remove_dump(id: Text) {
+  overlap if running
+
+  at = @all_dumps.find_where(dump => dump.id == id) else return
+  removed = copy @all_dumps[at]
+  change(it => { _ = it.dumps.remove(at) })
+  if await toasts.show_with_button("Removed {removed.title()}.", "Undo") {
+    change(it => it.put_back(removed, at))
+  }
+}
+
+pub fn start_empty() { start_over(Sources {}, "Everything was cleared.") }
+
+pub fn load_example() { start_over(none, "The example replaced your data.") }
+
+action start_over(fresh: Sources?, notice: Text) {
+  overlap if running
+
+  (old_sources, old_settings) = (copy @saved_sources.all.get(current), copy @settings)
+  replace_all(fresh, Settings {})
+  if old_sources is none or old_sources == Sources {} { return }
+  if await toasts.show_with_button(notice, "Undo", duration: 30s) {
+    replace_all(old_sources, old_settings)
+  }
+}
+
+fn replace_all(new_sources: Sources?, new_settings: Settings) {
+  if new_sources is some(own) {
+    @saved_sources.set(current, own)
+  } else {
+    @saved_sources.remove(current)
+  }
+
+  @saved_settings.set(new_settings)
 }

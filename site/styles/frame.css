@@ -3,7 +3,7 @@ html, body { background: var(--ground) }
 main {
   max-width: 88rem;
   margin-inline: auto;
-  padding: 1.25rem clamp(0.75rem, 2.5vw, 2rem) 3rem;
+  padding: 1.25rem var(--gutter) 3rem;
 }
 
 h2 { font-size: 1.1rem; overflow-wrap: anywhere }
@@ -18,6 +18,9 @@ h2 { font-size: 1.1rem; overflow-wrap: anywhere }
   border-radius: 12px;
   background: var(--paper);
 }
+.panel > header { display: flex; flex-wrap: wrap; align-items: center; gap: 0.6rem 1.1rem }
+.panel > header > :first-child { flex: 1 1 14rem; margin-inline-end: auto }
+.panel p { max-width: 52rem; margin: 0; font-size: 0.9rem }
 
 .by-sensor { display: grid; grid-template-columns: 11rem minmax(0, 1fr); gap: 1rem; align-items: start }
 .detail { display: grid; grid-template-columns: minmax(0, 1fr); gap: 1rem }

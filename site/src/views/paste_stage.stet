@@ -1,0 +1,111 @@
+// Where the dumps, the calibration tables and the shadow entries come in.
+import icons { Icon }
+import page
+import ../project
+import ../sources { Dump, Source }
+import ./source_editor { SourceEditor }
+
+var chosen: Source? = none
+
+live open: Source = match @chosen {
+  some(source) if project.pasted.text_of(source) is not none => source
+  else => project.all_dumps.first().map(dump => Source.dump(dump.id)) else :calibration
+}
+
+fn add_dump(name: Str, text: Str) {
+  id = page.uuid()
+  project.change(it => it.dumps.push(Dump { id, name, text }))
+  @chosen = :dump(id)
+}
+
+pub view PasteStage() {
+  <div class="paste">
+    <SourceList/>
+    <section class="panel">
+      match @open {
+        :dump(id) => if project.all_dumps.first_where(one => one.id == id) is some(dump) {
+          <DumpHeader dump={dump}/>
+        }
+        :calibration => <h2>"Calibration tables"</h2>
+        :shadows => <h2>"Shadow entries"</h2>
+      }
+      <SourceEditor key={@open} source={@open}/>
+    </section>
+  </div>
+}
+
+view SourceList() {
+  <div class="sources">
+    <h2>"Telemetry dumps"</h2>
+    for at, dump in project.all_dumps {
+      samples = project.contents[at].sample_count().with_noun("sample", "samples")
+      <SourceButton
+        source={:dump(dump.id)}
+        title={dump.title()}
+        summary={if dump.is_used { samples } else { "Not used" }}
+      />
+    }
+    <div class="row">
+      <button on.click={add_dump(project.pasted.unused_name(), "")}>
+        <Icon name={icons.plus}/>"Add a dump"
+      </button>
+    </div>
+    <h2>"About the satellite"</h2>
+    <SourceButton
+      source={:calibration}
+      title="Calibration tables"
+      summary={project.calibration.by_sensor.size.with_noun("table", "tables")}
+    />
+    <SourceButton
+      source={:shadows}
+      title="Shadow entries"
+      summary={project.plan.orbits.all.size.with_noun("orbit", "orbits")}
+    />
+  </div>
+}
+
+view SourceButton(source: Source, title: Str, summary: Str) {
+  problems = project.problems_in(source).size
+
+  <button
+    class="plain tile"
+    aria-label={title}
+    aria-pressed={source == @open}
+    on.click={@chosen = source}
+  >
+    <strong>{title}</strong>
+    <small>
+      {summary}
+      if problems > 0 {
+        ", " <span class="danger">{problems.with_noun("problem", "problems")}</span>
+      }
+    </small>
+  </button>
+}
+
+view DumpHeader(dump: Dump) {
+  fn change(make_change: fn(edit Dump)) {
+    project.change(it => it.change_dump(dump.id, make_change))
+  }
+
+  <header>
+    <input
+      class="dump-name"
+      aria-label="Dump name"
+      value={dump.name}
+      on.input={change(it => it.name = copy value)}
+    />
+    <label>
+      <input
+        type="checkbox"
+        role="switch"
+        checked={dump.is_used}
+        on.change={change(it => it.is_used = checked)}
+      />
+      "Use this dump"
+    </label>
+    <button class="ghost" on.click={project.remove_dump(dump.id)}>
+      <Icon name={icons.trash_2}/>"Remove"
+    </button>
+  </header>
+}

@@ -1,0 +1,44 @@
+// The pipeline's stages as a row of tabs, each of which says what it did to the samples.
+import widgets/tabs
+import ../project
+import ./fold_stage { FoldStage }
+import ./paste_stage { PasteStage }
+
+table Stage | title: Str {
+  paste     | "Paste"
+  fold      | "Fold"
+}
+
+var stage = Stage.fold
+
+pub fn go_to_paste() { @stage = :paste }
+
+pub view StageTabs() {
+  <tabs.Tabs
+    id="stages"
+    aria-label="Stages"
+    items={Stage.all}
+    selected={@stage}
+    on.select={@stage = value}
+  >
+    view label(one) { <strong>{one.title}</strong> }
+  </tabs.Tabs>
+}
+
+pub view StagePanel() {
+  <tabs.Panel id="stages">
+    match (@stage, project.period) {
+      (:paste, _) => <PasteStage/>
+      _ if project.sensors.is_empty() => <Missing>"There are no samples yet."</Missing>
+      (_, none) => <Missing>"It takes two shadow entries to make an orbit."</Missing>
+      (:fold, some(period)) => <FoldStage period={period}/>
+    }
+  </tabs.Panel>
+}
+
+view Missing(children: view()) {
+  <div class="empty">
+    <p>children()</p>
+    <button class="primary" on.click={go_to_paste()}>"Paste your data"</button>
+  </div>
+}
