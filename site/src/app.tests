@@ -1,4 +1,4 @@
-import test_tabs { css, open_tab }
+import test_tabs { becomes_true, css, open_tab }
 import ./helpers { add_dump, go_to, open_empty, open_mission }
 
 with test_tabs
@@ -77,4 +77,23 @@ test "two tabs share their edits, and neither loses the other's" {
   for tab in [first, second] {
     expect tab.texts(css(tiles))[..4] == ["1 sample", "6 samples", "1 table", "1 orbit"]
   }
+}
+
+test "dropped files become dumps, but not one that isn't text" {
+  tab = open_empty()
+  tab.add_file("pass.csv", "text/csv", "0,A,1\r\n60,A,2\r\n".bytes)
+  tab.add_file("pass.bin", "application/octet-stream", [0xff, 0xc0, 0x00])
+  tab.drop_files(css(".drop-zone"), ["pass.bin", "pass.csv"])
+  expect becomes_true(5s, () => tab.texts(css(tiles)) == ["2 samples", "0 tables", "0 orbits"])
+  expect tab.has_text(css(".toast"), "pass.bin couldn't be read as UTF-8 text.")
+}
+
+test "a dump of 100,000 samples is read whole, though it can't be edited" {
+  set_time_limit(120s)
+  tab = open_empty()
+  text = List.filled_by(100_000, second => "{second},A,{second % 500}").join("\n")
+  tab.add_file("long.csv", "text/csv", text.bytes)
+  tab.drop_files(css(".drop-zone"), ["long.csv"])
+  expect becomes_true(5s, () => tab.texts(css(tiles))[0] == "100,000 samples")
+  expect tab.is_visible("This is too long to edit here, but all of it is read.")
 }

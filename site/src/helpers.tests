@@ -1,5 +1,5 @@
 // A mission that's small enough to work out by hand, and the steps that page tests share.
-import test_tabs { BrowserTab, css, open_tab }
+import test_tabs { BrowserTab, css, open_tab, role }
 
 // A is at (counts - 100) / 10 °C, from 0 to 500 counts. B has no table.
 pub const calibration = "A,0,-10\nA,500,40"
@@ -17,7 +17,7 @@ pub fn go_to(tab: BrowserTab, stage: Str) { tab.click(css("[role=tab] strong", t
 
 pub fn add_dump(tab: BrowserTab, text: Str) {
   tab.click("Add a dump")
-  tab.type("Telemetry", text)
+  tab.paste("Telemetry", text)
 }
 
 pub fn open_empty() -> BrowserTab {
@@ -30,9 +30,9 @@ pub fn open_mission() -> BrowserTab {
   tab = open_empty()
   add_dump(tab, first_dump)
   add_dump(tab, second_dump)
-  tab.click(css(".tile strong", text: "Calibration tables"))
-  tab.type("Calibration points", calibration)
+  tab.click(role(:button, "Calibration tables"))
+  tab.paste("Calibration points", calibration)
   tab.click("Shadow entries")
-  tab.type("Shadow times", entries)
+  tab.paste("Shadow times", entries)
   tab
 }

@@ -1,6 +1,8 @@
 // Where the dumps, the calibration tables and the shadow entries come in.
 import icons { Icon }
 import page
+import uploads
+import widgets/toasts
 import ../project
 import ../sources { Dump, Source }
 import ./source_editor { SourceEditor }
@@ -16,6 +18,17 @@ fn add_dump(name: Str, text: Str) {
   id = page.uuid()
   project.change(it => it.dumps.push(Dump { id, name, text }))
   @chosen = :dump(id)
+}
+
+action open_file(file: File) {
+  queue if running
+
+  name = Files.name(file)
+  if await Files.read_text(file) is some(text) {
+    add_dump(name, text)
+  } else {
+    toasts.show("{name} couldn't be read as UTF-8 text.", kind: :error)
+  }
 }
 
 pub view PasteStage() {
@@ -45,11 +58,15 @@ view SourceList() {
         summary={if dump.is_used { samples } else { "Not used" }}
       />
     }
-    <div class="row">
+    <uploads.DropZone on.files={for file in value { open_file(file) }}>
       <button on.click={add_dump(project.pasted.unused_name(), "")}>
         <Icon name={icons.plus}/>"Add a dump"
       </button>
-    </div>
+      <uploads.FileButton on.files={for file in value { open_file(file) }}>
+        <Icon name={icons.folder_open}/>"Open files"
+      </uploads.FileButton>
+      <small class="muted">"Or drop dump files here, in any order."</small>
+    </uploads.DropZone>
     <h2>"About the satellite"</h2>
     <SourceButton
       source={:calibration}

@@ -6,6 +6,9 @@ import ../sources { Source }
 
 const most_problems_shown = 8
 
+// A browser takes seconds to lay out a field that holds more than this.
+const most_bytes_to_edit = 1_000_000
+
 table Format  | label: Str           | help: Str | sample: Str {
   dump        | "Telemetry"          | "Give a time, a sensor and its counts on each line. Or begin with a heading such as “time,BATTERY,RADIO”, and give each sensor a column. Times are ISO 8601, in UTC unless they say otherwise, or else seconds." | "2027-01-05T10:30:00Z, BATTERY, 1620\n2027-01-05T10:31:00Z, BATTERY, 1634"
   calibration | "Calibration points" | "Give a sensor, its counts and the temperature in °C on each line, with at least two lines for each sensor." | "BATTERY, 2048, 0\nBATTERY, 1314, 20"
@@ -40,12 +43,17 @@ pub view SourceEditor(source: Source) {
   format = format_of(source)
 
   <p class="muted">{format.help}</p>
-  <code_view.CodeField
-    aria-label={format.label}
-    placeholder={format.sample}
-    value={edit @draft}
-    marks={marks_for(@problems, @saved)}
-  />
+  if source is :dump(_) and @saved.size > most_bytes_to_edit {
+    <p class="muted">"This is too long to edit here, but all of it is read."</p>
+    <code_view.Code text={@saved}/>
+  } else {
+    <code_view.CodeField
+      aria-label={format.label}
+      placeholder={format.sample}
+      value={edit @draft}
+      marks={marks_for(@problems, @saved)}
+    />
+  }
   if not @problems.is_empty() {
     <ul class="alert danger problems" aria-label="Problems">
       for problem in @problems.first_items(most_problems_shown) key problem.line {
