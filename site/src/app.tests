@@ -68,6 +68,16 @@ test "clearing everything and loading the example can be undone" {
   expect tab.texts(css(tiles))[..2] == ["7 samples", "6 samples"]
 }
 
+test "a late Undo doesn't lose what was pasted since" {
+  tab = open_mission()
+  tab.click("Clear everything")
+  tab.type("Shadow times", "77")
+  tab.click("Undo")
+  expect tab.value("Shadow times") == helpers.entries
+  tab.click("Undo")
+  expect tab.value("Shadow times") == "77"
+}
+
 test "two tabs share their edits, and neither loses the other's" {
   first = open_mission()
   second = open_tab("/")

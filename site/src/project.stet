@@ -80,18 +80,27 @@ pub action remove_dump(id: Text) {
   }
 }
 
-pub fn start_empty() { start_over(Sources {}, "Everything was cleared.") }
+pub fn start_empty() {
+  start_over(Sources {}, Settings {}, "Everything was cleared.")
+}
 
-pub fn load_example() { start_over(none, "The example replaced your data.") }
+pub fn load_example() {
+  start_over(none, Settings {}, "The example replaced your data.")
+}
 
-action start_over(fresh: Sources?, notice: Text) {
+action start_over(new_sources: Sources?, new_settings: Settings, notice: Text) {
   overlap if running
 
   (old_sources, old_settings) = (copy @saved_sources.all.get(current), copy @settings)
-  replace_all(fresh, Settings {})
+  replace_all(new_sources, new_settings)
   if old_sources is none or old_sources == Sources {} { return }
-  if await toasts.show_with_button(notice, "Undo", duration: 30s) {
+  if not await toasts.show_with_button(notice, "Undo", duration: 30s) { return }
+
+  // If something has been pasted meanwhile, Undo would lose it, so that can be undone in turn.
+  if @saved_sources.all.get(current) == new_sources {
     replace_all(old_sources, old_settings)
+  } else {
+    start_over(old_sources, old_settings, "Your earlier data replaced your latest changes.")
   }
 }
 
