@@ -26,6 +26,7 @@ pub live all_dumps = @pasted.dumps
 live calibration_text = @pasted.calibration
 live shadows_text = @pasted.shadows
 
+pub live dump_names = @all_dumps.map(dump => dump.title())
 pub live contents = List.filled_by(@all_dumps.size, at => dumps.read(@all_dumps[at].text, at))
 pub live calibration = tables.read_calibration(@calibration_text)
 pub live shadow_times = shadows.read(@shadows_text)

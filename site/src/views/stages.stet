@@ -1,12 +1,14 @@
 // The pipeline's stages as a row of tabs, each of which says what it did to the samples.
 import widgets/tabs
 import ../project
+import ./export_stage { ExportStage }
 import ./fold_stage { FoldStage }
 import ./paste_stage { PasteStage }
 
 table Stage | title: Str {
   paste     | "Paste"
   fold      | "Fold"
+  export    | "Export"
 }
 
 var stage = Stage.fold
@@ -32,6 +34,7 @@ pub view StagePanel() {
       _ if project.sensors.is_empty() => <Missing>"There are no samples yet."</Missing>
       (_, none) => <Missing>"It takes two shadow entries to make an orbit."</Missing>
       (:fold, some(period)) => <FoldStage period={period}/>
+      (:export, _) => <ExportStage/>
     }
   </tabs.Panel>
 }

@@ -1,0 +1,56 @@
+// The finished curves, to read, copy or download.
+import browser
+import icons { Icon }
+import extra/data_table { DataTable, column }
+import widgets/toasts
+import ../formats/export
+import ../project
+
+fn curves() -> Text { export.curves_csv(project.sensors, project.plan) }
+
+fn download_samples() {
+  Files.download(File([export.samples_csv(project.sensors, project.dump_names)], "samples.csv"))
+}
+
+action copy_curves() {
+  skip if running
+
+  if await Clipboard.write(curves()) {
+    toasts.show("Copied the curves.", kind: :success)
+  } else {
+    toasts.show("This browser wouldn't copy them. Download them instead.", kind: :error)
+  }
+}
+
+pub view ExportStage() {
+  live columns = [
+    column("sensor", "Sensor", filter: true),
+    column("slice", "Slice"),
+    column("from_deg", "From (°)"),
+    column("from_min", "From (min)"),
+    column("to_min", "To (min)"),
+    column("samples", "Samples"),
+    column("low_c", "Low (°C)", numeric: true),
+    column("median_c", "Median (°C)", numeric: true),
+    column("high_c", "High (°C)", numeric: true),
+  ]
+  live rows = export.curve_rows(project.sensors, project.plan)
+  live table = data_table.table(@rows, row => "{row.sensor} {row.slice}", @columns)
+
+  <section class="panel">
+    <header>
+      <h2>"Low, median and high through the orbit"</h2>
+      <div class="row">
+        <button class="ghost" on.click={download_samples()}>"Download every sample's fate"</button>
+        <button on.click={copy_curves()}><Icon name={icons.clipboard}/>"Copy curves"</button>
+        <button class="primary" on.click={Files.download(File([curves()], "curves.csv"))}>
+          <Icon name={icons.download}/>"Download curves"
+        </button>
+      </div>
+    </header>
+    <p class="muted">
+      "Every sensor has a row for every slice, as CSV. A slice with no samples has no temperatures."
+    </p>
+    <DataTable table={@table} label="Curves" cards={false}/>
+  </section>
+}
