@@ -34,12 +34,13 @@ pub live shadow_times = shadows.read(@shadows_text)
 pub live plan = analysis.plan_for(@shadow_times.entries, @settings)
 pub live period = @plan.orbits.period()
 
+// A dump that's switched off keeps its position, and has nothing in it.
+pub live used_contents = List.filled_by(@contents.size, at => {
+  if @all_dumps[at].is_used { @contents[at] } else { dumps.Contents {} }
+})
+
 pub live sensors = analysis.process_all(
-  List.filled_by(@contents.size, at => if @all_dumps[at].is_used {
-    @contents[at].by_sensor
-  } else {
-    Map()
-  }),
+  @used_contents.map(dump => dump.by_sensor),
   @calibration.by_sensor,
   @plan,
   @settings,

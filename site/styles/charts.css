@@ -36,3 +36,11 @@
 .legend .key-median::before { height: 3px; background: var(--curve) }
 .legend .key-band::before { background: var(--curve); opacity: 0.25 }
 .legend .key-hatched::before { background: var(--hatching); outline: 1px solid var(--border) }
+
+.dots { fill: none; stroke: var(--cool); stroke-width: 3; stroke-linecap: round; vector-effect: non-scaling-stroke }
+.dots.flagged { stroke: var(--flag); stroke-width: 5 }
+
+.lanes { display: grid; grid-template-columns: fit-content(28%) minmax(0, 1fr); gap: 0.3rem 1rem; padding-right: 0.5rem }
+.lanes > svg { width: 100%; height: 1.5rem; overflow: visible; border-radius: 4px; background: var(--ground) }
+.lanes .dots { stroke-width: 10 }
+.lane-title { overflow: hidden; font-size: 0.85rem; text-overflow: ellipsis; white-space: nowrap }

@@ -38,6 +38,10 @@ pub data Sensor {
   curve: List<Summary?>,
 }
 
+pub fn Sensor.dropped_as(self, reason: Reason) -> List<Sample> {
+  @judged.filter(one => one.fate == :dropped(reason)).map(one => one.sample)
+}
+
 // With no `stuck_rule`, nothing is masked.
 pub fn process(
   name: Str,

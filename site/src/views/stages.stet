@@ -4,9 +4,11 @@ import ../project
 import ./export_stage { ExportStage }
 import ./fold_stage { FoldStage }
 import ./paste_stage { PasteStage }
+import ./repeats_stage { RepeatsStage }
 
 table Stage | title: Str {
   paste     | "Paste"
+  repeats   | "Remove repeats"
   fold      | "Fold"
   export    | "Export"
 }
@@ -32,6 +34,7 @@ pub view StagePanel() {
     match (@stage, project.period) {
       (:paste, _) => <PasteStage/>
       _ if project.sensors.is_empty() => <Missing>"There are no samples yet."</Missing>
+      (:repeats, _) => <RepeatsStage/>
       (_, none) => <Missing>"It takes two shadow entries to make an orbit."</Missing>
       (:fold, some(period)) => <FoldStage period={period}/>
       (:export, _) => <ExportStage/>
