@@ -35,9 +35,12 @@
 .legend li::before { content: ""; width: 1.1rem; height: 0.7rem }
 .legend .key-median::before { height: 3px; background: var(--curve) }
 .legend .key-band::before { background: var(--curve); opacity: 0.25 }
+.legend .key-dot::before { width: 0.45rem; height: 0.45rem; border-radius: 50%; background: var(--cool) }
+.legend .key-dot.flagged::before { background: var(--flag) }
 .legend .key-hatched::before { background: var(--hatching); outline: 1px solid var(--border) }
 
 .dots { fill: none; stroke: var(--cool); stroke-width: 3; stroke-linecap: round; vector-effect: non-scaling-stroke }
+.dots.points { stroke: var(--curve); stroke-width: 8 }
 .dots.flagged { stroke: var(--flag); stroke-width: 5 }
 
 .lanes { display: grid; grid-template-columns: fit-content(28%) minmax(0, 1fr); gap: 0.3rem 1rem; padding-right: 0.5rem }

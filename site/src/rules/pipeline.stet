@@ -42,6 +42,9 @@ pub fn Sensor.dropped_as(self, reason: Reason) -> List<Sample> {
   @judged.filter(one => one.fate == :dropped(reason)).map(one => one.sample)
 }
 
+// The counts of every sample whose copies agree, whatever became of it later.
+pub fn Sensor.readings(self) -> List<Reading> { @judged.filter_map(one => reading_of(one.sample)) }
+
 // With no `stuck_rule`, nothing is masked.
 pub fn process(
   name: Str,

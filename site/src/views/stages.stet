@@ -1,6 +1,7 @@
 // The pipeline's stages as a row of tabs, each of which says what it did to the samples.
 import widgets/tabs
 import ../project
+import ./convert_stage { ConvertStage }
 import ./export_stage { ExportStage }
 import ./fold_stage { FoldStage }
 import ./paste_stage { PasteStage }
@@ -9,6 +10,7 @@ import ./repeats_stage { RepeatsStage }
 table Stage | title: Str {
   paste     | "Paste"
   repeats   | "Remove repeats"
+  convert   | "Convert"
   fold      | "Fold"
   export    | "Export"
 }
@@ -35,6 +37,7 @@ pub view StagePanel() {
       (:paste, _) => <PasteStage/>
       _ if project.sensors.is_empty() => <Missing>"There are no samples yet."</Missing>
       (:repeats, _) => <RepeatsStage/>
+      (:convert, _) => <ConvertStage/>
       (_, none) => <Missing>"It takes two shadow entries to make an orbit."</Missing>
       (:fold, some(period)) => <FoldStage period={period}/>
       (:export, _) => <ExportStage/>
