@@ -71,6 +71,12 @@ pub fn change(make_change: fn(edit Sources)) {
   @saved_sources.set(current, changed)
 }
 
+pub fn adjust(make_change: fn(edit Settings)) {
+  var changed = copy @settings
+  make_change(edit changed)
+  @saved_settings.set(changed)
+}
+
 pub action remove_dump(id: Text) {
   overlap if running
 

@@ -24,6 +24,7 @@
 .strip { position: absolute; inset-block: 0; overflow: hidden; line-height: 2; text-indent: 0.5rem; white-space: nowrap }
 .shadow { background: light-dark(#e4e9f6, #090e1c) }
 .sunlight { background: light-dark(#fffaf0, #1f2230) }
+.masked { background: var(--flag); opacity: 0.12 }
 .hatched { background: var(--hatching) }
 
 .rule { stroke: #8892a633 }

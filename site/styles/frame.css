@@ -21,6 +21,7 @@ h2 { font-size: 1.1rem; overflow-wrap: anywhere }
 .panel > header { display: flex; flex-wrap: wrap; align-items: center; gap: 0.6rem 1.1rem }
 .panel > header > :first-child { flex: 1 1 14rem; margin-inline-end: auto }
 .panel p { max-width: 52rem; margin: 0; font-size: 0.9rem }
+.sentence input { display: inline-block; width: 4rem; text-align: center }
 
 .by-sensor { display: grid; grid-template-columns: 11rem minmax(0, 1fr); gap: 1rem; align-items: start }
 .detail { display: grid; grid-template-columns: minmax(0, 1fr); gap: 1rem }

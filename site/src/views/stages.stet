@@ -4,6 +4,7 @@ import ../project
 import ./convert_stage { ConvertStage }
 import ./export_stage { ExportStage }
 import ./fold_stage { FoldStage }
+import ./mask_stage { MaskStage }
 import ./paste_stage { PasteStage }
 import ./repeats_stage { RepeatsStage }
 
@@ -11,6 +12,7 @@ table Stage | title: Str {
   paste     | "Paste"
   repeats   | "Remove repeats"
   convert   | "Convert"
+  mask      | "Mask stuck"
   fold      | "Fold"
   export    | "Export"
 }
@@ -38,6 +40,7 @@ pub view StagePanel() {
       _ if project.sensors.is_empty() => <Missing>"There are no samples yet."</Missing>
       (:repeats, _) => <RepeatsStage/>
       (:convert, _) => <ConvertStage/>
+      (:mask, _) => <MaskStage/>
       (_, none) => <Missing>"It takes two shadow entries to make an orbit."</Missing>
       (:fold, some(period)) => <FoldStage period={period}/>
       (:export, _) => <ExportStage/>
