@@ -5,6 +5,16 @@ import ./views/stages { StagePanel, StageTabs }
 
 view Page() {
   if project.is_loading { return }
+
+  // Without this wrapper, the masthead's `dark` would apply to the whole page.
+  <div>
+    <Masthead/>
+    <main><StagePanel/></main>
+    <toasts.ToastList/>
+  </div>
+}
+
+view Masthead() {
   <header class="masthead dark">
     <div class="title">
       <Icon name={icons.orbit}/>
@@ -16,8 +26,6 @@ view Page() {
     </div>
     <StageTabs/>
   </header>
-  <main><StagePanel/></main>
-  <toasts.ToastList/>
 }
 
 view StartOver() {

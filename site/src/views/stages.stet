@@ -1,6 +1,7 @@
 // The pipeline's stages as a row of tabs, each of which says what it did to the samples.
 import widgets/tabs
 import ../project
+import ../rules/pipeline { Reason }
 import ./convert_stage { ConvertStage }
 import ./export_stage { ExportStage }
 import ./fold_stage { FoldStage }
@@ -17,6 +18,22 @@ table Stage | title: Str {
   export    | "Export"
 }
 
+table stage_that_drops(reason: Reason) -> Stage {
+  :conflicting                 => :repeats
+  :no_table or :off_table      => :convert
+  :stuck                       => :mask
+  :no_orbit or :orbit_left_out => :fold
+}
+
+table short_label(reason: Reason) -> Str {
+  :conflicting    => "in conflict"
+  :no_table       => "with no table"
+  :off_table      => "off the table"
+  :stuck          => "stuck"
+  :no_orbit       => "in no orbit"
+  :orbit_left_out => "in orbits left out"
+}
+
 var stage = Stage.fold
 
 pub fn go_to_paste() { @stage = :paste }
@@ -29,8 +46,54 @@ pub view StageTabs() {
     selected={@stage}
     on.select={@stage = value}
   >
-    view label(one) { <strong>{one.title}</strong> }
+    view label(one) { <StageLabel of={one}/> }
   </tabs.Tabs>
+}
+
+fn samples_after(last: Stage) -> Int {
+  if last is :paste { return project.tally.received }
+  later = Reason.all.filter(reason => Int(stage_that_drops(reason)) > Int(last))
+  project.tally.kept + later.sum(reason => project.tally.dropped_as(reason))
+}
+
+fn notes_on(step: Stage) -> List<Text> {
+  var notes = List<Text>()
+  match step {
+    :paste =>
+      notes.push("from {project.all_dumps.count(dump => dump.is_used).with_noun("dump", "dumps")}")
+    :repeats if project.tally.repeats > 0 =>
+      notes.push("−{project.tally.repeats.with_noun("repeat", "repeats")}")
+    :export => {
+      curves = project.sensors.count(sensor => sensor.curve.any(summary => summary is not none))
+      notes.push("in {curves.with_noun("curve", "curves")}")
+    }
+    else => {}
+  }
+
+  for reason in Reason.all {
+    count = project.tally.dropped_as(reason)
+    if count > 0 and stage_that_drops(reason) == step {
+      notes.push("−{count.with_commas()} {short_label(reason)}")
+    }
+  }
+
+  notes
+}
+
+view StageLabel(of: Stage) {
+  left = samples_after(of)
+
+  <strong>{of.title}</strong>
+  <span class="left">
+    <b>{left.with_commas()}</b> if left == 1 { " sample" } else { " samples" }
+  </span>
+  <span class="gauge">
+    <span style.width="{100.0 * F64(left) / F64(max(project.tally.received, 1))}%"></span>
+  </span>
+  for note in notes_on(of) { <small>{note}</small> }
+  if of is :paste and project.problem_count > 0 {
+    <small class="danger">{project.problem_count.with_noun("problem", "problems")}</small>
+  }
 }
 
 pub view StagePanel() {
