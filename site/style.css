@@ -3,6 +3,7 @@
 @import "./styles/masthead.css";
 @import "./styles/paste.css";
 @import "./styles/charts.css";
+@import "./styles/fold.css";
 
 @palette { color: #d9622b; gray: cool }
 

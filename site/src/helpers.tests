@@ -36,3 +36,12 @@ pub fn open_mission() -> BrowserTab {
   tab.paste("Shadow times", entries)
   tab
 }
+
+// The mission's fold, in four slices.
+pub fn open_folded() -> BrowserTab {
+  tab = open_mission()
+  go_to(tab, "Fold")
+  tab.type("Slices", "4")
+  tab.press("enter")
+  tab
+}

@@ -6,9 +6,10 @@ main {
   padding: 1.25rem var(--gutter) 3rem;
 }
 
-h2 { font-size: 1.1rem; overflow-wrap: anywhere }
+h2 { margin: 0; font-size: 1.1rem; overflow-wrap: anywhere }
 
 .panel {
+  --background: var(--paper);
   display: grid;
   grid-template-columns: minmax(0, 1fr);
   align-content: start;
@@ -21,6 +22,7 @@ h2 { font-size: 1.1rem; overflow-wrap: anywhere }
 .panel > header { display: flex; flex-wrap: wrap; align-items: center; gap: 0.6rem 1.1rem }
 .panel > header > :first-child { flex: 1 1 14rem; margin-inline-end: auto }
 .panel p { max-width: 52rem; margin: 0; font-size: 0.9rem }
+label.sentence { display: flex; align-items: center; gap: 0.5rem }
 .sentence input { display: inline-block; width: 4rem; text-align: center }
 
 .by-sensor { display: grid; grid-template-columns: 11rem minmax(0, 1fr); gap: 1rem; align-items: start }

@@ -4,6 +4,7 @@ import ../charts/paths
 import ../project
 import ../rules/pipeline { Sensor }
 import ../rules/units { ms_per_minute }
+import ./cursor
 import ./plot { Plot, Strip }
 
 pub view CurveChart(sensor: Sensor, period: Int) {
@@ -11,7 +12,7 @@ pub view CurveChart(sensor: Sensor, period: Int) {
   live y = Axis.of_temperatures(paths.extremes(sensor.curve))
   live count = F64(sensor.curve.size)
 
-  <Plot label="{sensor.name} through one orbit" x={@x} y={@y}>
+  <Plot label="{sensor.name} through one orbit" x={@x} y={@y} on.point={cursor.move_to(value)}>
     view backdrop() {
       if project.shadow_share > 0.0 {
         <Strip class="shadow" from={0.0} to={project.shadow_share}>"Shadow"</Strip>
@@ -20,6 +21,7 @@ pub view CurveChart(sensor: Sensor, period: Int) {
       for gap in paths.spans(sensor.curve, true) key gap.start {
         <Strip class="hatched" from={F64(gap.start) / @count} to={F64(gap.end) / @count}/>
       }
+      <Strip class="cursor" from={F64(cursor.slice) / @count} to={F64(cursor.slice + 1) / @count}/>
     }
     <path class="band" d={paths.band(sensor.curve, @y)}/>
     <path class="median" d={paths.median_line(sensor.curve, @y)}/>

@@ -1,14 +1,55 @@
 // The orbits, laid on top of each other.
 import ../project
+import ../rules/pipeline { Reason, Sensor }
+import ./cursor { Readout }
 import ./curve_chart { CurveChart }
 import ./sensor_list { BySensor }
 
 pub view FoldStage(period: Int) {
   <BySensor>
     view detail(sensor) {
-      <section class="panel">
-        <h2>{sensor.name}</h2><CurveChart sensor={sensor} period={period}/>
-      </section>
+      if sensor.curve.all(summary => summary is none) {
+        <NothingKept sensor={sensor}/>
+      } else {
+        <div class="fold">
+          <CurvePanel sensor={sensor} period={period}/>
+          <aside class="panel dark" aria-label="One slice">
+            <Readout summary={sensor.curve[cursor.slice]} period={period}/>
+          </aside>
+        </div>
+      }
     }
   </BySensor>
+}
+
+view CurvePanel(sensor: Sensor, period: Int) {
+  live off_table = sensor.dropped_as(:off_table).size
+
+  <section class="panel">
+    <header>
+      <h2>"{sensor.name} through one orbit"</h2>
+      <label class="sentence">
+        "Slices"
+        <input
+          inputmode="numeric"
+          value={project.settings.slices}
+          on.change={project.adjust(it => it.slices = value)}
+        />
+      </label>
+    </header>
+    <CurveChart sensor={sensor} period={period}/>
+    if @off_table > 0 {
+      <p class="warning caveat">
+        "{@off_table.with_noun("sample", "samples")} fell outside the calibration table, so the true extremes may lie beyond this curve."
+      </p>
+    }
+  </section>
+}
+
+view NothingKept(sensor: Sensor) {
+  reasons = Reason.all.filter(reason => not sensor.dropped_as(reason).is_empty())
+
+  <p class="alert warning">
+    "{sensor.name} has no curve, since all its samples were dropped: {reasons.map(reason => Text(reason.label)).join(", ")}."
+  </p>
 }

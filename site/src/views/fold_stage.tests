@@ -1,0 +1,46 @@
+import test_tabs { BrowserTab, css }
+import ../helpers { open_folded }
+
+with test_tabs
+
+fn readout(tab: BrowserTab) -> Text { tab.texts(css(".readout p, .readout dd")).join(" | ") }
+
+test "each slice reads back as it was worked out by hand" {
+  tab = open_folded()
+  expected = [
+    "0.00 to 10.00 min, 3 samples | 10.0 °C | 12.0 °C | 30.0 °C",
+    "10.00 to 20.00 min, 1 sample | −5.0 °C | −5.0 °C | −5.0 °C",
+    "20.00 to 30.00 min, 0 samples | – | – | –",
+    "30.00 to 40.00 min, 2 samples | 20.0 °C | 22.5 °C | 25.0 °C",
+  ]
+  for slice, text in expected {
+    tab.type("Slice", "{slice + 1}")
+    expect readout(tab) == text
+  }
+
+  // The cursor is in the last slice, which is about to stop existing.
+  tab.type("Slices", "1")
+  tab.press("enter")
+  expect readout(tab) == "0.00 to 40.00 min, 6 samples | −5.0 °C | 16.0 °C | 30.0 °C"
+}
+
+test "the chart draws the medians, the gap and the shadow, and follows the pointer" {
+  tab = open_folded()
+
+  // The chart runs from -7.917 to 32.917 °C.
+  expect tab.attribute(css(".area .median"), "d")
+    == "M0 512L125 512L375 929L500 929M750 255L875 255L1000 255"
+  expect tab.attribute(css(".area .hatched"), "style") == "left: 50%; width: 25%;"
+  expect tab.attribute(css(".area .shadow"), "style") == "left: 0%; width: 25%;"
+  tab.point_at(css(".area"), tab.bounding_box(css(".area")).width * 0.8, 20.0)
+  expect tab.value("Slice") == "4"
+}
+
+test "the page says when a curve may be clipped, and why there's none" {
+  tab = open_folded()
+  expect tab.has_text(css(".caveat"), "1 sample fell outside the calibration table")
+  tab.click("B")
+  expect tab.is_visible(
+    "B has no curve, since all its samples were dropped: no usable calibration table."
+  )
+}
