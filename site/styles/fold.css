@@ -4,6 +4,23 @@
 
 .cursor { min-width: 1px; background: #8892a655 }
 
+.dial { width: 100%; max-width: 18rem; margin-inline: auto }
+.dial .night { fill: var(--night) }
+.dial .track { fill: none; stroke: #ffffff50; stroke-dasharray: 1 3 }
+.dial .arc { fill: none; stroke-width: 13 }
+.dial .entry { stroke: #eef1f8 }
+.dial text { fill: #c5cde0; font-size: 9px; text-anchor: middle }
+.satellite { fill: #fff; stroke: var(--night); stroke-width: 1.5 }
+.satellite .wing { fill: #b9c6e4 }
+
+.panel .heat-key { display: flex; align-items: center; gap: 0.5rem; color: var(--muted-foreground); font-size: 0.75rem }
+.heat-key span {
+  flex: 1;
+  height: 0.35rem;
+  border-radius: 1rem;
+  background: linear-gradient(90deg, #2d5fc8, #7db9eb, #f5e8c8, #faa050, #d73c23);
+}
+
 .readout { display: grid; gap: 0.5rem; font-variant-numeric: tabular-nums; text-align: center }
 .readout input { width: 100% }
 .readout dl { display: grid; grid-template-columns: repeat(3, 1fr); gap: 0; margin: 0 }

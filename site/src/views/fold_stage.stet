@@ -3,6 +3,7 @@ import ../project
 import ../rules/pipeline { Reason, Sensor }
 import ./cursor { Readout }
 import ./curve_chart { CurveChart }
+import ./dial { Dial }
 import ./sensor_list { BySensor }
 
 pub view FoldStage(period: Int) {
@@ -14,6 +15,7 @@ pub view FoldStage(period: Int) {
         <div class="fold">
           <CurvePanel sensor={sensor} period={period}/>
           <aside class="panel dark" aria-label="One slice">
+            <Dial curve={sensor.curve}/>
             <Readout summary={sensor.curve[cursor.slice]} period={period}/>
           </aside>
         </div>

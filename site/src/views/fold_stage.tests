@@ -44,3 +44,10 @@ test "the page says when a curve may be clipped, and why there's none" {
     "B has no curve, since all its samples were dropped: no usable calibration table."
   )
 }
+
+test "the dial leaves the empty slice out, and its satellite is at the cursor" {
+  tab = open_folded()
+  expect tab.count(css(".dial .arc")) == 3
+  tab.type("Slice", "1")
+  expect tab.attribute(css(".satellite"), "transform") == "rotate(180) translate(78 0)"
+}
