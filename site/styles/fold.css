@@ -28,6 +28,10 @@
 .readout p, .readout dt { color: var(--muted-foreground); font-size: 0.8rem }
 .readout dd { margin: 0; font-size: 1.05rem; font-weight: 600 }
 
+.orbits tbody :is(td, th) { height: auto; padding-block: 0.2rem }
+.orbits .heat-cell { width: 100%; min-width: 12rem }
+.heat-strip { display: block; width: 100%; height: 1.25rem; border-radius: 3px; shape-rendering: crispEdges }
+
 @media (max-width: 68rem) {
   .fold { --plot-height: 15rem; grid-template-columns: minmax(0, 1fr) }
 }

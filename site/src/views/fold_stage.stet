@@ -4,6 +4,7 @@ import ../rules/pipeline { Reason, Sensor }
 import ./cursor { Readout }
 import ./curve_chart { CurveChart }
 import ./dial { Dial }
+import ./orbit_table { OrbitTable }
 import ./sensor_list { BySensor }
 
 pub view FoldStage(period: Int) {
@@ -20,6 +21,7 @@ pub view FoldStage(period: Int) {
           </aside>
         </div>
       }
+      <OrbitTable sensor={sensor} period={period}/>
     }
   </BySensor>
 }
