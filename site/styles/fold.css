@@ -4,6 +4,22 @@
 
 .cursor { min-width: 1px; background: #8892a655 }
 
+.fold footer { margin-top: 0.6rem }
+.fold footer select { width: auto }
+
+.trace { opacity: 0.35; stroke-width: 2.5; transition: transform 1.1s ease-in-out, opacity 0.4s }
+.unfolded .trace { opacity: 0.9 }
+svg:has(.picked) .trace:not(.picked) { opacity: 0.15 }
+.trace.picked { opacity: 1; stroke-width: 5 }
+
+/* The summary waits for the orbits to land before it comes back. */
+.folded-only { transition: opacity 0.4s 0.9s }
+.unfolded .folded-only { opacity: 0; transition: opacity 0.2s }
+
+@media (prefers-reduced-motion) {
+  .trace, .folded-only { transition: none }
+}
+
 .dial { width: 100%; max-width: 18rem; margin-inline: auto }
 .dial .night { fill: var(--night) }
 .dial .track { fill: none; stroke: #ffffff50; stroke-dasharray: 1 3 }
