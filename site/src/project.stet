@@ -25,11 +25,13 @@ pub live settings = @saved_settings.value
 pub live all_dumps = @pasted.dumps
 live calibration_text = @pasted.calibration
 live shadows_text = @pasted.shadows
+live model_text = @pasted.model
 
 pub live dump_names = @all_dumps.map(dump => dump.title())
 pub live contents = List.filled_by(@all_dumps.size, at => dumps.read(@all_dumps[at].text, at))
 pub live calibration = tables.read_calibration(@calibration_text)
 pub live shadow_times = shadows.read(@shadows_text)
+pub live model = tables.read_model(@model_text)
 
 pub live plan = analysis.plan_for(@shadow_times.entries, @settings)
 pub live period = @plan.orbits.period()
@@ -60,6 +62,7 @@ pub fn problems_in(source: Source) -> List<cells.Problem> {
       @all_dumps.find_where(dump => dump.id == id).map(at => @contents[at].problems) else []
     :calibration => @calibration.problems
     :shadows => @shadow_times.problems
+    :model => @model.problems
   }
 }
 

@@ -4,11 +4,17 @@ import json { Json }
 pub data Dump { key id: Text, name: Text, text: Text, is_used: Bool = true }
 pub Dump is Json
 
-pub data Sources { dumps: List<Dump> = [], calibration: Text = "", shadows: Text = "" }
+pub data Sources {
+  dumps: List<Dump> = [],
+  calibration: Text = "",
+  shadows: Text = "",
+  model: Text = "",
+}
+
 pub Sources is Json
 
 // One of the texts that can be pasted.
-pub type Source = dump(id: Text) | calibration | shadows
+pub type Source = dump(id: Text) | calibration | shadows | model
 
 pub fn Dump.title(self) -> Text {
   if @name.is_blank() { "Unnamed dump" } else { @name }
@@ -16,7 +22,7 @@ pub fn Dump.title(self) -> Text {
 
 pub fn Sources.in_use(self) -> List<Source> {
   @dumps.filter(dump => dump.is_used).map(dump => Source.dump(dump.id))
-    + [Source.calibration, Source.shadows]
+    + [Source.calibration, Source.shadows, Source.model]
 }
 
 // Returns none for a dump that has been removed.
@@ -25,6 +31,7 @@ pub fn Sources.text_of(self, source: Source) -> edit Text? {
     :dump(id) => (try @dumps.first_where(dump => dump.id == id)).text
     :calibration => @calibration
     :shadows => @shadows
+    :model => @model
   }
 }
 

@@ -30,11 +30,13 @@
 .rule { stroke: #8892a633 }
 .band { fill: var(--curve); fill-opacity: 0.22 }
 .median { fill: none; stroke: var(--curve); stroke-width: 2.5 }
+.model { fill: none; stroke: var(--foreground); stroke-width: 1.5; stroke-dasharray: 5 4 }
 
 .legend { display: flex; flex-wrap: wrap; gap: 0.25rem 1.1rem; margin: 0; padding: 0; list-style: none }
 .legend li { display: flex; align-items: center; gap: 0.4rem; margin: 0 }
 .legend li::before { content: ""; width: 1.1rem; height: 0.7rem }
 .legend .key-median::before { height: 3px; background: var(--curve) }
+.legend .key-model::before { height: 0; border-top: 2px dashed var(--foreground) }
 .legend .key-band::before { background: var(--curve); opacity: 0.25 }
 .legend .key-dot::before { width: 0.45rem; height: 0.45rem; border-radius: 50%; background: var(--cool) }
 .legend .key-dot.flagged::before { background: var(--flag) }

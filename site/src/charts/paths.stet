@@ -1,5 +1,6 @@
 // Turns curves and samples into the text of SVG paths.
 import ../rules/fold { Summary }
+import ../rules/lookup { Point }
 import ./axis { Axis, side }
 
 // Shares of a chart's width and height, from its bottom left corner.
@@ -11,6 +12,10 @@ pub data Span { start: Int, end: Int }
 fn Spot.text(self) -> Text {
   (x, y) = ((@x * side).round(), ((1.0 - @y) * side).round())
   "{x.to_int_clamped(-100_000, 100_000)} {y.to_int_clamped(-100_000, 100_000)}"
+}
+
+pub fn spots_of(points: [Point], x: Axis, y: Axis) -> List<Spot> {
+  points.map(point => Spot { x: x.share(point.input), y: y.share(point.temperature) })
 }
 
 pub fn line(spots: [Spot]) -> Text {

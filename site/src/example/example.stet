@@ -19,6 +19,7 @@ pub fn sources() -> Sources {
     ],
     calibration: calibration(),
     shadows: shadows(),
+    model: model(),
   }
 }
 
@@ -76,6 +77,19 @@ fn shadows() -> Text {
     if orbit == missed_entry { continue }
     entry = orbit * period_seconds
     text.add("{time_at(entry)},{time_at(entry + shadow_seconds)}\n")
+  }
+
+  text
+}
+
+// The model is a little too cold, and doesn't swing quite far enough.
+fn model() -> Text {
+  var text = "sensor,minutes,celsius\n"
+  for part in Part.all {
+    for seconds in 0..=period_seconds by 132 {
+      celsius = part.cold + 0.9 * (part.steady_celsius_at(seconds) - part.cold) - 0.5
+      text.add("{part.label},{show.ratio(seconds, 60)},{celsius.to_fixed(2)}\n")
+    }
   }
 
   text

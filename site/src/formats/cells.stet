@@ -1,7 +1,8 @@
 // Splits pasted text into rows and cells, and reads the values in them.
 import csv
 import zone
-import ../rules/units { Counts, Instant, Millidegrees }
+import ../rules/lookup { Input }
+import ../rules/units { Counts, Instant, Millidegrees, ms_per_minute }
 
 type Seconds = Decimal(6)
 type Celsius = Decimal(3)
@@ -83,6 +84,15 @@ pub fn read_counts(cell: Str) -> Counts fails Unreadable {
 fn counts_of(cell: Str) -> Counts? {
   if cell.strip_prefix("0x") is some(digits) { return Counts.of(try digits.parse_digits(16)) }
   Counts.of(try cell.to_int())
+}
+
+// Reads minutes, and returns milliseconds that fit in a table.
+pub fn read_minutes(cell: Str) -> Input fails Unreadable {
+  milliseconds_of(cell) else fail unreadable(cell, "a number of minutes after entering shadow")
+}
+
+fn milliseconds_of(minutes: Str) -> Input? {
+  Input.of(try ((try minutes.to_float()) * F64(ms_per_minute)).round().to_int())
 }
 
 pub fn read_temperature(cell: Str) -> Millidegrees fails Unreadable {

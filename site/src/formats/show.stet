@@ -14,6 +14,10 @@ pub fn temperature(millidegrees: Int) -> Text {
   "{sign}{tenths / 10}.{tenths % 10} °C"
 }
 
+pub fn difference(millidegrees: Int) -> Text {
+  if millidegrees >= 50 { "+{temperature(millidegrees)}" } else { temperature(millidegrees) }
+}
+
 pub fn minutes(ms: Int) -> Text { "{(F64(ms) / F64(ms_per_minute)).to_fixed(1)} min" }
 
 pub fn ratio(numerator: Int, denominator: Int) -> Hundredths {

@@ -2,9 +2,12 @@
 // its ends.
 import ./units { Counts, Millidegrees }
 
-pub data Point { input: Counts, temperature: Millidegrees }
+// Counts in a calibration table, or milliseconds after shadow entry in a thermal model.
+pub type Input = Counts
 
-pub type Fault = too_few_points | two_temperatures(input: Counts)
+pub data Point { input: Input, temperature: Millidegrees }
+
+pub type Fault = too_few_points | two_temperatures(input: Input)
 
 pub type Table { pub readonly points: List<Point> }
   claim @points.size >= 2
@@ -32,9 +35,9 @@ pub fn Table.new(given: [Point]) -> Table fails Fault {
   Table { points }
 }
 
-pub fn Table.first_input(self) -> Counts { @points[0].input }
+pub fn Table.first_input(self) -> Input { @points[0].input }
 
-pub fn Table.last_input(self) -> Counts { @points[@points.size - 1].input }
+pub fn Table.last_input(self) -> Input { @points[@points.size - 1].input }
 
 pub fn Table.temperature_at(self, input: Int) -> Millidegrees? {
   // There's an answer just when the table has a point on each side of the input, or at it.

@@ -44,8 +44,7 @@ view CalibrationPanel(sensor: Sensor, calibration: Table, outside: List<Reading>
   (first, last) = (calibration.first_input(), calibration.last_input())
   x = Axis.around("Counts", [Int(first), Int(last)])
   y = Axis.of_temperatures(calibration.points.map(point => Int(point.temperature)))
-  points =
-    calibration.points.map(point => Spot { x: x.share(point.input), y: y.share(point.temperature) })
+  points = paths.spots_of(calibration.points, x, y)
 
   <section class="panel">
     <h2>"{sensor.name}, from counts to degrees"</h2>

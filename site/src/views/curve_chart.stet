@@ -15,7 +15,10 @@ var picked_orbit: Int? = none
 
 pub view CurveChart(sensor: Sensor, period: Int) {
   live phase = Axis.spanning("Minutes after entering shadow", 0, period, unit: ms_per_minute)
-  live y = Axis.of_temperatures(paths.extremes(sensor.curve))
+  live model = project.model.by_sensor.get(sensor.name)?.points else []
+  live y =
+    Axis.of_temperatures(paths.extremes(sensor.curve) + @model.map(point => Int(point.temperature)))
+  live model_line = paths.line(paths.spots_of(@model, @phase, @y))
   live drawn = traces.of(sensor, project.plan.orbits, @y)
   live timeline = if @is_unfolded { traces.timeline(@drawn) } else { none }
 
@@ -29,6 +32,7 @@ pub view CurveChart(sensor: Sensor, period: Int) {
       view backdrop() { <Backdrop curve={sensor.curve}/> }
       <path class="band folded-only" d={paths.band(sensor.curve, @y)}/>
       for one in @drawn { <OrbitDots of={one} timeline={@timeline}/> }
+      <path class="model folded-only" d={@model_line}/>
       <path class="median folded-only" d={paths.median_line(sensor.curve, @y)}/>
     </Plot>
     <footer class="row">
@@ -36,6 +40,7 @@ pub view CurveChart(sensor: Sensor, period: Int) {
         <li class="key-dot">"Sample"</li>
         <li class="key-median folded-only">"Median"</li>
         <li class="key-band folded-only">"Low to high"</li>
+        if not @model.is_empty() { <li class="key-model folded-only">"Model"</li> }
         if sensor.curve.has(none) { <li class="key-hatched folded-only">"No samples"</li> }
       </ul>
       <Controls numbers={@drawn.map(one => one.number)}/>

@@ -1,5 +1,7 @@
 // The orbits, laid on top of each other.
+import ../formats/show
 import ../project
+import ../rules/comparison
 import ../rules/pipeline { Reason, Sensor }
 import ./cursor { Readout }
 import ./curve_chart { CurveChart }
@@ -42,12 +44,25 @@ view CurvePanel(sensor: Sensor, period: Int) {
       </label>
     </header>
     <CurveChart sensor={sensor} period={period}/>
+    <ModelGap sensor={sensor} period={period}/>
     if @off_table > 0 {
       <p class="warning caveat">
         "{@off_table.with_noun("sample", "samples")} fell outside the calibration table, so the true extremes may lie beyond this curve."
       </p>
     }
   </section>
+}
+
+view ModelGap(sensor: Sensor, period: Int) {
+  model = project.model.by_sensor.get(sensor.name) else return
+  found = comparison.compare(sensor.curve, model, period) else return
+
+  <p class="comparison">
+    "Median minus model averages " <b>{show.difference(found.mean)}</b>
+    " over {found.slices.with_noun("slice", "slices")}, and reaches "
+    <b>{show.difference(found.widest.amount)}</b>
+    " at {show.minutes(found.widest.at_ms)}."
+  </p>
 }
 
 view NothingKept(sensor: Sensor) {

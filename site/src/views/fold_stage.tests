@@ -1,5 +1,5 @@
 import test_tabs { BrowserTab, css }
-import ../helpers { open_folded }
+import ../helpers { go_to, open_folded }
 
 with test_tabs
 
@@ -50,4 +50,29 @@ test "the dial leaves the empty slice out, and its satellite is at the cursor" {
   expect tab.count(css(".dial .arc")) == 3
   tab.type("Slice", "1")
   expect tab.attribute(css(".satellite"), "transform") == "rotate(180) translate(78 0)"
+}
+
+fn open_with_model(text: Str) -> BrowserTab {
+  tab = open_folded()
+  go_to(tab, "Paste")
+  tab.click("Thermal model")
+  tab.paste("Predicted temperatures", text)
+  go_to(tab, "Fold")
+  tab
+}
+
+// At 5, 15 and 35 minutes, the model says 5, 15 and 35 °C, and the medians are 12, -5 and 22.5 °C.
+test "a model is drawn, and compared in the slices that have samples" {
+  tab = open_with_model("A,0,0\nA,40,40")
+  expect tab.texts(css(".comparison b")) == ["−8.5 °C", "−20.0 °C"]
+  expect tab.has_text(css(".comparison"), "over 3 slices")
+    and tab.has_text(css(".comparison"), "at 15.0 min")
+
+  // The chart grows to hold the model, and runs from -8.75 to 43.75 °C.
+  expect tab.attribute(css(".area .model"), "d") == "M0 833L1000 71"
+}
+
+test "a model isn't extrapolated either" {
+  tab = open_with_model("A,0,0\nA,7.5,7.5")
+  expect tab.texts(css(".comparison b")) == ["+7.0 °C", "+7.0 °C"]
 }

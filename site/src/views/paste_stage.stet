@@ -41,6 +41,7 @@ pub view PasteStage() {
         }
         :calibration => <h2>"Calibration tables"</h2>
         :shadows => <h2>"Shadow entries"</h2>
+        :model => <h2>"Thermal model"</h2>
       }
       <SourceEditor key={@open} source={@open}/>
     </section>
@@ -77,6 +78,12 @@ view SourceList() {
       source={:shadows}
       title="Shadow entries"
       summary={project.plan.orbits.all.size.with_noun("orbit", "orbits")}
+    />
+    modeled = project.model.by_sensor.size
+    <SourceButton
+      source={:model}
+      title="Thermal model"
+      summary={if modeled == 0 { "Optional" } else { modeled.with_noun("sensor", "sensors") }}
     />
   </div>
 }

@@ -3,23 +3,12 @@ import extra/code_view
 import ../formats/cells { Problem }
 import ../project
 import ../sources { Source }
+import ./guides
 
 const most_problems_shown = 8
 
 // A browser takes seconds to lay out a field that holds more than this.
 const most_bytes_to_edit = 1_000_000
-
-table Format  | label: Str           | help: Str | sample: Str {
-  dump        | "Telemetry"          | "Give a time, a sensor and its counts on each line. Or begin with a heading such as “time,BATTERY,RADIO”, and give each sensor a column. Times are ISO 8601, in UTC unless they say otherwise, or else seconds." | "2027-01-05T10:30:00Z, BATTERY, 1620\n2027-01-05T10:31:00Z, BATTERY, 1634"
-  calibration | "Calibration points" | "Give a sensor, its counts and the temperature in °C on each line, with at least two lines for each sensor." | "BATTERY, 2048, 0\nBATTERY, 1314, 20"
-  shadows     | "Shadow times"       | "Give the time of each entry into shadow on a line of its own. Add the exit after it if you'd like the charts shaded." | "2027-01-05T09:38:36Z\n2027-01-05T11:13:12Z, 2027-01-05T11:48:36Z"
-}
-
-table format_of(source: Source) -> Format {
-  :dump(_)     => :dump
-  :calibration => :calibration
-  :shadows     => :shadows
-}
 
 pub view SourceEditor(source: Source) {
   live saved = Text(project.pasted.text_of(source) else "")
@@ -40,16 +29,16 @@ pub view SourceEditor(source: Source) {
     @draft = @saved
   }
 
-  format = format_of(source)
+  guide = guides.for_source(source)
 
-  <p class="muted">{format.help}</p>
+  <p class="muted">{guide.help}</p>
   if source is :dump(_) and @saved.size > most_bytes_to_edit {
     <p class="muted">"This is too long to edit here, but all of it is read."</p>
     <code_view.Code text={@saved}/>
   } else {
     <code_view.CodeField
-      aria-label={format.label}
-      placeholder={format.sample}
+      aria-label={guide.label}
+      placeholder={guide.sample}
       value={edit @draft}
       marks={marks_for(@problems, @saved)}
     />

@@ -1,0 +1,34 @@
+// What the page tells people about each source's format.
+import ../sources { Source }
+
+pub data Guide { label: Text, help: Text, sample: Text }
+
+pub fn for_source(source: Source) -> Guide {
+  match source {
+    :dump(_) => Guide {
+      label: "Telemetry",
+      help: "Give a time, a sensor and its counts on each line. Or begin with a heading such as "
+        + "“time,BATTERY,RADIO”, and give each sensor a column. Times are ISO 8601, in UTC unless "
+        + "they say otherwise, or else seconds.",
+      sample: "2027-01-05T10:30:00Z, BATTERY, 1620\n2027-01-05T10:31:00Z, BATTERY, 1634",
+    }
+    :calibration => Guide {
+      label: "Calibration points",
+      help: "Give a sensor, its counts and the temperature in °C on each line, with at least two "
+        + "lines for each sensor.",
+      sample: "BATTERY, 2048, 0\nBATTERY, 1314, 20",
+    }
+    :shadows => Guide {
+      label: "Shadow times",
+      help: "Give the time of each entry into shadow on a line of its own. Add the exit after it "
+        + "if you'd like the charts shaded.",
+      sample: "2027-01-05T09:38:36Z\n2027-01-05T11:13:12Z, 2027-01-05T11:48:36Z",
+    }
+    :model => Guide {
+      label: "Predicted temperatures",
+      help: "To compare the curves with your model, give a sensor, the minutes after entering "
+        + "shadow and the predicted °C on each line. This never changes the export.",
+      sample: "BATTERY, 0, 18.0\nBATTERY, 35.4, 8.9\nBATTERY, 94.6, 18.0",
+    }
+  }
+}
