@@ -11,7 +11,8 @@
   --gutter: clamp(0.75rem, 2.5vw, 2rem);
   --night: #0d1528;
   --ground: light-dark(#f3f4f7, #090d17);
-  --paper: light-dark(#fff, #131a2a);
+  --background: light-dark(#fff, #131a2a);
+  --card: light-dark(#fff, #131a2a);
   --curve: light-dark(#c8480f, #ffa062);
   --cool: light-dark(#2563b0, #7db4ff);
   --flag: light-dark(#c2185b, #ff7aa8);

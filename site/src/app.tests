@@ -110,3 +110,13 @@ test "a dump of 100,000 samples is read whole, though it can't be edited" {
   expect becomes_true(5s, () => tab.texts(css(tiles))[0] == "100,000 samples")
   expect tab.is_visible("This is too long to edit here, but all of it is read.")
 }
+
+test "every stage fits on a phone" {
+  set_time_limit(120s)
+  tab = open_tab("/")
+  tab.resize(390, 800)
+  for stage in ["Paste", "Remove repeats", "Convert", "Mask stuck", "Fold", "Export"] {
+    go_to(tab, stage)
+    expect not tab.overflows_horizontally(css("html"))
+  }
+}

@@ -1,5 +1,5 @@
-.fold { --plot-height: 20rem; display: grid; grid-template-columns: minmax(0, 1fr) 19rem; gap: 1rem }
-.fold aside { align-content: space-between; background: var(--night); color: var(--foreground) }
+.fold { --plot-height: 19rem; display: grid; grid-template-columns: minmax(0, 1fr) 19rem; gap: 1rem }
+.fold aside { grid-template-rows: 1fr; align-items: center; background: var(--night); color: var(--foreground) }
 .fold .caveat { font-size: 0.8rem }
 
 .cursor { min-width: 1px; background: #8892a655 }

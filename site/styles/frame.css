@@ -9,7 +9,6 @@ main {
 h2 { margin: 0; font-size: 1.1rem; overflow-wrap: anywhere }
 
 .panel {
-  --background: var(--paper);
   display: grid;
   grid-template-columns: minmax(0, 1fr);
   align-content: start;
@@ -17,17 +16,25 @@ h2 { margin: 0; font-size: 1.1rem; overflow-wrap: anywhere }
   padding: 1.1rem clamp(0.75rem, 2vw, 1.25rem);
   border: 1px solid var(--border);
   border-radius: 12px;
-  background: var(--paper);
+  background: var(--card);
 }
 .panel > header { display: flex; flex-wrap: wrap; align-items: center; gap: 0.6rem 1.1rem }
-.panel > header > :first-child { flex: 1 1 14rem; margin-inline-end: auto }
+.panel > header > :first-child { flex: 1 1 11rem; margin-inline-end: auto }
 .panel p { max-width: 52rem; margin: 0; font-size: 0.9rem }
 label.sentence { display: flex; align-items: center; gap: 0.5rem }
 .sentence input { display: inline-block; width: 4rem; text-align: center }
 
 .by-sensor { display: grid; grid-template-columns: 11rem minmax(0, 1fr); gap: 1rem; align-items: start }
 .detail { display: grid; grid-template-columns: minmax(0, 1fr); gap: 1rem }
-.sensors { display: grid; gap: 0.5rem }
+.sensors {
+  position: sticky;
+  top: 1rem;
+  display: grid;
+  grid-auto-rows: max-content;
+  gap: 0.5rem;
+  max-height: calc(100dvh - 2rem);
+  overflow: auto;
+}
 
 .tile {
   display: grid;
@@ -36,7 +43,7 @@ label.sentence { display: flex; align-items: center; gap: 0.5rem }
   padding: 0.6rem 0.75rem;
   border: 1px solid var(--border);
   border-radius: 10px;
-  background: var(--paper);
+  background: var(--card);
   text-align: start;
 }
 .tile:hover { border-color: var(--muted-foreground) }
@@ -48,5 +55,5 @@ label.sentence { display: flex; align-items: center; gap: 0.5rem }
 
 @media (max-width: 48rem) {
   .by-sensor { grid-template-columns: minmax(0, 1fr) }
-  .sensors { grid-auto-flow: column; grid-auto-columns: 9.5rem; overflow-x: auto }
+  .sensors { position: static; grid-auto-flow: column; grid-auto-columns: 9.5rem }
 }

@@ -55,5 +55,6 @@
   .masthead [role="tablist"] { grid-template-columns: repeat(3, minmax(0, 1fr)); gap: 0.35rem }
   .masthead [role="tab"] { padding: 0.45rem; font-size: 0.72rem }
   .masthead small, .left { font-size: 0.68rem }
+  .masthead [role="tab"] strong::before { content: none }
   .left b { font-size: 0.95rem }
 }

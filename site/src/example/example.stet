@@ -87,7 +87,7 @@ fn model() -> Text {
   var text = "sensor,minutes,celsius\n"
   for part in Part.all {
     for seconds in 0..=period_seconds by 132 {
-      celsius = part.cold + 0.9 * (part.steady_celsius_at(seconds) - part.cold) - 0.5
+      celsius = part.cold + 0.96 * (part.steady_celsius_at(seconds) - part.cold) - 0.5
       text.add("{part.label},{show.ratio(seconds, 60)},{celsius.to_fixed(2)}\n")
     }
   }

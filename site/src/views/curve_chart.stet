@@ -10,7 +10,7 @@ import ../rules/units { ms_per_minute }
 import ./cursor
 import ./plot { Plot, Strip }
 
-var is_unfolded = false
+pub var is_unfolded = false
 var picked_orbit: Int? = none
 
 pub view CurveChart(sensor: Sensor, period: Int) {

@@ -33,7 +33,13 @@ view CurvePanel(sensor: Sensor, period: Int) {
 
   <section class="panel">
     <header>
-      <h2>"{sensor.name} through one orbit"</h2>
+      <h2>
+        {sensor.name} if curve_chart.is_unfolded {
+          ", orbit after orbit"
+        } else {
+          " through one orbit"
+        }
+      </h2>
       <label class="sentence">
         "Slices"
         <input
