@@ -9,7 +9,14 @@ view Page() {
   // Without this wrapper, the masthead's `dark` would apply to the whole page.
   <div>
     <Masthead/>
-    <main><StagePanel/></main>
+    <main>
+      if project.is_unreadable {
+        <p class="alert danger" role="alert">
+          "What's saved in this browser couldn't be read. Try reloading, since a change here may replace it."
+        </p>
+      }
+      <StagePanel/>
+    </main>
     <toasts.ToastList/>
   </div>
 }

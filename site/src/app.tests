@@ -26,7 +26,8 @@ test "the page says what's still missing" {
   go_to(tab, "Fold")
   expect tab.is_visible("There are no samples yet.")
   tab.click("Paste your data")
-  add_dump(tab, "0,A,1")
+  tab.click("Paste the first dump")
+  tab.type("Telemetry", "0,A,1")
   go_to(tab, "Fold")
   expect tab.is_visible("It takes two shadow entries to make an orbit.")
 }
@@ -119,4 +120,11 @@ test "every stage fits on a phone" {
     go_to(tab, stage)
     expect not tab.overflows_horizontally(css("html"))
   }
+}
+
+test "saved data that can't be read isn't passed over in silence" {
+  tab = open_tab("/")
+  tab.store_file("sources/current", "damaged".bytes)
+  tab.reload()
+  expect tab.has_text(css(".alert"), "What's saved in this browser couldn't be read.")
 }

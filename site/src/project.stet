@@ -17,6 +17,7 @@ live saved_sources = storage.records<Sources>("sources")
 live saved_settings = storage.slot("settings", Settings {})
 
 pub live is_loading = @saved_sources.is_loading
+pub live is_unreadable = @saved_sources.is_unavailable or @saved_sources.unreadable.has(current)
 pub live is_example = not @saved_sources.all.has(current)
 pub live pasted = @saved_sources.all.get(current) else example.sources()
 pub live settings = @saved_settings.value

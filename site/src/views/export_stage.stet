@@ -51,6 +51,24 @@ pub view ExportStage() {
     <p class="muted">
       "Every sensor has a row for every slice, as CSV. A slice with no samples has no temperatures."
     </p>
+    <Caveats/>
     <DataTable table={@table} label="Curves" cards={false}/>
   </section>
+}
+
+view Caveats() {
+  clipped = project.sensors
+    .filter(sensor => not sensor.dropped_as(:off_table).is_empty())
+    .map(sensor => sensor.name)
+
+  if not clipped.is_empty() {
+    <p class="warning">
+      "Some counts of {clipped.join(", ")} fell outside the calibration table, so the true extremes may lie beyond these."
+    </p>
+  }
+  if project.problem_count > 0 {
+    <p class="warning">
+      "Some of what was pasted couldn't be read. The problems are listed under Paste."
+    </p>
+  }
 }

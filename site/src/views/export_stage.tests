@@ -1,6 +1,6 @@
 import csv
 import test_tabs { css }
-import ../helpers { go_to, open_mission }
+import ../helpers { add_dump, go_to, open_mission }
 
 with test_tabs
 
@@ -27,4 +27,13 @@ test "the account of samples names the dump and line of each copy" {
   expect rows.size == 1 + 11
   expect rows[2]
     == "A,1970-01-01T00:01:00Z,220,kept,1,2,12.000,Dump 1 line 3: 220 | Dump 2 line 2: 220"
+}
+
+test "the export warns of clipped curves and unread lines" {
+  tab = open_mission()
+  add_dump(tab, "garbage")
+  go_to(tab, "Export")
+  warnings = tab.texts(css("p.warning"))
+  expect warnings[0].starts_with("Some counts of A fell outside")
+  expect warnings[1].starts_with("Some of what was pasted couldn't be read.")
 }

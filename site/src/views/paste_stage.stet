@@ -9,9 +9,9 @@ import ./source_editor { SourceEditor }
 
 var chosen: Source? = none
 
-live open: Source = match @chosen {
+live open: Source? = match @chosen {
   some(source) if project.pasted.text_of(source) is not none => source
-  else => project.all_dumps.first().map(dump => Source.dump(dump.id)) else :calibration
+  else => project.all_dumps.first().map(dump => Source.dump(dump.id))
 }
 
 fn add_dump(name: Str, text: Str) {
@@ -31,21 +31,35 @@ action open_file(file: File) {
   }
 }
 
+fn add_blank_dump() { add_dump(project.pasted.unused_name(), "") }
+
 pub view PasteStage() {
   <div class="paste">
     <SourceList/>
-    <section class="panel">
-      match @open {
-        :dump(id) => if project.all_dumps.first_where(one => one.id == id) is some(dump) {
-          <DumpHeader dump={dump}/>
-        }
-        :calibration => <h2>"Calibration tables"</h2>
-        :shadows => <h2>"Shadow entries"</h2>
-        :model => <h2>"Thermal model"</h2>
-      }
-      <SourceEditor key={@open} source={@open}/>
-    </section>
+    if @open is some(source) {
+      <section class="panel">
+        <SourceHeader source={source}/>
+        <SourceEditor key={source} source={source}/>
+      </section>
+    } else {
+      <div class="empty">
+        <h2>"Begin with a telemetry dump"</h2>
+        <p>"Then add calibration tables and shadow entries. It all stays in this browser."</p>
+        <button class="primary" on.click={add_blank_dump()}>"Paste the first dump"</button>
+      </div>
+    }
   </div>
+}
+
+view SourceHeader(source: Source) {
+  match source {
+    :dump(id) => if project.all_dumps.first_where(one => one.id == id) is some(dump) {
+      <DumpHeader dump={dump}/>
+    }
+    :calibration => <h2>"Calibration tables"</h2>
+    :shadows => <h2>"Shadow entries"</h2>
+    :model => <h2>"Thermal model"</h2>
+  }
 }
 
 view SourceList() {
@@ -60,7 +74,7 @@ view SourceList() {
       />
     }
     <uploads.DropZone on.files={for file in value { open_file(file) }}>
-      <button on.click={add_dump(project.pasted.unused_name(), "")}>
+      <button on.click={add_blank_dump()}>
         <Icon name={icons.plus}/>"Add a dump"
       </button>
       <uploads.FileButton on.files={for file in value { open_file(file) }}>
