@@ -128,3 +128,30 @@ test "saved data that can't be read isn't passed over in silence" {
   tab.reload()
   expect tab.has_text(css(".alert"), "What's saved in this browser couldn't be read.")
 }
+
+test "absurd times, counts and tables break no stage" {
+  set_time_limit(120s)
+  tab = open_empty()
+  add_dump(
+    tab,
+    "0001-01-01T00:00Z,A,-2147483648\n9999-01-01T00:00Z,A,4294967295\n5,B,1\n5,B,2\n5,C,1",
+  )
+  tab.click("Calibration tables")
+  tab.paste("Calibration points", "A,-2147483648,-273.15\nA,4294967295,10000\nC,0,5\nC,1,5")
+  tab.click("Shadow entries")
+  tab.paste("Shadow times", "0000-01-01T00:00Z\n9999-12-31T23:59Z")
+  for sensor in ["A", "B", "C"] {
+    go_to(tab, "Fold")
+    tab.click(sensor)
+    for stage in ["Remove repeats", "Convert", "Mask stuck", "Export"] { go_to(tab, stage) }
+  }
+
+  go_to(tab, "Fold")
+  expect tab.texts(css(".sensors small"))
+    == ["−273.2 °C to 10000.0 °C", "No calibration table", "5.0 °C to 5.0 °C"]
+}
+
+test "clicking and typing at random breaks nothing" {
+  set_time_limit(120s)
+  helpers.open_folded().run_random_steps(80)
+}
