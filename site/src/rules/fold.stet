@@ -1,4 +1,4 @@
-// The last stage, which lays the orbits on top of each other and sums up each slice.
+// Lays the orbits on top of each other, and sums up each slice.
 import ./orbits { SliceCount }
 import ./units { Millidegrees }
 

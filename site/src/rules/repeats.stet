@@ -1,4 +1,4 @@
-// The first stage, which turns the copies of one sensor's samples into one sample for each instant.
+// Turns the copies of one sensor's samples into one sample for each instant.
 import ./units { Counts, Instant }
 
 // One copy of a sample, with the position of its dump and the line that it's on there.

@@ -1,4 +1,4 @@
-// The third stage, which finds where a sensor has stopped changing. It looks at raw counts, since
+// Finds where a sensor has stopped changing. It looks at raw counts, since
 // two counts can round to one temperature.
 import ./units { Counts, Instant, ms_per_minute }
 
