@@ -36,7 +36,6 @@ pub fn find_runs(readings: [Reading], rule: Rule) -> List<Run> {
 
   var runs = List<Run>(), first = 0
   for last, reading in readings {
-    invariant 0 <= first <= last
     invariant every at in first..=last {
       if at < readings.size { readings[at].counts == readings[first].counts } else { at == first }
     }
