@@ -76,3 +76,21 @@ test "a model isn't extrapolated either" {
   tab = open_with_model("A,0,0\nA,7.5,7.5")
   expect tab.texts(css(".comparison b")) == ["+7.0 °C", "+7.0 °C"]
 }
+
+test "the dial is colored by the medians, and marks the entry at the edge of the shadow" {
+  tab = open_folded()
+  for color in ["230 226 205", "45 95 200", "246 148 75"] {
+    expect tab.count(css(".dial .arc[stroke='rgb({color})']")) == 1
+  }
+
+  expect tab.attribute(css(".dial g:has(.entry)"), "transform") == "rotate(225)"
+}
+
+test "the axes' labels sit at their values" {
+  tab = open_folded()
+  area = tab.bounding_box(css(".area"))
+  hot = tab.bounding_box(css(".y-labels span", text: "30"))
+  early = tab.bounding_box(css(".x-labels span", text: "10"))
+  expect (hot.y + hot.height / 2.0 - (area.y + area.height / 14.0)).abs() < 1.0
+  expect (early.x + early.width / 2.0 - (area.x + area.width / 4.0)).abs() < 1.0
+}
