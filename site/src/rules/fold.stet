@@ -47,9 +47,16 @@ spec fn describes(summary: Summary?, temperatures: [Millidegrees]) -> Bool {
     and temperatures.all(one => found.low <= one <= found.high)
     and 2 * temperatures.count(one => one < found.median) <= temperatures.size
     and 2 * temperatures.count(one => one > found.median) <= temperatures.size
+    and is_median(found.median, temperatures.sorted())
 }
 
 // The median of an even number is halfway between the middle two, with a half rounded up.
+spec fn is_median(median: Int, rising: [Millidegrees]) -> Bool {
+  half = rising.size / 2
+  if rising.size % 2 == 1 { return median == rising[half] }
+  half > 0 and 0 <= 2 * median - (rising[half - 1] + rising[half]) <= 1
+}
+
 fn summarize(temperatures: [Millidegrees]) -> Summary? {
   claim describes(result, temperatures)
 
