@@ -17,6 +17,25 @@ pub type Table { pub readonly points: List<Point> }
 
 // The points may come in any order, and one that's given twice counts once.
 pub fn Table.new(given: [Point]) -> Table fails Fault {
+  // A table is refused just when it gives one input two temperatures, or hasn't two inputs.
+  spec is_ambiguous = any a in given {
+    any b in given { a.input == b.input and a.temperature != b.temperature }
+  }
+
+  spec has_two_inputs = any a in given {
+    any b in given { a.input != b.input }
+  }
+
+  claim succeeds == (has_two_inputs and not is_ambiguous)
+  claim if fails :too_few_points { not has_two_inputs }
+  claim if fails :two_temperatures(input) {
+    any a in given {
+      any b in given {
+        a.input == input and b.input == input and a.temperature != b.temperature
+      }
+    }
+  }
+
   claim if succeeds {
     every point in given { result.points.has(point) }
   }
