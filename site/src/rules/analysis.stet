@@ -23,12 +23,31 @@ pub data Settings {
 
 pub Settings is Json
 
+// Whether the engineer wants this orbit folded, if they've said.
+spec fn chosen(choices: [Choice], orbit: Orbit) -> Bool? {
+  choices.first_where(choice => choice.start == orbit.start and choice.end == orbit.end)?.is_folded
+}
+
 pub fn Settings.choose(edit self, orbit: Orbit, is_folded: Bool) {
+  claim chosen(@choices, orbit) == is_folded
+  claim every other: Orbit {
+    other == orbit or chosen(@choices, other) == chosen(old @choices, other)
+  }
+
+  claim identical(self, Settings { ..old self, choices: @choices })
+
   @choices.retain(choice => not choice.is_about(orbit))
   @choices.push(Choice { start: orbit.start, end: orbit.end, is_folded })
 }
 
 pub fn Settings.trust(edit self, sensor: Str, is_trusted: Bool) {
+  claim @trusted.has(sensor) == is_trusted
+  claim every other: Text {
+    other == sensor or @trusted.has(other) == (old @trusted).has(other)
+  }
+
+  claim identical(self, Settings { ..old self, trusted: @trusted })
+
   @trusted.retain(name => name != sensor)
   if is_trusted { @trusted.push(sensor) }
 }
@@ -45,6 +64,19 @@ fn Settings.stuck_rule(self, sensor: Str) -> stuck.Rule? {
 }
 
 pub fn plan_for(entries: [Instant], settings: Settings) -> Plan {
+  claim result.orbits == Orbits.between(entries) and result.slices == settings.slices
+
+  // The engineer's choice decides. Without one, an orbit is left out just when it's irregular.
+  claim every at, orbit in result.orbits.all {
+    result.orbits.period() is some(period)
+      and result.left_out.has(at) != (chosen(settings.choices, orbit) else orbit.is_regular(period))
+  }
+
+  // However odd the entries are, the page never leaves every orbit out by itself.
+  claim if settings.choices.is_empty() and not result.orbits.all.is_empty() {
+    any at in 0..result.orbits.all.size { not result.left_out.has(at) }
+  }
+
   var plan = Plan { orbits: Orbits.between(entries), left_out: Set(), slices: settings.slices }
   period = plan.orbits.period() else return plan
   for at, orbit in plan.orbits.all {

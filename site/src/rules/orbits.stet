@@ -58,10 +58,33 @@ pub fn Orbits.find(self, time: Instant) -> Size? {
 
 // The median length. Of two in the middle it's the shorter, since a missed entry only lengthens.
 pub fn Orbits.period(self) -> Int? {
+  claim (result is none) == @all.is_empty()
+  claim if result is some(period) {
+    is_lower_median(period, @all.map(orbit => orbit.end - orbit.start))
+  }
+
   if @all.is_empty() { return none }
-  @all.map(orbit => orbit.length()).sorted()[(@all.size - 1) / 2]
+  lower_median(@all.map(orbit => orbit.length()))
+}
+
+fn lower_median(lengths: [Int]) -> Int {
+  require lengths.size > 0
+  claim is_lower_median(result, lengths)
+
+  sorted = lengths.sorted()
+  sorted[(sorted.size - 1) / 2]
+}
+
+spec fn is_lower_median(median: Int, lengths: [Int]) -> Bool {
+  lengths.has(median)
+    and 2 * lengths.count(length => length < median) < lengths.size
+    and 2 * lengths.count(length => length > median) <= lengths.size
 }
 
 // An orbit that's more than a tenth off the period comes from a missed or a false entry, and would
 // smear the curve if it were folded.
-pub fn Orbit.is_regular(self, period: Int) -> Bool { (@length() - period).abs() * 10 <= period }
+pub fn Orbit.is_regular(self, period: Int) -> Bool {
+  claim result == (9 * period <= 10 * (@end - @start) <= 11 * period)
+
+  (@length() - period).abs() * 10 <= period
+}
