@@ -109,26 +109,51 @@ fn judge(sample: Sample, calibration: Table?, is_stuck: Bool, plan: Plan) -> Fat
 }
 
 // A sample whose copies conflict says nothing either way, so it neither ends a run nor adds to one.
-fn find_stuck(samples: [Sample], stuck_rule: stuck.Rule?) -> (List<Stretch>, Set<Instant>) {
-  var stretches = List<Stretch>(), times = Set<Instant>()
-  rule = stuck_rule else return (stretches, times)
-  readings = samples.filter_map(sample => reading_of(sample))
-  for run in stuck.find_runs(readings, rule) {
-    held = readings[run.first..=run.last]
-    (first, last) = (readings[run.first], readings[run.last])
-    stretches.push(Stretch {
-      from: first.time,
-      to: last.time,
-      counts: first.counts,
-      samples: held.size,
-    })
+spec fn is_masked(samples: [Sample], time: Int, stuck_rule: stuck.Rule?) -> Bool {
+  rule = stuck_rule else return false
+  stuck.is_stuck_at(samples.filter_map(sample => reading_of(sample)), time, rule)
+}
 
-    for reading in held { times.add(reading.time) }
+spec fn is_within(stretches: [Stretch], time: Int) -> Bool {
+  any stretch in stretches { stretch.from <= time <= stretch.to }
+}
+
+fn find_stuck(samples: [Sample], stuck_rule: stuck.Rule?) -> (List<Stretch>, Set<Instant>) {
+  proved require every later in 0..samples.size {
+    every earlier in 0..later { samples[earlier].time < samples[later].time }
   }
 
-  (stretches, times)
+  claim every sample in samples {
+    if sample.counts is not none {
+      result.1.has(sample.time) == is_masked(samples, sample.time, stuck_rule)
+    }
+  }
+
+  claim every time: Instant {
+    is_within(result.0, time) == is_masked(samples, time, stuck_rule)
+  }
+
+  rule = stuck_rule else return ([], Set())
+  readings = samples.filter_map(sample => reading_of(sample))
+  runs = stuck.find_runs(readings, rule)
+  (stretches_of(readings, runs), stuck.times_in(readings, runs))
+}
+
+fn stretches_of(readings: [Reading], runs: [stuck.Run]) -> List<Stretch> {
+  proved require every run in runs { run.first <= run.last < readings.size }
+  claim every time: Instant { is_within(result, time) == stuck.spans(readings, runs, time) }
+
+  runs.map(run => Stretch {
+    from: readings[run.first].time,
+    to: readings[run.last].time,
+    counts: readings[run.first].counts,
+    samples: run.last - run.first + 1,
+  })
 }
 
 pub fn reading_of(sample: Sample) -> Reading? {
+  claim result?.counts == sample.counts
+  claim if result is some(reading) { reading.time == sample.time }
+
   Reading { time: sample.time, counts: try sample.counts }
 }

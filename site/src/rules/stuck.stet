@@ -14,11 +14,25 @@ pub data Reading { time: Instant, counts: Counts }
 // The positions of a run's first and last readings.
 pub data Run { first: Size, last: Size }
 
-spec fn is_stuck(readings: [Reading], first: Int, last: Int, rule: Rule) -> Bool {
+pub spec fn is_stuck(readings: [Reading], first: Int, last: Int, rule: Rule) -> Bool {
   0 <= first <= last < readings.size
     and last - first + 1 >= rule.samples
     and readings[last].time - readings[first].time >= rule.minutes * 60_000
     and every at in first..=last { readings[at].counts == readings[first].counts }
+}
+
+pub spec fn is_stuck_at(readings: [Reading], time: Int, rule: Rule) -> Bool {
+  any last in 0..readings.size {
+    any first in 0..last {
+      is_stuck(readings, first, last, rule) and readings[first].time <= time <= readings[last].time
+    }
+  }
+}
+
+pub spec fn spans(readings: [Reading], runs: [Run], time: Int) -> Bool {
+  any run in runs {
+    run.first <= run.last < readings.size and readings[run.first].time <= time <= readings[run.last].time
+  }
 }
 
 pub fn find_runs(readings: [Reading], rule: Rule) -> List<Run> {
@@ -33,6 +47,11 @@ pub fn find_runs(readings: [Reading], rule: Rule) -> List<Run> {
       }
     }
   }
+
+  claim every time: Instant { spans(readings, result, time) == is_stuck_at(readings, time, rule) }
+
+  // No two runs overlap, so each is found whole and only once.
+  claim every at in 1..result.size { result[at - 1].last < result[at].first }
 
   var runs = List<Run>(), first = 0
   for last, reading in readings {
@@ -59,4 +78,28 @@ pub fn find_runs(readings: [Reading], rule: Rule) -> List<Run> {
   }
 
   runs
+}
+
+pub fn times_in(readings: [Reading], runs: [Run]) -> Set<Instant> {
+  proved require every run in runs { run.first <= run.last < readings.size }
+  proved require every later in 0..readings.size {
+    every earlier in 0..later { readings[earlier].time < readings[later].time }
+  }
+
+  claim every reading in readings { result.has(reading.time) == spans(readings, runs, reading.time) }
+
+  var times = Set<Instant>()
+  for done, run in runs {
+    invariant every reading in readings { times.has(reading.time) == spans(readings, runs[..done], reading.time) }
+
+    for at in run.first..run.last + 1 {
+      invariant every other, reading in readings {
+        times.has(reading.time) == (spans(readings, runs[..done], reading.time) or run.first <= other < at)
+      }
+
+      times.add(readings[at].time)
+    }
+  }
+
+  times
 }
