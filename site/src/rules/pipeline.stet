@@ -19,6 +19,8 @@ pub table Reason | label: Str {
 pub type Fate = kept(Placed) | dropped(Reason)
 
 pub fn Fate.placed(self) -> Placed? {
+  claim every placed: Placed { (result == placed) == (self == :kept(placed)) }
+
   if self is :kept(placed) { placed } else { none }
 }
 
@@ -38,7 +40,18 @@ pub data Sensor {
   curve: List<Summary?>,
 }
 
+// The list of conflicts, and the warnings about counts off the table, are drawn from this.
 pub fn Sensor.dropped_as(self, reason: Reason) -> List<Sample> {
+  claim every one in @judged {
+    if one.fate == :dropped(reason) { result.has(one.sample) }
+  }
+
+  claim every sample in result {
+    any one in @judged { one.sample == sample and one.fate == :dropped(reason) }
+  }
+
+  claim result.size == @judged.count(one => one.fate == :dropped(reason))
+
   @judged.filter(one => one.fate == :dropped(reason)).map(one => one.sample)
 }
 
@@ -53,11 +66,33 @@ pub fn process(
   stuck_rule: stuck.Rule?,
   plan: Plan,
 ) -> Sensor {
+  claim result.name == name and result.calibration == calibration
+
   // Each sample has one fate, and the curve is the fold of just those that were kept.
   claim result.judged.map(one => one.sample) == repeats.merge(received)
   claim result.curve == fold.fold(result.judged.filter_map(one => one.fate.placed()), plan.slices)
   claim every one in result.judged {
     if one.fate is :kept(placed) { is_sound(placed, one.sample, calibration, plan) }
+  }
+
+  // Nothing is dropped, or kept, without cause.
+  claim every one in result.judged {
+    is_deserved(
+      one.fate,
+      one.sample,
+      calibration,
+      is_masked(repeats.merge(received), one.sample.time, stuck_rule),
+      plan,
+    )
+  }
+
+  claim every time: Instant {
+    is_within(result.stretches, time) == is_masked(repeats.merge(received), time, stuck_rule)
+  }
+
+  // Nothing in a stretch that's shown as stuck reaches a curve.
+  claim every one in result.judged {
+    if one.fate is :kept(_) { not is_within(result.stretches, one.sample.time) }
   }
 
   // Nothing that any dump contradicts reaches a curve.
@@ -67,6 +102,11 @@ pub fn process(
         one.sample.counts == other.counts
       }
     }
+  }
+
+  // A sample is flagged just when two of its copies differ, whatever else is wrong with it.
+  claim every one in result.judged {
+    (one.fate == :dropped(:conflicting)) == is_disputed(received, one.sample.time)
   }
 
   samples = repeats.merge(received)
@@ -80,6 +120,12 @@ pub fn process(
   Sensor { name, calibration, judged, stretches, curve }
 }
 
+spec fn is_disputed(received: [Received], time: Int) -> Bool {
+  any a in received {
+    any b in received { a.time == time and b.time == time and a.counts != b.counts }
+  }
+}
+
 // A kept sample has its temperature from the table, and lies in the orbit and slice that it names.
 spec fn is_sound(placed: Placed, sample: Sample, calibration: Table?, plan: Plan) -> Bool {
   counts = sample.counts else return false
@@ -90,7 +136,49 @@ spec fn is_sound(placed: Placed, sample: Sample, calibration: Table?, plan: Plan
     and orbit.has(sample.time, placed.slice, plan.slices)
 }
 
+// What each reason means, without the searches that `judge` makes.
+spec fn applies(
+  reason: Reason,
+  sample: Sample,
+  calibration: Table?,
+  is_stuck: Bool,
+  plan: Plan,
+) -> Bool {
+  match reason {
+    :conflicting => sample.counts is none
+    :no_table => calibration is none
+    :off_table => calibration is some(known)
+      and sample.counts is some(counts)
+      and (known.points.all(point => point.input < counts)
+        or known.points.all(point => point.input > counts))
+    :stuck => is_stuck
+    :no_orbit => plan.orbits.all.all(orbit => sample.time < orbit.start or orbit.end <= sample.time)
+    :orbit_left_out => any at, orbit in plan.orbits.all {
+      orbit.start <= sample.time < orbit.end and plan.left_out.has(at)
+    }
+  }
+}
+
+// A sample is dropped for the first reason that applies, and kept if none does.
+spec fn is_deserved(
+  fate: Fate,
+  sample: Sample,
+  calibration: Table?,
+  is_stuck: Bool,
+  plan: Plan,
+) -> Bool {
+  match fate {
+    :kept(placed) => is_sound(placed, sample, calibration, plan)
+      and every reason: Reason { not applies(reason, sample, calibration, is_stuck, plan) }
+    :dropped(given) => applies(given, sample, calibration, is_stuck, plan)
+      and every reason: Reason {
+        Int(reason) >= Int(given) or not applies(reason, sample, calibration, is_stuck, plan)
+      }
+  }
+}
+
 fn judge(sample: Sample, calibration: Table?, is_stuck: Bool, plan: Plan) -> Fate {
+  claim is_deserved(result, sample, calibration, is_stuck, plan)
   claim if result is :kept(placed) { not is_stuck and is_sound(placed, sample, calibration, plan) }
 
   // Nothing is dropped that could have been kept.
