@@ -93,17 +93,78 @@ pub fn process_all(
   plan: Plan,
   settings: Settings,
 ) -> List<Sensor> {
-  var pooled = Map<Text, List<Received>>()
-  for dump in dumps {
-    for name, received in dump { pooled.get_or_insert(name, []).extend(received) }
+  // Each sensor that's in any dump appears once, and no other does.
+  claim every dump in dumps {
+    every name, _ in dump {
+      any sensor in result { sensor.name == name }
+    }
   }
 
-  var sensors = pooled.map((name, received) => {
+  claim every sensor in result {
+    any dump in dumps { dump.has(sensor.name) }
+  }
+
+  claim every later in 0..result.size {
+    every earlier in 0..later { result[earlier].name < result[later].name }
+  }
+
+  // It's processed with its own copies from all the dumps, its own table and its own stuck rule.
+  spec rule = stuck.Rule { samples: settings.stuck_samples, minutes: settings.stuck_minutes }
+  claim every sensor in result {
+    pool(dumps).get(sensor.name) is some(received)
+      and received == copies_of(dumps, sensor.name)
+      and sensor == pipeline.process(
+        sensor.name,
+        received,
+        tables.get(sensor.name),
+        if settings.trusted.has(sensor.name) { none } else { rule },
+        plan,
+      )
+  }
+
+  var sensors = pool(dumps).map((name, received) => {
     pipeline.process(name, received, tables.get(name), settings.stuck_rule(name), plan)
   })
 
   sensors.sort_by(sensor => sensor.name[..])
   sensors
+}
+
+spec fn copies_of(dumps: [Map<Text, List<Received>>], name: Str) -> [Received] {
+  dumps.flat_map(dump => dump.get(name) else [])
+}
+
+fn pool(dumps: [Map<Text, List<Received>>]) -> Map<Text, List<Received>> {
+  claim every name: Text {
+    result.has(name) == any dump in dumps { dump.has(name) }
+  }
+
+  claim every name, received in result { received == copies_of(dumps, name) }
+
+  var pooled = Map<Text, List<Received>>()
+  for at, dump in dumps {
+    invariant every name: Text {
+      pooled.has(name) == any done in dumps[..at] { done.has(name) }
+    }
+
+    invariant every name: Text { (pooled.get(name) else []) == copies_of(dumps[..at], name) }
+
+    add_dump(edit pooled, dump)
+  }
+
+  pooled
+}
+
+fn add_dump(edit pooled: Map<Text, List<Received>>, dump: Map<Text, List<Received>>) {
+  claim every name: Text {
+    pooled.has(name) == ((old pooled).has(name) or dump.has(name))
+  }
+
+  claim every name: Text {
+    (pooled.get(name) else []) == ((old pooled).get(name) else []) + (dump.get(name) else [])
+  }
+
+  for name, received in dump { pooled.get_or_insert(name, []).extend(received) }
 }
 
 // Where everything that was received went. `dropped` has a count for each Reason.
