@@ -122,6 +122,11 @@ pub fn process_all(
       )
   }
 
+  // However the dumps overlap, nothing is lost or counted twice, and no conflict goes unflagged.
+  claim every sensor in result {
+    pipeline.accounts_for(sensor.judged, copies_of(dumps, sensor.name))
+  }
+
   var sensors = pool(dumps).map((name, received) => {
     pipeline.process(name, received, tables.get(name), settings.stuck_rule(name), plan)
   })

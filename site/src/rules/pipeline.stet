@@ -104,10 +104,7 @@ pub fn process(
     }
   }
 
-  // A sample is flagged just when two of its copies differ, whatever else is wrong with it.
-  claim every one in result.judged {
-    (one.fate == :dropped(:conflicting)) == is_disputed(received, one.sample.time)
-  }
+  claim accounts_for(result.judged, received)
 
   samples = repeats.merge(received)
   (stretches, stuck_times) = find_stuck(samples, stuck_rule)
@@ -118,6 +115,22 @@ pub fn process(
 
   curve = fold.fold(judged.filter_map(one => one.fate.placed()), plan.slices)
   Sensor { name, calibration, judged, stretches, curve }
+}
+
+// Each copy belongs to exactly one sample. That's flagged just when two of its copies differ,
+// whatever else is wrong with it.
+pub spec fn accounts_for(judged: [Judged], received: [Received]) -> Bool {
+  opaque
+
+  are_distinct = every later in 0..judged.size {
+    every earlier in 0..later { judged[earlier].sample.time != judged[later].sample.time }
+  }
+
+  are_all_there = every heard in received { any one in judged { one.sample.time == heard.time } }
+
+  are_distinct and are_all_there and every one in judged {
+    (one.fate == :dropped(:conflicting)) == is_disputed(received, one.sample.time)
+  }
 }
 
 spec fn is_disputed(received: [Received], time: Int) -> Bool {
