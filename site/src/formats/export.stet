@@ -1,6 +1,7 @@
 // The two files that leave the page: the curves, and an account of every sample.
 import csv
 import fields
+import ../rules/fold { Summary }
 import ../rules/pipeline { Judged, Plan, Sensor }
 import ../rules/repeats { Received }
 import ./show { Celsius, Hundredths }
@@ -24,26 +25,45 @@ pub CurveRow is fields.Fields
 
 // An empty slice has a row too, with no temperatures, so that nothing joins up across it.
 pub fn curve_rows(sensors: [Sensor], plan: Plan) -> List<CurveRow> {
-  var rows = List<CurveRow>()
-  period = plan.orbits.period() else return rows
-  for sensor in sensors {
-    for slice, summary in sensor.curve {
-      rows.push(CurveRow {
-        sensor: sensor.name,
-        slice: slice + 1,
-        from_deg: show.ratio(360 * slice, plan.slices),
-        to_deg: show.ratio(360 * (slice + 1), plan.slices),
-        from_min: show.slice_start(slice, plan.slices, period),
-        to_min: show.slice_start(slice + 1, plan.slices, period),
-        samples: summary?.samples else 0,
-        low_c: summary.map(found => show.celsius(found.low)),
-        median_c: summary.map(found => show.celsius(found.median)),
-        high_c: summary.map(found => show.celsius(found.high)),
-      })
-    }
+  claim if plan.orbits.all.is_empty() {
+    result.is_empty()
+  } else {
+    plan.orbits.period() is some(period)
+      and result == sensors.flat_map(sensor => rows_of(sensor, plan.slices, period))
   }
 
-  rows
+  period = plan.orbits.period() else return []
+  sensors.flat_map(sensor => rows_of(sensor, plan.slices, period))
+}
+
+fn rows_of(sensor: Sensor, slices: Int, period: Int) -> List<CurveRow> {
+  claim result.size == sensor.curve.size
+  claim every at, row in result {
+    row.sensor == sensor.name and row.slice == at + 1 and reports(row, sensor.curve[at])
+  }
+
+  List.filled_by(sensor.curve.size, slice => {
+    summary = sensor.curve[slice]
+    CurveRow {
+      sensor: sensor.name,
+      slice: slice + 1,
+      from_deg: show.ratio(360 * slice, slices),
+      to_deg: show.ratio(360 * (slice + 1), slices),
+      from_min: show.slice_start(slice, slices, period),
+      to_min: show.slice_start(slice + 1, slices, period),
+      samples: summary?.samples else 0,
+      low_c: summary.map(found => show.celsius(found.low)),
+      median_c: summary.map(found => show.celsius(found.median)),
+      high_c: summary.map(found => show.celsius(found.high)),
+    }
+  })
+}
+
+spec fn reports(row: CurveRow, summary: Summary?) -> Bool {
+  row.samples == (summary?.samples else 0)
+    and row.low_c?.units == summary?.low
+    and row.median_c?.units == summary?.median
+    and row.high_c?.units == summary?.high
 }
 
 pub fn curves_csv(sensors: [Sensor], plan: Plan) -> Text {
