@@ -1,0 +1,88 @@
+// Draws small missions, in which copies conflict, sensors stick, and samples land on the edges of
+// orbits, slices and tables. Times are in milliseconds, and temperatures in thousandths of a degree.
+import random { Rng }
+import ../rules/analysis { Choice, Settings }
+
+pub data Sent { sensor: Text, time: Int, counts: Int }
+
+pub data Knot { sensor: Text, counts: Int, temperature: Int }
+
+// The entries are in order, and so are each sensor's knots.
+pub data Mission { sent: List<Sent>, knots: List<Knot>, entries: List<Int>, settings: Settings }
+
+// Some differ only by a capital, or by how they end.
+const names: List<Text> = ["BATT", "BATT_2", "batt", "Radio.PA"]
+
+const minute = 60_000
+
+// One mission runs into 1970, and one into a new year.
+const starts = [-5 * minute, 1_798_761_300_000, 1_799_145_000_250]
+
+pub fn draw(edit rng: Rng) -> Mission {
+  entries = draw_entries(edit rng)
+  var mission = Mission { sent: [], knots: [], entries, settings: draw_settings(edit rng, entries) }
+  for sensor in rng.sample(names, rng.between(1, 3)) {
+    lowest = one_of(edit rng, [0, -4, 2040, 0xffff_ff00])
+    mission.sent.append(draw_sent(edit rng, sensor, entries, lowest))
+    if rng.chance(0.9) { mission.knots.append(draw_knots(edit rng, sensor, lowest)) }
+  }
+
+  mission
+}
+
+pub fn one_of<T: Copy>(edit rng: Rng, items: [T]) -> T { items[rng.below(items.size)] }
+
+// Beside orbits of ten minutes, one of nine or eleven is only just regular.
+fn draw_entries(edit rng: Rng) -> List<Int> {
+  var entries: List<Int> = [one_of(edit rng, starts)]
+  for at in 0..rng.between(1, 5) {
+    length = one_of(edit rng, [10, 10, 10, 9, 11, 20]) * minute + one_of(edit rng, [0, 0, 0, 1, -1])
+    entries.push(entries[at] + length)
+  }
+
+  entries
+}
+
+fn draw_settings(edit rng: Rng, entries: [Int]) -> Settings {
+  var choices = List<Choice>()
+  for at in 1..entries.size {
+    if rng.chance(0.2) {
+      choices.push(Choice { start: entries[at - 1], end: entries[at], is_folded: rng.chance(0.5) })
+    }
+  }
+
+  Settings {
+    slices: rng.between(1, 7),
+    stuck_samples: rng.between(2, 4),
+    stuck_minutes: rng.between(0, 4),
+    trusted: rng.sample(names, 1),
+    choices,
+  }
+}
+
+fn draw_sent(edit rng: Rng, sensor: Str, entries: [Int], lowest: Int) -> List<Sent> {
+  var times = Set<Int>()
+  for _ in 0..rng.between(1, 25) {
+    nudge = one_of(edit rng, [0, 0, 0, 1, -1])
+    times.add(one_of(edit rng, entries) + rng.between(-5, 5) * minute + nudge)
+  }
+
+  var sent = List<Sent>(), counts = lowest
+  for time in times.keys().sorted() {
+    if rng.chance(0.6) { counts = lowest + rng.between(-1, 8) }
+    sent.push(Sent { sensor, time, counts })
+    if rng.chance(0.1) { sent.push(Sent { sensor, time, counts: counts + 1 }) }
+  }
+
+  sent
+}
+
+fn draw_knots(edit rng: Rng, sensor: Str, lowest: Int) -> List<Knot> {
+  var knots = List<Knot>(), counts = lowest
+  for _ in 0..rng.between(2, 4) {
+    knots.push(Knot { sensor, counts, temperature: rng.between(-40_000, 60_000) })
+    counts += rng.between(1, 6)
+  }
+
+  knots
+}

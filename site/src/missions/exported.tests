@@ -1,0 +1,57 @@
+// Takes drawn missions all the way from pasted text to both exports.
+import csv
+import random
+import time
+import ../formats/dumps
+import ../formats/export
+import ../formats/shadows
+import ../formats/tables
+import ../rules/analysis { Settings }
+import ../rules/pipeline { Reason }
+import ./drawn
+import ./model
+import ./written { Pasted }
+
+data Exports { curves: Text, samples: Text }
+
+fn exports_of(pasted: Pasted, settings: Settings) -> Exports {
+  contents = List.filled_by(pasted.dumps.size, at => dumps.read(pasted.dumps[at], at))
+  calibration = tables.read_calibration(pasted.calibration)
+  shadow_times = shadows.read(pasted.shadows)
+  expect contents.flat_map(dump => dump.problems) + calibration.problems + shadow_times.problems
+    == []
+
+  plan = analysis.plan_for(shadow_times.entries, settings)
+  sensors = analysis.process_all(
+    contents.map(dump => dump.by_sensor),
+    calibration.by_sensor,
+    plan,
+    settings,
+  )
+  names = List.filled_by(contents.size, at => "Dump {at + 1}")
+  Exports { curves: export.curves_csv(sensors, plan), samples: export.samples_csv(sensors, names) }
+}
+
+fn curves_in(file: Str) -> List<Text> { csv.rows(file, ',')[1..].map(row => row.join(",")) }
+
+fn fates_in(file: Str) -> List<Text> {
+  csv.rows(file, ',')[1..].map(row => {
+    moment = time.parse(row[1]) else panic("the export has a time that can't be read")
+    "{row[0]},{moment.ms()},{row[2..7].join(",")}"
+  })
+}
+
+test "both exports agree with a slow model" (seed: Int) {
+  var rng = random.new(seed)
+  mission = drawn.draw(edit rng)
+  found = exports_of(written.plainly(mission), mission.settings)
+  expect fates_in(found.samples) == model.fates(mission)
+  expect curves_in(found.curves) == model.curves(mission)
+}
+
+test "the drawn missions meet every fate often" {
+  var rng = random.new(1), rows = List<Text>()
+  for _ in 0..40 { rows.append(model.fates(drawn.draw(edit rng))) }
+  expect rows.count(row => row.contains(",kept,")) >= 100
+  for reason in Reason.all { expect rows.count(row => row.contains(reason.label)) >= 20 }
+}

@@ -1,0 +1,134 @@
+// A slow model of both exports, written from README.md. It shares no code with the program.
+import ./drawn { Mission }
+
+type Outcome = kept(orbit: Int, slice: Int, temperature: Int) | dropped(why: Text)
+
+// The rows of the curves' file, below its heading.
+pub fn curves(mission: Mission) -> List<Text> {
+  var rows = List<Text>()
+  count = mission.settings.slices
+  for sensor in sensors_of(mission) {
+    outcomes = times_of(mission, sensor).map(time => outcome(mission, sensor, time))
+    for slice in 1..=count {
+      edges = [slice - 1, slice]
+      degrees = edges.map(edge => decimal(nearest(36_000 * edge, count), 2))
+      minutes = edges.map(edge => decimal(nearest(period(mission) * edge, count * 600), 2))
+      rows.push("{sensor},{slice},{(degrees + minutes).join(",")},{figures(outcomes, slice)}")
+    }
+  }
+
+  rows
+}
+
+// The rows of the samples' file, with times in milliseconds, and without the column of copies.
+pub fn fates(mission: Mission) -> List<Text> {
+  var rows = List<Text>()
+  for sensor in sensors_of(mission) {
+    for time in times_of(mission, sensor) {
+      counts = agreed(mission, sensor, time).map(known => "{known}") else ""
+      fate = match outcome(mission, sensor, time) {
+        :kept(orbit, slice, temperature) => "kept,{orbit},{slice},{decimal(temperature, 3)}"
+        :dropped(why) => "{why},,,"
+      }
+
+      rows.push("{sensor},{time},{counts},{fate}")
+    }
+  }
+
+  rows
+}
+
+fn sensors_of(mission: Mission) -> List<Text> {
+  Set.of(mission.sent.map(one => one.sensor)).keys().sorted()
+}
+
+fn times_of(mission: Mission, sensor: Str) -> List<Int> {
+  Set.of(mission.sent.filter(one => one.sensor == sensor).map(one => one.time)).keys().sorted()
+}
+
+fn agreed(mission: Mission, sensor: Str, time: Int) -> Int? {
+  all = mission.sent.filter(one => one.time == time and one.sensor == sensor).map(one => one.counts)
+  if all.min() == all.max() { all[0] } else { none }
+}
+
+// Orbits and slices count from 1.
+fn outcome(mission: Mission, sensor: Str, time: Int) -> Outcome {
+  counts = agreed(mission, sensor, time) else return :dropped("conflicting copies")
+  knots = mission.knots.filter(knot => knot.sensor == sensor)
+  if knots.is_empty() { return :dropped("no usable calibration table") }
+  temperature = convert(knots, counts) else return :dropped("outside the calibration table")
+  if is_stuck(mission, sensor, time, counts) { return :dropped("stuck sensor") }
+
+  orbit = mission.entries.count(entry => entry <= time)
+  if orbit == 0 or orbit == mission.entries.size { return :dropped("in no orbit") }
+  (start, end) = (mission.entries[orbit - 1], mission.entries[orbit])
+  if not is_folded(mission, start, end) { return :dropped("orbit left out") }
+
+  var slice = 1
+  while slice * (end - start) <= (time - start) * mission.settings.slices { slice += 1 }
+  :kept(orbit, slice, temperature)
+}
+
+fn convert(knots: [drawn.Knot], counts: Int) -> Int? {
+  for at in 1..knots.size {
+    (left, right) = (knots[at - 1], knots[at])
+    if left.counts <= counts <= right.counts {
+      weighted = left.temperature * (right.counts - counts) + right.temperature * (counts - left.counts)
+      return nearest(weighted, right.counts - left.counts)
+    }
+  }
+
+  none
+}
+
+// The run is all that can be reached from this time without passing other counts.
+fn is_stuck(mission: Mission, sensor: Str, time: Int, counts: Int) -> Bool {
+  heard = times_of(mission, sensor).filter(other => agreed(mission, sensor, other) is not none)
+  changes = heard.filter(other => agreed(mission, sensor, other) != counts)
+  run = heard.filter(other => not changes.any(change => min(other, time) <= change <= max(other, time)))
+  not mission.settings.trusted.has(sensor)
+    and run.size >= mission.settings.stuck_samples
+    and run[run.size - 1] - run[0] >= mission.settings.stuck_minutes * 60_000
+}
+
+fn is_folded(mission: Mission, start: Int, end: Int) -> Bool {
+  for choice in mission.settings.choices {
+    if choice.start == start and choice.end == end { return choice.is_folded }
+  }
+
+  9 * period(mission) <= 10 * (end - start) <= 11 * period(mission)
+}
+
+fn period(mission: Mission) -> Int {
+  entries = mission.entries
+  middle(List.filled_by(entries.size - 1, at => entries[at + 1] - entries[at]))[0]
+}
+
+fn figures(outcomes: [Outcome], slice: Int) -> Text {
+  var found = List<Int>()
+  for one in outcomes {
+    if one is :kept(_, its_slice, temperature) and its_slice == slice { found.push(temperature) }
+  }
+
+  (some(low), some(high)) = (found.min(), found.max()) else return "0,,,"
+  median = nearest(middle(found).sum(), middle(found).size)
+  "{found.size},{decimal(low, 3)},{decimal(median, 3)},{decimal(high, 3)}"
+}
+
+// The one or two numbers that are left once the extremes have been taken off in pairs.
+fn middle(numbers: [Int]) -> List<Int> {
+  rising = numbers.sorted()
+  if rising.size <= 2 { rising } else { middle(rising[1..rising.size - 1]) }
+}
+
+// A half is rounded up.
+fn nearest(numerator: Int, denominator: Int) -> Int {
+  below = numerator.floor_div(denominator)
+  if 2 * numerator.floor_mod(denominator) < denominator { below } else { below + 1 }
+}
+
+pub fn decimal(units: Int, places: Int) -> Text {
+  scale = 10.pow(places)
+  sign = if units < 0 { "-" } else { "" }
+  "{sign}{units.abs() / scale}.{(units.abs() % scale).zero_pad(places)}"
+}
