@@ -39,13 +39,23 @@ pub fn rows_below_heading(text: Str) -> List<Row> {
 
 fn split(line: Str) -> List<Text> {
   separators: [csv.Separator; 3] = ['\t', ';', ',']
-  separator = separators.first_where(one => line.bytes.has(one)) else return split_at_spaces(line)
+  separator = separators.first_where(one => line.bytes.has(one)) else {
+    if sole_quoted_cell(line) is some(cell) { return [Text(cell.trim())] }
+    return split_at_spaces(line)
+  }
+
   if not line.has('"') {
     return line.split(separator).list().map(cell => Text(cell.trim()))
   }
 
   quoted = csv.rows(line, separator) catch _ { return [Text(line)] }
   quoted.flatten().map(cell => Text(cell.trim()))
+}
+
+// A file of one column has no separator, and may still be quoted.
+fn sole_quoted_cell(line: Str) -> Str? {
+  inside = try (try line.trim().strip_prefix("\"")).strip_suffix("\"")
+  if inside.has('"') { none } else { inside }
 }
 
 // A date and the time of day after it stay in one cell.

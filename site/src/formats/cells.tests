@@ -9,6 +9,10 @@ test "every separator gives the same cells" {
   expect split(line) == ["2027-01-05 10:30:00", "A", "7"]
 }
 
+test "a cell that's alone on its line may be quoted" {
+  expect split(`"2027-01-05 10:30:00"`) == ["2027-01-05 10:30:00"]
+}
+
 test "rows keep their line numbers past comments, blanks and a stray quote" {
   expect rows("\u{feff}# note\r\na,\"b\r\n\r\n,,\r\nc,d").map(row => row.line) == [2, 5]
 }

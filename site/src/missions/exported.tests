@@ -35,10 +35,11 @@ fn exports_of(pasted: Pasted, settings: Settings) -> Exports {
 fn curves_in(file: Str) -> List<Text> { csv.rows(file, ',')[1..].map(row => row.join(",")) }
 
 fn fates_in(file: Str) -> List<Text> {
-  csv.rows(file, ',')[1..].map(row => {
-    moment = time.parse(row[1]) else panic("the export has a time that can't be read")
-    "{row[0]},{moment.ms()},{row[2..7].join(",")}"
-  })
+  csv.rows(file, ',')[1..].map(row => "{row[0]},{ms_of(row[1])},{row[2..7].join(",")}")
+}
+
+fn ms_of(cell: Str) -> Int {
+  time.parse(cell)?.ms() else panic("the export has an unreadable time")
 }
 
 test "both exports agree with a slow model" (seed: Int) {
@@ -47,6 +48,27 @@ test "both exports agree with a slow model" (seed: Int) {
   found = exports_of(written.plainly(mission), mission.settings)
   expect fates_in(found.samples) == model.fates(mission)
   expect curves_in(found.curves) == model.curves(mission)
+}
+
+test "however a mission is written out, the exports are the same" (seed: Int) {
+  var rng = random.new(seed)
+  mission = drawn.draw(edit rng)
+  plain = exports_of(written.plainly(mission), mission.settings)
+  untidy = exports_of(written.untidily(edit rng, mission).0, mission.settings)
+  expect fates_in(untidy.samples) == fates_in(plain.samples)
+  expect untidy.curves == plain.curves
+}
+
+test "every copy is traced to the dump and the line that it was written on" (seed: Int) {
+  var rng = random.new(seed)
+  mission = drawn.draw(edit rng)
+  (pasted, origins) = written.untidily(edit rng, mission)
+  for row in csv.rows(exports_of(pasted, mission.settings).samples, ',')[1..] {
+    ms = ms_of(row[1])
+    copies = origins.filter(one => one.sent.time == ms and one.sent.sensor == row[0])
+    expect row[7]
+      == copies.map(one => "Dump {one.dump} line {one.line}: {one.sent.counts}").join(" | ")
+  }
 }
 
 test "the drawn missions meet every fate often" {
