@@ -18,7 +18,9 @@ pub data Unreadable { message: Text }
 // damaged one can't swallow those after it.
 pub fn rows(text: Str) -> List<Row> {
   var found = List<Row>()
-  for at, line in (text.strip_prefix("\u{feff}") else text).lines() {
+  for at, marked in text.lines() {
+    // Where files have been joined end to end, each may begin with a byte order mark.
+    line = marked.strip_prefix("\u{feff}") else marked
     if line.trim().starts_with("#") { continue }
     cells = split(line)
     if cells.any(cell => not cell.is_empty()) { found.push(Row { line: at + 1, cells }) }

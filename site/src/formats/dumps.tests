@@ -17,6 +17,12 @@ test "each heading sets the layout below it, and a blank cell is no sample" {
   expect contents.problems.is_empty()
 }
 
+test "a second file's byte order mark doesn't hide its heading" {
+  contents = read("\u{feff}time,A,B\n1,10,20\n\u{feff}time,B,A\n2,21,11", 0)
+  expect samples_of(contents, "A") == [(1000, 10, 2), (2000, 11, 4)]
+  expect contents.problems.is_empty()
+}
+
 test "a damaged line is reported, and none of it is used" {
   contents = read("time,A,B\n1,10,2#\n2,10\n3,10,20", 0)
   expect contents.problems.map(problem => problem.line) == [2, 3]

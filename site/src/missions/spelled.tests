@@ -34,9 +34,9 @@ pub fn separator(edit rng: Rng) -> Text { one_of(edit rng, [",", ", ", ";", "\t"
 // A text that's being written, and how many lines it has so far.
 pub data Sheet { text: Text = "", lines: Int = 0 }
 
-// There may be a comment or a blank line above the row.
+// There may be a comment or a blank line above the row, or the mark that begins a new file.
 pub fn Sheet.add_row(edit self, edit rng: Rng, cells: [Text], between: Str) {
-  if @lines == 0 and rng.chance(0.2) { @text.add("\u{feff}") }
+  if rng.chance(0.1) { @text.add("\u{feff}") }
   if rng.chance(0.1) { @add_line(edit rng, one_of(edit rng, ["", "  ", "# 0,BATT,1"])) }
   is_quoted = not between.has(' ') and rng.chance(0.2)
   @add_line(edit rng, cells.map(cell => if is_quoted { "\"{cell}\"" } else { cell }).join(between))
