@@ -64,7 +64,8 @@ fn sole_quoted_cell(line: Str) -> Str? {
 fn split_at_spaces(line: Str) -> List<Text> {
   var cells = List<Text>()
   for word in line.words() {
-    if word.find(':') == 2 and edit cells.last() is some(date) {
+    is_time_of_day = word.find(':') == 2 and word[0].is_digit() and word[1].is_digit()
+    if is_time_of_day and edit cells.last() is some(date) {
       date.add(" {word}")
     } else {
       cells.push(word)
@@ -80,13 +81,19 @@ pub fn read_time(cell: Str) -> Instant fails Unreadable {
 }
 
 fn instant_of(cell: Str) -> Instant? {
-  if Seconds.read(cell) is some(seconds) { return Instant.of(seconds.units.floor_div(1000)) }
-
   // A date alone is more likely a line that was cut short than a sample at midnight.
-  if not cell.has(':') { return none }
+  if not cell.has(':') { return Instant.of((try seconds_of(cell)).units.floor_div(1000)) }
   var parsed = try zone.parse_iso8601(cell)
   parsed.offset = parsed.offset else 0
   Instant.of((try parsed.moment()).ms())
+}
+
+// A printed float can have more places than fit. The middle of its millisecond then does as well.
+fn seconds_of(cell: Str) -> Seconds? {
+  if Seconds.read(cell) is some(exact) { return exact }
+  (whole, some(fraction)) = cell.cut('.') else return none
+  if fraction.size <= 6 or not fraction.bytes.all(byte => byte.is_digit()) { return none }
+  Seconds.read("{whole}.{fraction.first_bytes(3)}5")
 }
 
 pub fn read_counts(cell: Str) -> Counts fails Unreadable {

@@ -13,6 +13,10 @@ test "a cell that's alone on its line may be quoted" {
   expect split(`"2027-01-05 10:30:00"`) == ["2027-01-05 10:30:00"]
 }
 
+test "a name with a colon isn't taken for a time of day" {
+  expect split("2027-01-05 10:30 TC:12 7") == ["2027-01-05 10:30", "TC:12", "7"]
+}
+
 test "rows keep their line numbers past comments, blanks and a stray quote" {
   expect rows("\u{feff}# note\r\na,\"b\r\n\r\n,,\r\nc,d").map(row => row.line) == [2, 5]
 }
@@ -30,6 +34,7 @@ test "one instant can be spelled in many ways" {
     "2027-01-05T12:30:00+02:00",
     "1799145000",
     "1799145000.0004",
+    "1799145000.0009999",
   )
   expect read_time(cell) == 1_799_145_000_000
 }
@@ -37,6 +42,8 @@ test "one instant can be spelled in many ways" {
 expect read_time(each("", "2027-01-05", "2027-02-30T00:00:00Z", "1799145000000")) fails Unreadable {
   ..,
 }
+
+expect read_time(each(".", "1.2345678x", "x.2345678")) fails Unreadable { .. }
 
 expect read_counts(each("2047", "0x7FF", "+2047")) == 2047
 expect read_counts(each("", "12.5", "4294967296", "0x")) fails Unreadable { .. }

@@ -10,8 +10,8 @@ pub data Knot { sensor: Text, counts: Int, temperature: Int }
 // The entries are in order, and so are each sensor's knots.
 pub data Mission { sent: List<Sent>, knots: List<Knot>, entries: List<Int>, settings: Settings }
 
-// Some differ only by a capital, or by how they end.
-const names: List<Text> = ["BATT", "BATT_2", "batt", "Radio.PA"]
+// Some differ only by a capital, or by how they end, and one looks like a time of day.
+const names: List<Text> = ["BATT", "BATT_2", "batt", "TC:12"]
 
 const minute = 60_000
 

@@ -9,6 +9,7 @@ pub fn instant(edit rng: Rng, ms: Int) -> Text {
   spellings: List<Text> = [
     decimal(ms, 3),
     decimal(ms * 1000 + 999, 6),
+    decimal(ms * 10_000 + 1, 7),
     "{clock(ms)}Z",
     "{clock(ms)}999Z",
     clock(ms).replace("T", " ").replace(":00.000", ""),
