@@ -2,6 +2,8 @@
 import ../rules/lookup { Point, Table }
 import ./cells { Problem, Unreadable }
 
+const punctuation = ascii_set(",;\t \"")
+
 pub data Tables { by_sensor: Map<Text, Table> = Map(), problems: List<Problem> = [] }
 
 // What the middle column holds.
@@ -15,7 +17,9 @@ pub fn read_model(text: Str) -> Tables { read(text, :minutes) }
 // across the hole, and give wrong temperatures that look right.
 fn read(text: Str, column: Column) -> Tables {
   var tables = Tables {}
-  for name, rows in cells.rows_below_heading(text).group_by(row => row.cells[0]) {
+  all_rows = cells.rows_below_heading(text)
+  names = Set.of(all_rows.filter(row => is_point(row.cells, column)).map(row => row.cells[0]))
+  for name, rows in all_rows.group_by(row => sensor_of(row.cells, names)) {
     found = read_table(rows, column) catch problem {
       tables.problems.push(Problem {
         ..problem,
@@ -30,6 +34,22 @@ fn read(text: Str, column: Column) -> Tables {
 
   tables.problems.sort_by(problem => problem.line)
   tables
+}
+
+// A damaged line may have been split in the wrong places, so that its first cell isn't a name. It
+// belongs to the longest name that it begins with.
+fn sensor_of(row: [Text], names: Set<Text>) -> Text {
+  if names.has(row[0]) { return row[0] }
+  line = "{row.join(",")},"
+  start = line.bytes[line.bytes.skip(0, punctuation)..]
+  named = names.keys()
+    .filter(name => start.strip_prefix(name) is some([next, ..]) and punctuation.has(next))
+  named.max_by(name => name.size) else row[0]
+}
+
+fn is_point(row: [Text], column: Column) -> Bool {
+  _ = read_point(row, column) catch _ { return false }
+  true
 }
 
 fn read_table(rows: [cells.Row], column: Column) -> Table fails Problem {

@@ -12,6 +12,32 @@ test "a bad line costs that sensor its table, and no other" {
   expect tables.problems.map(problem => problem.line) == [3]
 }
 
+test "so does a line that's too damaged to split, since the table would have a hole" {
+  bad_line =
+    each(`A,"5,9`, `"A,5,9`, "A 5 9,5", "A,5,9; checked", "A,5,9\t", "\tA,5,9", "A,\t5,\t9")
+  tables = read_calibration("A,0,0\n{bad_line}\nA,10,10\nAB,0,0\nAB,1,1")
+  expect tables.by_sensor.keys() == ["AB"]
+  expect tables.problems.map(problem => problem.line) == [2]
+  expect tables.problems[0].message.ends_with("The table for A isn't used.")
+}
+
+test "a damaged line isn't blamed on a sensor whose name only begins the same way" {
+  bad_line = each(`A 2,"5,9`, "A 2,5,warm", "A 2,5\nAB,5,warm")
+  tables = read_calibration("A,0,0\nA,1,1\nA 2,0,0\nA 2,10,10\n{bad_line}")
+  expect tables.by_sensor.keys() == ["A"]
+}
+
+test "a stray character never leaves a table with a hole" {
+  line = ["A", "5", "9"].join(each(",", ";", "\t", " "))
+  at = each(2..=5)
+  damaged = "{line[..at]}{each(",", ";", "\t", " ", "\"", "#", "x")}{line[at..]}"
+  tables = read_calibration("A,0,0\n{damaged}\nA,10,10")
+  match tables.by_sensor.get("A") {
+    some(found) => expect found.temperature_at(5) == 9000
+    none => expect tables.problems.map(problem => problem.line) == [2]
+  }
+}
+
 test "one point isn't a table" {
   expect read_calibration("A,0,0").problems[0].message
     == "A table needs at least two points. The table for A isn't used."
