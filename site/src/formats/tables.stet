@@ -19,7 +19,8 @@ fn read(text: Str, column: Column) -> Tables {
   var tables = Tables {}
   all_rows = cells.rows_below_heading(text)
   names = Set.of(all_rows.filter(row => is_point(row.cells, column)).map(row => row.cells[0]))
-  for name, rows in all_rows.group_by(row => sensor_of(row.cells, names)) {
+  longest = names.keys().map(name => name.size).max() else 0
+  for name, rows in all_rows.group_by(row => sensor_of(row.cells, names, longest)) {
     found = read_table(rows, column) catch problem {
       tables.problems.push(Problem {
         ..problem,
@@ -38,13 +39,15 @@ fn read(text: Str, column: Column) -> Tables {
 
 // A damaged line may have been split in the wrong places, so that its first cell isn't a name. It
 // belongs to the longest name that it begins with.
-fn sensor_of(row: [Text], names: Set<Text>) -> Text {
+fn sensor_of(row: [Text], names: Set<Text>, longest: Int) -> Text {
   if names.has(row[0]) { return row[0] }
   line = "{row.join(",")},"
-  start = line.bytes[line.bytes.skip(0, punctuation)..]
-  named = names.keys()
-    .filter(name => start.strip_prefix(name) is some([next, ..]) and punctuation.has(next))
-  named.max_by(name => name.size) else row[0]
+  rest = line[line.bytes.skip(0, punctuation)..]
+  for end in reverse 0..min(rest.size, longest + 1) {
+    if punctuation.has(rest[end]) and names.has(rest[..end]) { return rest[..end] }
+  }
+
+  row[0]
 }
 
 fn is_point(row: [Text], column: Column) -> Bool {

@@ -42,3 +42,9 @@ test "one point isn't a table" {
   expect read_calibration("A,0,0").problems[0].message
     == "A table needs at least two points. The table for A isn't used."
 }
+
+test "a long dump that's pasted here by mistake is refused in good time" {
+  lines = List.filled_by(40_000, at => if at % 2 == 0 { "{at},1,2" } else { "{at},1,NaN" })
+  tables = read_calibration(lines.join("\n"))
+  expect tables.by_sensor.size == 0 and tables.problems.size == 40_000
+}
