@@ -80,6 +80,8 @@ pub fn read_time(cell: Str) -> Instant fails Unreadable {
   instant_of(cell) else fail unreadable(cell, "a time such as 2027-01-05T10:30:00Z")
 }
 
+pub fn is_time(cell: Str) -> Bool { instant_of(cell) is not none }
+
 fn instant_of(cell: Str) -> Instant? {
   // A date alone is more likely a line that was cut short than a sample at midnight.
   if not cell.has(':') { return Instant.of((try seconds_of(cell)).units.floor_div(1000)) }
@@ -99,6 +101,8 @@ fn seconds_of(cell: Str) -> Seconds? {
 pub fn read_counts(cell: Str) -> Counts fails Unreadable {
   counts_of(cell) else fail unreadable(cell, "a whole number of counts that fits in 32 bits")
 }
+
+pub fn is_number(cell: Str) -> Bool { cell.to_int() is not none or counts_of(cell) is not none }
 
 fn counts_of(cell: Str) -> Counts? {
   if cell.strip_prefix("0x") is some(digits) { return Counts.of(try digits.parse_digits(16)) }

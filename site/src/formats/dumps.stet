@@ -4,10 +4,15 @@ import ../rules/units { Counts, Instant }
 import ./cells { Problem, Unreadable }
 
 const letters = ascii_set_where(c => c is 'a'..='z')
+const no_sample = "NaN"
 const time_headings: List<Text> = ["time", "timestamp", "datetime", "date", "utc", "epoch"]
 const sensor_headings: List<Text> = ["sensor", "channel", "mnemonic", "parameter", "name", "id"]
 
-type Layout = no_heading | line_per_sample | column_per_sensor(names: List<Text>)
+type Layout =
+  | no_heading
+  | line_per_sample
+  | column_per_sensor(names: List<Text>)
+  | in_doubt(line: Int)
 
 pub data Contents { by_sensor: Map<Text, List<Received>> = Map(), problems: List<Problem> = [] }
 
@@ -22,6 +27,7 @@ pub fn read(text: Str, dump: Int) -> Contents {
 
     (time, values) = read_row(row.cells, layout) catch error {
       contents.problems.push(Problem { line: row.line, message: error.message })
+      if seems_to_move_a_column(row.cells, layout) { layout = :in_doubt(row.line) }
       continue
     }
 
@@ -44,12 +50,28 @@ fn layout_named_by(row: [Text]) -> Layout? {
   :column_per_sensor(row[1..])
 }
 
+// Such a row is probably a heading with some other word for the time. To read on under the last
+// heading would give one sensor another's counts.
+fn seems_to_move_a_column(row: [Text], layout: Layout) -> Bool {
+  :column_per_sensor(names) = layout else return false
+  row.size == names.size + 1
+    and row[1..] != names
+    and row.any(cell => names.has(cell))
+    and not cells.is_time(row[0])
+}
+
 fn read_row(row: [Text], layout: Layout) -> (Instant, List<(Text, Counts)>) fails Unreadable {
+  if layout is :in_doubt(line) {
+    fail Unreadable {
+      message: "Line {line} seems to change the columns. Begin it with “time”, or remove it.",
+    }
+  }
+
   time = cells.read_time(row[0])
   if layout is :column_per_sensor(names) { return (time, read_columns(row[1..], names)) }
 
   // Without a heading, a number in the middle is far likelier to be counts than a name.
-  if row.size != 3 or (layout is :no_heading and row[1].to_int() is not none) {
+  if row.size != 3 or (layout is :no_heading and (row[1] == no_sample or cells.is_number(row[1]))) {
     fail Unreadable {
       message: "Expected a time, a sensor and its counts, or a heading above that names the columns.",
     }
@@ -67,7 +89,7 @@ fn read_columns(values: [Text], names: [Text]) -> List<(Text, Counts)> fails Unr
 
   var found = List<(Text, Counts)>()
   for at, cell in values {
-    if cell.is_empty() or cell == "NaN" { continue }
+    if cell.is_empty() or cell == no_sample { continue }
     found.push((cells.read_name(names[at]), cells.read_counts(cell)))
   }
 

@@ -30,13 +30,27 @@ test "a damaged line is reported, and none of it is used" {
 }
 
 test "two columns without their heading aren't taken for sensors named by numbers" {
-  contents = read("1,2011,2300", 0)
+  contents = read("1,{each("2011", "0x7DB", "NaN")},2300", 0)
   expect contents.sample_count() == 0 and contents.problems.size == 1
 }
 
 test "a ground station's message isn't taken for a heading" {
   contents = read("time,A,B\ntimeout lost lock\n3,10,20", 0)
   expect contents.by_sensor.keys() == ["A", "B"] and contents.problems.size == 1
+}
+
+test "below a heading that wasn't understood, counts don't go to the wrong sensors" {
+  heading = each("met,B,A", "tme,C,A", ",B,C")
+  contents = read("time,A,B\n1,10,20\n{heading}\n2,21,11\ntime,B,A\n3,22,12", 0)
+  expect samples_of(contents, "A") == [(1000, 10, 2), (3000, 12, 6)]
+  expect samples_of(contents, "B") == [(1000, 20, 2), (3000, 22, 6)]
+  expect contents.problems.map(problem => problem.line) == [3, 4]
+}
+
+test "a line that names a sensor but moves no column costs only itself" {
+  contents = read("time,A,B\n{each("tme,A,B", "lost lock on A", "3,A,10")}\n4,10,20", 0)
+  expect samples_of(contents, "A") == [(4000, 10, 3)]
+  expect contents.problems.map(problem => problem.line) == [2]
 }
 
 test "any text can be read" (text: Text) { expect read(text, 0).problems.size <= text.lines().size }
