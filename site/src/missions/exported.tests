@@ -32,9 +32,9 @@ fn exports_of(pasted: Pasted, settings: Settings) -> Exports {
   Exports { curves: export.curves_csv(sensors, plan), samples: export.samples_csv(sensors, names) }
 }
 
-fn curves_in(file: Str) -> List<Text> { csv.rows(file, ',')[1..].map(row => row.join(",")) }
+pub fn curves_in(file: Str) -> List<Text> { csv.rows(file, ',')[1..].map(row => row.join(",")) }
 
-fn fates_in(file: Str) -> List<Text> {
+pub fn fates_in(file: Str) -> List<Text> {
   csv.rows(file, ',')[1..].map(row => "{row[0]},{ms_of(row[1])},{row[2..7].join(",")}")
 }
 

@@ -37,3 +37,13 @@ test "the export warns of clipped curves and unread lines" {
   expect warnings[0].starts_with("Some counts of A fell outside")
   expect warnings[1].starts_with("Some of what was pasted couldn't be read.")
 }
+
+test "the warnings go once the table covers every count" {
+  tab = open_mission()
+  tab.click("Calibration tables")
+  tab.type("Calibration points", "A,0,-10\nA,501,40")
+  for stage in ["Fold", "Export"] {
+    go_to(tab, stage)
+    expect tab.count(css("p.warning")) == 0
+  }
+}

@@ -1,0 +1,73 @@
+// Pastes drawn missions into the page, which covers how it joins the stages up.
+import random
+import test_tabs { BrowserTab, css, role }
+import ../helpers { add_dump, go_to, open_mission }
+import ./drawn { Mission }
+import ./exported
+import ./model
+import ./written { Pasted }
+
+with test_tabs
+
+// The slices can only be set beside a curve, so this borrows the usual mission, and then switches
+// its dumps off.
+fn open_with_slices(count: Int) -> BrowserTab {
+  tab = open_mission()
+  go_to(tab, "Fold")
+  tab.type("Slices", "{count}")
+  tab.press("enter")
+  go_to(tab, "Paste")
+  for dump in ["Dump 1", "Dump 2"] {
+    tab.click(dump)
+    tab.click("Use this dump")
+  }
+
+  tab
+}
+
+fn paste_all(tab: BrowserTab, pasted: Pasted) {
+  for dump in pasted.dumps.filter(text => not text.is_empty()) { add_dump(tab, dump) }
+  tab.click(role(:button, "Calibration tables"))
+  tab.type("Calibration points", pasted.calibration)
+  tab.click("Shadow entries")
+  tab.type("Shadow times", pasted.shadows)
+}
+
+fn set_up(tab: BrowserTab, mission: Mission) {
+  go_to(tab, "Mask stuck")
+  tab.type("Least samples", "{mission.settings.stuck_samples}")
+  tab.type("Least minutes", "{mission.settings.stuck_minutes}")
+  tab.press("enter")
+  for name in mission.settings.trusted {
+    if mission.sent.all(one => one.sensor != name) { continue }
+    tab.click(css(".sensors [aria-label='{name}']"))
+    tab.click("Never mask this sensor")
+  }
+
+  go_to(tab, "Fold")
+  for choice in mission.settings.choices {
+    box = "Fold orbit {mission.entries.count(entry => entry <= choice.start)}"
+    if tab.is_checked(box) != choice.is_folded { tab.click(box) }
+  }
+}
+
+// Between them, these seeds have every fate, a trusted sensor, a chosen orbit, and nothing kept.
+test "the page's conflicts and downloads agree with the slow model" {
+  set_time_limit(120s)
+  var rng = random.new(each(1, 2, 3, 21))
+  mission = drawn.draw(edit rng)
+  tab = open_with_slices(mission.settings.slices)
+  paste_all(tab, written.untidily(edit rng, mission).0)
+  set_up(tab, mission)
+
+  fates = model.fates(mission)
+  go_to(tab, "Remove repeats")
+  expect tab.texts(css("tbody tr > :nth-child(2)")).sorted()
+    == fates.filter(row => row.contains("conflicting")).map(row => Text(row.cut(',').0))
+
+  go_to(tab, "Export")
+  tab.click("Download curves")
+  tab.click("Download every sample's fate")
+  expect exported.curves_in(tab.downloads()[0].text()) == model.curves(mission)
+  expect exported.fates_in(tab.downloads()[1].text()) == fates
+}
