@@ -84,7 +84,10 @@ pub fn is_time(cell: Str) -> Bool { instant_of(cell) is not none }
 
 fn instant_of(cell: Str) -> Instant? {
   // A date alone is more likely a line that was cut short than a sample at midnight.
-  if not cell.has(':') { return Instant.of((try seconds_of(cell)).units.floor_div(1000)) }
+  if not cell.has(':') {
+    return Instant.of((try seconds_of(cell)).units.floor_div(1000))
+  }
+
   var parsed = try zone.parse_iso8601(cell)
   parsed.offset = parsed.offset else 0
   Instant.of((try parsed.moment()).ms())

@@ -1,5 +1,6 @@
 // Draws small missions, in which copies conflict, sensors stick, and samples land on the edges of
-// orbits, slices and tables. Times are in milliseconds, and temperatures in thousandths of a degree.
+// orbits, slices and tables. Times are in milliseconds, and temperatures in thousandths of a
+// degree.
 import random { Rng }
 import ../rules/analysis { Choice, Settings }
 

@@ -73,7 +73,8 @@ fn convert(knots: [drawn.Knot], counts: Int) -> Int? {
   for at in 1..knots.size {
     (left, right) = (knots[at - 1], knots[at])
     if left.counts <= counts <= right.counts {
-      weighted = left.temperature * (right.counts - counts) + right.temperature * (counts - left.counts)
+      weighted =
+        left.temperature * (right.counts - counts) + right.temperature * (counts - left.counts)
       return nearest(weighted, right.counts - left.counts)
     }
   }
@@ -85,7 +86,9 @@ fn convert(knots: [drawn.Knot], counts: Int) -> Int? {
 fn is_stuck(mission: Mission, sensor: Str, time: Int, counts: Int) -> Bool {
   heard = times_of(mission, sensor).filter(other => agreed(mission, sensor, other) is not none)
   changes = heard.filter(other => agreed(mission, sensor, other) != counts)
-  run = heard.filter(other => not changes.any(change => min(other, time) <= change <= max(other, time)))
+  run = heard.filter(
+    other => not changes.any(change => min(other, time) <= change <= max(other, time))
+  )
   not mission.settings.trusted.has(sensor)
     and run.size >= mission.settings.stuck_samples
     and run[run.size - 1] - run[0] >= mission.settings.stuck_minutes * 60_000

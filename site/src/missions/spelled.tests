@@ -38,7 +38,10 @@ pub data Sheet { text: Text = "", lines: Int = 0 }
 // There may be a comment or a blank line above the row, or the mark that begins a new file.
 pub fn Sheet.add_row(edit self, edit rng: Rng, cells: [Text], between: Str) {
   if rng.chance(0.1) { @text.add("\u{feff}") }
-  if rng.chance(0.1) { @add_line(edit rng, one_of(edit rng, ["", "  ", "# 0,BATT,1"])) }
+  if rng.chance(0.1) {
+    @add_line(edit rng, one_of(edit rng, ["", "  ", "# 0,BATT,1"]))
+  }
+
   is_quoted = not between.has(' ') and rng.chance(0.2)
   @add_line(edit rng, cells.map(cell => if is_quoted { "\"{cell}\"" } else { cell }).join(between))
 }

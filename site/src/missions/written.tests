@@ -85,21 +85,27 @@ fn Dump.add_columns(edit self, edit rng: Rng, sent: [Sent]) {
 
 fn Dump.add_samples(edit self, edit rng: Rng, cells: [Text], between: Str, row: [Sent]) {
   @sheet.add_row(edit rng, cells, between)
-  for sent in row { @origins.push(Origin { sent, dump: @number, line: @sheet.lines }) }
+  for sent in row {
+    @origins.push(Origin { sent, dump: @number, line: @sheet.lines })
+  }
 }
 
 // A row has one time, and at most one sample of each sensor.
 fn in_rows(sent: [Sent]) -> List<List<Sent>> {
   var rows = List<List<Sent>>()
   for one in sent {
-    at = rows.find_where(row => row.all(other => other.time == one.time and other.sensor != one.sensor))
+    at = rows.find_where(
+      row => row.all(other => other.time == one.time and other.sensor != one.sensor)
+    )
     if at is some(found) { rows[found].push(one) } else { rows.push([one]) }
   }
 
   rows
 }
 
-fn time_heading(edit rng: Rng) -> Text { one_of(edit rng, ["time", "UTC", "Timestamp", "time_utc"]) }
+fn time_heading(edit rng: Rng) -> Text {
+  one_of(edit rng, ["time", "UTC", "Timestamp", "time_utc"])
+}
 
 fn calibration(edit rng: Rng, mission: Mission) -> Text {
   var sheet = Sheet {}

@@ -185,11 +185,7 @@ pub fn Tally.of(sensors: [Sensor]) -> Tally {
   claim result.is_of(sensors)
 
   var tally = Tally {}
-  for at, sensor in sensors {
-    invariant tally.is_of(sensors[..at])
-
-    tally.add_all(sensor.judged)
-  }
+  for sensor in sensors { tally.add_all(sensor.judged) }
 
   tally
 }

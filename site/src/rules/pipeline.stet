@@ -126,7 +126,9 @@ pub spec fn accounts_for(judged: [Judged], received: [Received]) -> Bool {
     every earlier in 0..later { judged[earlier].sample.time != judged[later].sample.time }
   }
 
-  are_all_there = every heard in received { any one in judged { one.sample.time == heard.time } }
+  are_all_there = every heard in received {
+    any one in judged { one.sample.time == heard.time }
+  }
 
   are_distinct and are_all_there and every one in judged {
     (one.fate == :dropped(:conflicting)) == is_disputed(received, one.sample.time)

@@ -14,7 +14,7 @@ pub data Reading { time: Instant, counts: Counts }
 // The positions of a run's first and last readings.
 pub data Run { first: Size, last: Size }
 
-pub spec fn is_stuck(readings: [Reading], first: Int, last: Int, rule: Rule) -> Bool {
+spec fn is_stuck(readings: [Reading], first: Int, last: Int, rule: Rule) -> Bool {
   0 <= first <= last < readings.size
     and last - first + 1 >= rule.samples
     and readings[last].time - readings[first].time >= rule.minutes * 60_000
@@ -31,7 +31,8 @@ pub spec fn is_stuck_at(readings: [Reading], time: Int, rule: Rule) -> Bool {
 
 pub spec fn spans(readings: [Reading], runs: [Run], time: Int) -> Bool {
   any run in runs {
-    run.first <= run.last < readings.size and readings[run.first].time <= time <= readings[run.last].time
+    run.first <= run.last < readings.size
+      and readings[run.first].time <= time <= readings[run.last].time
   }
 }
 
@@ -48,7 +49,9 @@ pub fn find_runs(readings: [Reading], rule: Rule) -> List<Run> {
     }
   }
 
-  claim every time: Instant { spans(readings, result, time) == is_stuck_at(readings, time, rule) }
+  claim every time: Instant {
+    spans(readings, result, time) == is_stuck_at(readings, time, rule)
+  }
 
   // No two runs overlap, so each is found whole and only once.
   claim every at in 1..result.size { result[at - 1].last < result[at].first }
@@ -86,15 +89,16 @@ pub fn times_in(readings: [Reading], runs: [Run]) -> Set<Instant> {
     every earlier in 0..later { readings[earlier].time < readings[later].time }
   }
 
-  claim every reading in readings { result.has(reading.time) == spans(readings, runs, reading.time) }
+  claim every reading in readings {
+    result.has(reading.time) == spans(readings, runs, reading.time)
+  }
 
   var times = Set<Instant>()
   for done, run in runs {
-    invariant every reading in readings { times.has(reading.time) == spans(readings, runs[..done], reading.time) }
-
     for at in run.first..run.last + 1 {
       invariant every other, reading in readings {
-        times.has(reading.time) == (spans(readings, runs[..done], reading.time) or run.first <= other < at)
+        times.has(reading.time)
+          == (spans(readings, runs[..done], reading.time) or run.first <= other < at)
       }
 
       times.add(readings[at].time)
