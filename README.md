@@ -39,33 +39,55 @@ The spec is silent on these. This is what the page does today.
   left out until you tick it. That assumes that most entries are right. No entry is ever made up, so
   a sample before the first, or at or after the last, is in no orbit.
 - **A median of what?** Of all the samples in a slice, so an orbit that was sampled faster weighs more.
+- **What's a heading in a dump?** A line that begins with time, timestamp, datetime, date, utc or
+  epoch. So a message such as `time sync lost` is taken for one, and its words become sensors. Any
+  other line without a time is reported. If it seems to rearrange the columns, as `met,B,A` does below
+  `time,A,B`, nothing more is read until the next heading. If it names none of them, it can't be told
+  from a message, and the lines below it are still read under the old heading.
+- **What about a leap second?** 23:59:60 is read as the next day's first second, so samples in those
+  two seconds can be taken for copies of each other.
 
 ## The rules, and what's proved
 
-These are proved for every input, in site/src/rules. They begin after the text has been read, and
-end before anything is drawn or written.
+These are proved for every input, in site/src/rules and site/src/formats/export.stet. They begin
+after the text has been read, and end before anything is drawn or written as CSV.
 
-- **A sample received twice counts once.** Each instant at which a sensor was heard gives exactly one
-  sample, which has all its copies.
-- **Conflicting copies are flagged.** A sample has no counts just when its copies disagree, and then
-  it never reaches a curve.
+- **A sample received twice counts once,** in one dump or across several. Each instant at which a
+  sensor was heard gives exactly one sample, which has all its copies.
+- **Conflicting copies are flagged.** A sample is dropped as conflicting just when two of its copies
+  differ, whatever else is wrong with it.
 - **Counts outside the table are never extrapolated.** There's a temperature just when the counts lie
   within the table. It's on the straight line between the neighboring points, to the nearest
   thousandth of a degree.
 - **Each kept sample falls in exactly one orbit and one slice,** and the slices' counts add up to the
   number kept.
 - **Empty slices stay empty.** A slice has figures just when a kept sample is in it. Its low and high
-  are its own coldest and hottest, and no more than half its samples lie on either side of its median.
-- The search for stuck runs finds every run that meets the limits, and no other.
+  are its own coldest and hottest. Its median is the middle sample, or halfway between the middle two,
+  with half a thousandth rounded up. Its row in the export has just those figures.
+- Every sensor in the dumps appears once, with its own samples, its own table and its own stuck rule.
+- A sample is dropped for the first of these reasons that applies, and kept if none does: conflicting
+  copies, no table, off the table, stuck, in no orbit, orbit left out. The totals received, kept and
+  dropped for each reason are exact.
+- A sample counts as stuck just when it's in a run that meets both limits and its sensor isn't exempt.
+  The stuck stretches cover just those runs.
+- A table's points are accepted just when they have two different counts, and none has two temperatures.
+- An orbit is left out just when you unticked it, or it's more than a tenth off the median length and
+  you haven't ticked it. Ticking one changes no other, and the page never leaves them all out by itself.
 
 These are only tested:
 
-- Reading the pasted text, accepting a good table, and pooling the dumps by sensor.
-- Masking the samples in the runs that were found, which reason a dropped sample is given, and which
-  orbits are left out. The pipeline as a whole is also compared with a slow model, on generated dumps.
-- The counts on the tabs, the charts, the tables, both CSV files and the comparison with a thermal
-  model. Page tests read these back for a small mission that was worked out by hand.
+- Reading the pasted text, and writing both CSV files, with their angles, minutes and line numbers.
+  Generated missions of up to three sensors are compared with a slow model. They're also written as
+  overlapping, shuffled dumps in mixed layouts and spellings, and have to give the same exports.
+  Damaged lines are tried only on chosen cases.
+- That the page hands the pipeline the dumps that are switched on, and your tables, entries and
+  settings. Four generated missions are pasted in, and the downloads compared with the slow model.
+- All that's drawn: the tabs, warnings, charts and tables, a stuck stretch's counts and number of
+  samples, and the comparison with a thermal model. Page tests read these back for a small mission that
+  was worked out by hand.
 - Saving, Undo, and two tabs at once.
+- That the pipeline always finishes. The proofs are about calls that return, and any index or sum that
+  the compiler couldn't show to be safe is checked as the page runs.
 
 To check it all, run `stet prove --thorough` and then `stet test --thorough --scripts`.
 
@@ -79,6 +101,7 @@ To check it all, run `stet prove --thorough` and then `stet test --thorough --sc
   blank or `NaN` means no sample.
 - A line that can't be read is reported, and none of it is used. In a calibration table or a model,
   it costs the sensor that it names its whole table.
+- In tables, models and shadow entries, a first line that has no digits is passed over as a heading.
 - Dropping counts that are off the table can hide a real extreme, so Fold and Export warn of it.
 - Each change runs the pipeline again, which took about 0.3 seconds for 100,000 samples. A dump of
   over a megabyte is read in full, but can't be edited on the page.
@@ -87,7 +110,7 @@ To check it all, run `stet prove --thorough` and then `stet test --thorough --sc
 
 In site/src, rules/ has the pipeline, formats/ reads and writes text, charts/ has the geometry, and
 example/ makes the sample data. None of those has any state. project.stet holds what was pasted, and
-views/ draws it.
+views/ draws it. missions/ has only tests: the generated missions and their slow model.
 
 The page uses Stet's look, tabs, toasts, uploads, icons, data_table and code_view. It leaves out
 extra/zoomable, which would magnify a chart without relabeling its axes; extra/panes, since the page
