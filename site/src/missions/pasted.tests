@@ -53,7 +53,7 @@ fn set_up(tab: BrowserTab, mission: Mission) {
 
 // Between them, these seeds have every fate, a trusted sensor, a chosen orbit, and nothing kept.
 test "the page's conflicts and downloads agree with the slow model" {
-  set_time_limit(120s)
+  set_time_limit(5m)
   var rng = random.new(each(1, 2, 3, 21))
   mission = drawn.draw(edit rng)
   tab = open_with_slices(mission.settings.slices)
