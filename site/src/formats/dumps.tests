@@ -47,6 +47,30 @@ test "below a heading that wasn't understood, counts don't go to the wrong senso
   expect contents.problems.map(problem => problem.line) == [3, 4]
 }
 
+test "nor do they below one that's damaged, joined to the line above, or names other sensors" {
+  heading = each(`"time,B,A`, "timeB,A", "1,10,20time,B,A", "met,C,D")
+  contents = read("time,A,B\n1,10,20\n{heading}\n2,21,11", 0)
+  expect samples_of(contents, "A") == [(1000, 10, 2)]
+  expect contents.problems.map(problem => problem.line) == [3, 4]
+}
+
+test "nor are counts taken for a channel's number below one" {
+  contents = read("time,id,raw\n1,21,20\nmet,C,D\n2,21,11", 0)
+  expect samples_of(contents, "21") == [(1000, 20, 2)]
+  expect contents.problems.map(problem => problem.line) == [3, 4]
+}
+
+test "a message that begins like a heading doesn't rename the columns" {
+  contents = read("time,A,B\n1,10,20\ntime sync lost\n2,11,21", 0)
+  expect contents.by_sensor.keys() == ["A", "B"]
+  expect contents.problems.map(problem => problem.line) == [4]
+  expect contents.problems[0].message.starts_with("Line 3 ")
+}
+
+test "nor does it stop the lines that name their own sensors" {
+  expect read("1,A,10\ntime sync lost\n2,A,11", 0).sample_count() == 2
+}
+
 test "a line that names a sensor but moves no column costs only itself" {
   contents = read("time,A,B\n{each("tme,A,B", "lost lock on A", "3,A,10")}\n4,10,20", 0)
   expect samples_of(contents, "A") == [(4000, 10, 3)]
