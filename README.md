@@ -40,10 +40,14 @@ The spec is silent on these. This is what the page does today.
   a sample before the first, or at or after the last, is in no orbit.
 - **A median of what?** Of all the samples in a slice, so an orbit that was sampled faster weighs more.
 - **What's a heading in a dump?** A line that begins with time, timestamp, datetime, date, utc or
-  epoch. So a message such as `time sync lost` is taken for one, and its words become sensors. Any
-  other line without a time is reported. If it seems to rearrange the columns, as `met,B,A` does below
-  `time,A,B`, nothing more is read until the next heading. If it names none of them, it can't be told
-  from a message, and the lines below it are still read under the old heading.
+  epoch. Below a line that may or may not be one, columns are reported and not read until the next
+  heading. That's a line that can't be read and has words enough to name the columns, such as
+  `met,C,D`, or one such as `time sync lost` among lines with commas, tabs or semicolons. Any other
+  message of plain words among such lines costs only itself.
+  - Some lines can't be told from a heading, and their words become sensors with no table: a row of
+    units such as `UTC,DN,DN`, or `time sync lost` at the top or among lines that have only spaces.
+  - Some headings can't be told from a remark, and the columns below them are read under the heading
+    before: `# time,B,A`, and `met C D` above lines with commas. Only the second is reported.
 - **What about a leap second?** 23:59:60 is read as the next day's first second, so samples in those
   two seconds can be taken for copies of each other.
 
@@ -79,7 +83,8 @@ These are only tested:
 - Reading the pasted text, and writing both CSV files, with their angles, minutes and line numbers.
   Generated missions of up to three sensors are compared with a slow model. They're also written as
   overlapping, shuffled dumps in mixed layouts and spellings, and have to give the same exports.
-  Damaged lines are tried only on chosen cases.
+  Files are also joined with bad headings and messages, and each line has to reach its own sensors or
+  be reported. Other damage is tried only on chosen cases.
 - That the page hands the pipeline the dumps that are switched on, and your tables, entries and
   settings. Four generated missions are pasted in, and the downloads compared with the slow model.
 - All that's drawn: the tabs, warnings, charts and tables, a stuck stretch's counts and number of

@@ -4,11 +4,13 @@ import zone
 import ../rules/lookup { Input }
 import ../rules/units { Counts, Instant, Millidegrees, ms_per_minute }
 
+const separators: [csv.Separator; 3] = ['\t', ';', ',']
+
 type Seconds = Decimal(6)
 type Celsius = Decimal(3)
 
-// Lines count from 1.
-pub data Row { line: Int, cells: List<Text> } where cells.size > 0
+// Lines count from 1. A row is spaced if it has no comma, tab or semicolon.
+pub data Row { line: Int, cells: List<Text>, is_spaced: Bool } where cells.size > 0
 
 pub data Problem { line: Int, message: Text }
 
@@ -23,7 +25,8 @@ pub fn rows(text: Str) -> List<Row> {
     line = marked.strip_prefix("\u{feff}") else marked
     if line.trim().starts_with("#") { continue }
     cells = split(line)
-    if cells.any(cell => not cell.is_empty()) { found.push(Row { line: at + 1, cells }) }
+    if cells.all(cell => cell.is_empty()) { continue }
+    found.push(Row { line: at + 1, cells, is_spaced: separator_of(line) is none })
   }
 
   found
@@ -39,9 +42,15 @@ pub fn rows_below_heading(text: Str) -> List<Row> {
   found
 }
 
+// A damaged line may have been split in the wrong places, so this splits its cells everywhere.
+pub fn words_in(cells: [Text]) -> List<Text> {
+  split_at_spaces(cells.join(" ").replace(",", " ").replace(";", " ").replace("\"", " "))
+}
+
+fn separator_of(line: Str) -> csv.Separator? { separators.first_where(one => line.bytes.has(one)) }
+
 fn split(line: Str) -> List<Text> {
-  separators: [csv.Separator; 3] = ['\t', ';', ',']
-  separator = separators.first_where(one => line.bytes.has(one)) else {
+  separator = separator_of(line) else {
     if sole_quoted_cell(line) is some(cell) { return [Text(cell.trim())] }
     return split_at_spaces(line)
   }

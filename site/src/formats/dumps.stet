@@ -1,7 +1,7 @@
 // Reads a telemetry dump, which has a line for each sample or a column for each sensor.
 import ../rules/repeats { Received }
 import ../rules/units { Counts, Instant }
-import ./cells { Problem, Unreadable }
+import ./cells { Problem, Row, Unreadable }
 
 const letters = ascii_set_where(c => c is 'a'..='z')
 const no_sample = "NaN"
@@ -14,20 +14,27 @@ type Layout =
   | column_per_sensor(names: List<Text>)
   | in_doubt(line: Int)
 
+// A ground station's messages are words between spaces, and can look just like headings. So rows
+// that are spaced have one layout, and those with commas, tabs or semicolons may have another.
+type Layouts { spaced: Layout = :no_heading, delimited: Layout = :no_heading }
+
 pub data Contents { by_sensor: Map<Text, List<Received>> = Map(), problems: List<Problem> = [] }
 
 // `dump` is its position among the dumps. A line that has a problem gives no samples at all.
 pub fn read(text: Str, dump: Int) -> Contents {
-  var contents = Contents {}, layout = Layout.no_heading
-  for row in cells.rows(text) {
+  var contents = Contents {}, layouts = Layouts {}
+  for at, row in cells.rows(text) {
     if layout_named_by(row.cells) is some(named) {
-      layout = named
+      may_be_message = row.is_spaced and at > 0
+      if may_be_message { layouts.delimited.doubt(row.line) } else { layouts.delimited = named }
+      layouts.spaced = named
       continue
     }
 
+    layout = if row.is_spaced { layouts.spaced } else { layouts.delimited }
     (time, values) = read_row(row.cells, layout) catch error {
       contents.problems.push(Problem { line: row.line, message: error.message })
-      if seems_to_move_a_column(row.cells, layout) { layout = :in_doubt(row.line) }
+      layouts.note_unread(row)
       continue
     }
 
@@ -50,8 +57,36 @@ fn layout_named_by(row: [Text]) -> Layout? {
   :column_per_sensor(row[1..])
 }
 
-// Such a row is probably a heading with some other word for the time. To read on under the last
-// heading would give one sensor another's counts.
+// A row that can't be read may be a heading that's misspelled, damaged, or run on from the line
+// above. To read on under the last heading would give one sensor another's counts.
+fn Layouts.note_unread(edit self, row: Row) {
+  if may_hide_heading(row.cells, @spaced) { @spaced.doubt(row.line) }
+  if row.is_spaced and not seems_to_move_a_column(row.cells, @delimited) { return }
+  if may_hide_heading(row.cells, @delimited) { @delimited.doubt(row.line) }
+}
+
+// Lines that name their own sensors can still be read, as they are where there's no heading.
+fn Layout.doubt(edit self, line: Int) {
+  match self {
+    :column_per_sensor(_) => self = :in_doubt(line)
+    :line_per_sample => self = :no_heading
+    :no_heading | :in_doubt(_) => {}
+  }
+}
+
+// A narrower heading does no harm, since the lines below it are refused for their width.
+fn may_hide_heading(row: [Text], layout: Layout) -> Bool {
+  names: List<Text> = if layout is :column_per_sensor(known) { known } else { ["sensor", "counts"] }
+  has_time = cells.is_time(row[0])
+  words = cells.words_in(if has_time { row[1..] } else { row })
+  has_room = if has_time { words.size > names.size } else { words.size >= names.size }
+  has_room and row[1..] != names and words.any(word => names.has(word) or looks_like_name(word))
+}
+
+fn looks_like_name(word: Str) -> Bool {
+  not word[0].is_digit() and word != no_sample and not cells.is_number(word)
+}
+
 fn seems_to_move_a_column(row: [Text], layout: Layout) -> Bool {
   :column_per_sensor(names) = layout else return false
   row.size == names.size + 1
@@ -63,7 +98,7 @@ fn seems_to_move_a_column(row: [Text], layout: Layout) -> Bool {
 fn read_row(row: [Text], layout: Layout) -> (Instant, List<(Text, Counts)>) fails Unreadable {
   if layout is :in_doubt(line) {
     fail Unreadable {
-      message: "Line {line} seems to change the columns. Begin it with “time”, or remove it.",
+      message: "Line {line} may be a new heading. Write it like “time,A,B”, or remove it.",
     }
   }
 

@@ -77,4 +77,12 @@ test "a line that names a sensor but moves no column costs only itself" {
   expect contents.problems.map(problem => problem.line) == [2]
 }
 
+test "so does a line of samples that's cut short, or run into the next" {
+  damaged = each("2027-01-05T1", "01-05T10:30:00Z,10,NaN", "2,10,203,-11,0x15", "2,10,ERR")
+  between = each(",", " ")
+  contents = read("time,A,B\n{damaged}\n4,10,20".replace(",", between), 0)
+  expect samples_of(contents, "A") == [(4000, 10, 3)]
+  expect contents.problems.map(problem => problem.line) == [2]
+}
+
 test "any text can be read" (text: Text) { expect read(text, 0).problems.size <= text.lines().size }
