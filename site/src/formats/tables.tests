@@ -21,6 +21,13 @@ test "so does a line that's too damaged to split, since the table would have a h
   expect tables.problems[0].message.ends_with("The table for A isn't used.")
 }
 
+test "so does a line in the middle of a table whose name is damaged" {
+  tables = read_calibration("A,0,0\n{each("A5,9", ",5,9", "5,9", "a,5,9")}\nA,10,10\nB,0,0\nB,1,1")
+  expect tables.by_sensor.keys() == ["B"]
+  expect tables.problems.map(problem => problem.line) == [2]
+  expect tables.problems[0].message.ends_with("The table for A isn't used.")
+}
+
 test "a damaged line isn't blamed on a sensor whose name only begins the same way" {
   bad_line = each(`A 2,"5,9`, "A 2,5,warm", "A 2,5\nAB,5,warm")
   tables = read_calibration("A,0,0\nA,1,1\nA 2,0,0\nA 2,10,10\n{bad_line}")
