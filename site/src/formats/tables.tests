@@ -45,6 +45,29 @@ test "a stray character never leaves a table with a hole" {
   }
 }
 
+// The points lie on a curve, so a hole changes the temperatures. A lost end only shortens a table.
+// The names are far apart, since no reader could tell a name that has become another sensor's.
+test "whichever name is damaged, and however, a table that's used gives the right temperatures" {
+  between = each(",", ";", "\t", " ")
+  var lines = List<Text>()
+  for name in ["BATT", "TANK"] {
+    for counts in 0..5 {
+      lines.push("{name}{between}{counts}{between}{counts * counts}")
+    }
+  }
+
+  (line, at) = (each(0..10), each(0..=4))
+  (removed, added) = (each(0, 1), each("", ",", ";", "\t", " ", "\"", "x", "\u{a0}"))
+  lines[line] = "{lines[line][..at]}{added}{lines[line][at + removed..]}"
+  tables = read_calibration(lines.join("\n"))
+  expect tables.by_sensor.size == 2 or (tables.by_sensor.size == 1 and tables.problems.size == 1)
+  for _, found in tables.by_sensor {
+    for counts in found.first_input()..=found.last_input() {
+      expect found.temperature_at(counts) == counts * counts * 1000
+    }
+  }
+}
+
 test "one point isn't a table" {
   expect read_calibration("A,0,0").problems[0].message
     == "A table needs at least two points. The table for A isn't used."
