@@ -105,7 +105,8 @@ To check it all, run `stet prove --thorough` and then `stet test --thorough --sc
 - Counts are whole numbers of up to 32 bits, in decimal or as `0x7FF`. In a sensor's own column, a
   blank or `NaN` means no sample.
 - A line that can't be read is reported, and none of it is used. In a calibration table or a model,
-  it costs the sensor that it names its whole table.
+  it costs the sensor that it names its whole table. So does a line in the middle of that table whose
+  name is blank, or is on no other line. A slip that gives another sensor's name can't be seen.
 - In tables, models and shadow entries, a first line that has no digits is passed over as a heading.
 - Dropping counts that are off the table can hide a real extreme, so Fold and Export warn of it.
 - Each change runs the pipeline again, which took about 0.3 seconds for 100,000 samples. A dump of

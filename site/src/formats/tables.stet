@@ -17,16 +17,10 @@ pub fn read_model(text: Str) -> Tables { read(text, :minutes) }
 // across the hole, and give wrong temperatures that look right.
 fn read(text: Str, column: Column) -> Tables {
   var tables = Tables {}
-  all_rows = cells.rows_below_heading(text)
-  names = Set.of(all_rows.filter(row => is_point(row.cells, column)).map(row => row.cells[0]))
-  longest = names.keys().map(name => name.size).max() else 0
-  for name, rows in all_rows.group_by(row => sensor_of(row.cells, names, longest)) {
-    found = read_table(rows, column) catch problem {
-      tables.problems.push(Problem {
-        ..problem,
-        message: "{problem.message} The table for {name} isn't used.",
-      })
-
+  for name, rows in group_by_sensor(cells.rows_below_heading(text), column) {
+    found = read_table(name, rows, column) catch problem {
+      outcome = if name.is_empty() { "" } else { " The table for {name} isn't used." }
+      tables.problems.push(Problem { ..problem, message: problem.message + outcome })
       continue
     }
 
@@ -35,6 +29,36 @@ fn read(text: Str, column: Column) -> Tables {
 
   tables.problems.sort_by(problem => problem.line)
   tables
+}
+
+fn group_by_sensor(rows: [cells.Row], column: Column) -> Map<Text, List<cells.Row>> {
+  names = Set.of(rows.filter(row => is_point(row.cells, column)).map(row => row.cells[0]))
+  longest = names.keys().map(name => name.size).max() else 0
+  sensors = adopt_strays(rows.map(row => sensor_of(row.cells, names, longest)))
+  var groups = Map<Text, List<cells.Row>>()
+  for at, row in rows { groups.get_or_insert(sensors[at], []).push(row) }
+  groups
+}
+
+// A name that's blank, or on only one line, is probably damaged. In the middle of one sensor's
+// lines, it's taken for that sensor's.
+fn adopt_strays(names: [Text]) -> List<Text> {
+  var uses = Map<Text, Int>()
+  for name in names { uses.get_or_insert(name, 0) += 1 }
+
+  var sensors = List<Text>(), strays = List<Text>()
+  for name in names {
+    if name.is_empty() or uses.get(name) == 1 {
+      strays.push(name)
+      continue
+    }
+
+    if sensors.last() == name { strays.fill(name) }
+    sensors.append(replace(edit strays, []))
+    sensors.push(name)
+  }
+
+  sensors + strays
 }
 
 // A damaged line may have been split in the wrong places, so that its first cell isn't a name. It
@@ -55,10 +79,15 @@ fn is_point(row: [Text], column: Column) -> Bool {
   true
 }
 
-fn read_table(rows: [cells.Row], column: Column) -> Table fails Problem {
+fn read_table(name: Str, rows: [cells.Row], column: Column) -> Table fails Problem {
   var points = List<Point>()
   for row in rows {
     point = read_point(row.cells, column) catch error {
+      fail Problem { line: row.line, message: error.message }
+    }
+
+    if row.cells[0] != name {
+      error = cells.unreadable(row.cells[0], "the sensor on the lines above and below")
       fail Problem { line: row.line, message: error.message }
     }
 

@@ -73,6 +73,12 @@ test "one point isn't a table" {
     == "A table needs at least two points. The table for A isn't used."
 }
 
+test "a line with no name below a table is reported, and costs no table" {
+  tables = read_calibration("A,0,0\nA,1,1\n,2,4")
+  expect tables.by_sensor.keys() == ["A"]
+  expect tables.problems.map(problem => problem.message) == ["A blank isn't a sensor's name."]
+}
+
 test "a long dump that's pasted here by mistake is refused in good time" {
   lines = List.filled_by(40_000, at => if at % 2 == 0 { "{at},1,2" } else { "{at},1,NaN" })
   tables = read_calibration(lines.join("\n"))
