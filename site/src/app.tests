@@ -102,6 +102,14 @@ test "dropped files become dumps, but not one that isn't text" {
   expect tab.has_text(css(".toast"), "pass.bin couldn't be read as UTF-8 text.")
 }
 
+test "a file's lines are counted as its field shows them, however they end" {
+  tab = open_empty()
+  tab.add_file("pass.csv", "text/csv", "# pass 1\r0,A,1\r60,A,2\r120,A,hot\r".bytes)
+  tab.drop_files(css(".drop-zone"), ["pass.csv"])
+  expect becomes_true(5s, () => tab.texts(css(tiles))[0] == "2 samples, 1 problem")
+  expect tab.texts(css(".problems li"))[0].starts_with("Line 4:")
+}
+
 test "a dump of 100,000 samples is read whole, though it can't be edited" {
   set_time_limit(120s)
   tab = open_empty()

@@ -23,6 +23,11 @@ test "a second file's byte order mark doesn't hide its heading" {
   expect contents.problems.is_empty()
 }
 
+test "lines may end with just a carriage return" {
+  contents = read("time,A\r1,10\r2,11\r", 0)
+  expect samples_of(contents, "A") == [(1000, 10, 2), (2000, 11, 3)]
+}
+
 test "a damaged line is reported, and none of it is used" {
   contents = read("time,A,B\n1,10,2#\n2,10\n3,10,20", 0)
   expect contents.problems.map(problem => problem.line) == [2, 3]
