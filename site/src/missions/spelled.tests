@@ -47,6 +47,9 @@ pub fn Sheet.add_row(edit self, edit rng: Rng, cells: [Text], between: Str) {
 }
 
 fn Sheet.add_line(edit self, edit rng: Rng, line: Str) {
-  @text.add(line + one_of(edit rng, ["\n", "\r\n"]))
+  @text.add(line)
+
+  // A line feed straight after a carriage return would be part of the same ending.
+  @text.add(if @text.ends_with("\r") { "\r" } else { one_of(edit rng, ["\n", "\r\n", "\r"]) })
   @lines += 1
 }
