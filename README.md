@@ -99,7 +99,7 @@ To check it all, run `stet prove --thorough` and then `stet test --thorough --sc
 ## Other things you may notice
 
 - Cells may be separated by commas, tabs, semicolons or spaces, and a line that begins with `#` is a
-  comment. Sensors' names have to match exactly, capitals included.
+  comment. Lines may end with LF, CR LF or CR. Sensors' names have to match exactly, capitals included.
 - A time is ISO 8601, in UTC unless it has an offset, or else a number of seconds, which is shown as
   if from 1970. It's cut to the millisecond.
 - Counts are whole numbers of up to 32 bits, in decimal or as `0x7FF`. In a sensor's own column, a

@@ -16,11 +16,14 @@ pub data Problem { line: Int, message: Text }
 
 pub data Unreadable { message: Text }
 
+// A browser's fields take a lone carriage return for the end of a line, but `lines` doesn't.
+pub fn with_line_feeds(text: Str) -> Text { text.replace("\r\n", "\n").replace("\r", "\n") }
+
 // Blank lines and those that begin with # are passed over. Each line is split by itself, so a
 // damaged one can't swallow those after it.
 pub fn rows(text: Str) -> List<Row> {
   var found = List<Row>()
-  for at, marked in text.lines() {
+  for at, marked in with_line_feeds(text).lines() {
     // Where files have been joined end to end, each may begin with a byte order mark.
     line = marked.strip_prefix("\u{feff}") else marked
     if line.trim().starts_with("#") { continue }

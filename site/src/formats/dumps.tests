@@ -90,4 +90,6 @@ test "so does a line of samples that's cut short, or run into the next" {
   expect contents.problems.map(problem => problem.line) == [2]
 }
 
-test "any text can be read" (text: Text) { expect read(text, 0).problems.size <= text.lines().size }
+test "any text can be read" (text: Text) {
+  expect read(text, 0).problems.size <= cells.with_line_feeds(text).lines().size
+}

@@ -11,7 +11,7 @@ const most_problems_shown = 8
 const most_bytes_to_edit = 1_000_000
 
 pub view SourceEditor(source: Source) {
-  live saved = Text(project.pasted.text_of(source) else "")
+  live saved = cells.with_line_feeds(project.pasted.text_of(source) else "")
   live problems = project.problems_in(source)
   var draft = @saved
 
