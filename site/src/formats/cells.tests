@@ -32,6 +32,7 @@ test "one instant can be spelled in many ways" {
     "2027-01-05 10:30",
     "2027-005T10:30:00.000",
     "2027-01-05T12:30:00+02:00",
+    "20270105T103000Z",
     "1799145000",
     "1799145000.0004",
     "1799145000.0009999",
@@ -43,6 +44,7 @@ expect read_time(each("", "2027-01-05", "2027-02-30T00:00:00Z", "1799145000000")
   ..,
 }
 
+expect read_time(each("2027-01-05T10", "20270105T10", "20270105T103")) fails Unreadable { .. }
 expect read_time(each(".", "1.2345678x", "x.2345678")) fails Unreadable { .. }
 
 expect read_counts(each("2047", "0x7FF", "+2047")) == 2047
