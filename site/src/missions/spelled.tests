@@ -15,12 +15,16 @@ pub fn instant(edit rng: Rng, ms: Int) -> Text {
     clock(ms).replace("T", " ").replace(":00.000", ""),
     "{clock(ms + 330 * 60_000)}+05:30",
     "{clock(ms - 480 * 60_000)}-08:00",
+    "{basic(ms)}Z",
+    "{basic(ms - 480 * 60_000).replace("00.000", "")}-0800",
     "{date.year}-{date.day_of_year().zero_pad(3)}{clock(ms)[10..]}",
   ]
   one_of(edit rng, spellings)
 }
 
 fn clock(ms: Int) -> Text { time.format_ms(Moment.from_ms(ms)).replace("Z", "") }
+
+fn basic(ms: Int) -> Text { clock(ms).replace("-", "").replace(":", "") }
 
 pub fn counts(edit rng: Rng, number: Int) -> Text {
   if number >= 0 and rng.chance(0.3) { "0x{number.hex(4)}" } else { "{number}" }
