@@ -95,8 +95,9 @@ pub fn read_time(cell: Str) -> Instant fails Unreadable {
 pub fn is_time(cell: Str) -> Bool { instant_of(cell) is not none }
 
 fn instant_of(cell: Str) -> Instant? {
-  // A date alone is more likely a line that was cut short than a sample at midnight.
-  if not cell.has(':') {
+  // A date alone, or with just an hour, is most likely a line that was cut short.
+  goes_past_hour = cell.has(':') or (cell.cut('T').1?.size else 0) > 2
+  if not goes_past_hour {
     return Instant.of((try seconds_of(cell)).units.floor_div(1000))
   }
 
