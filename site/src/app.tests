@@ -137,6 +137,18 @@ test "saved data that can't be read isn't passed over in silence" {
   expect tab.has_text(css(".alert"), "What's saved in this browser couldn't be read.")
 }
 
+test "nor are settings that can't be read, since the defaults give other curves" {
+  tab = helpers.open_folded()
+  expect tab.count(css(".alert")) == 0
+  tab.store(:local, "settings", each("damaged", `{"slices":0}`))
+  tab.reload()
+  expect tab.value("Slices") == "72"
+  expect tab.texts(css(".alert")).any(text => text.starts_with("Your settings couldn't be read"))
+  tab.type("Slices", "4")
+  tab.press("enter")
+  expect tab.count(css(".alert")) == 0
+}
+
 test "absurd times, counts and tables break no stage" {
   set_time_limit(120s)
   tab = open_empty()
