@@ -15,6 +15,11 @@ view Page() {
           "What's saved in this browser couldn't be read. Try reloading, since a change here may replace it."
         </p>
       }
+      if project.are_settings_unreadable {
+        <p class="alert danger" role="alert">
+          "Your settings couldn't be read, so the slices, the stuck rule and the choice of orbits are back at their defaults."
+        </p>
+      }
       <StagePanel/>
     </main>
     <toasts.ToastList/>

@@ -20,6 +20,7 @@ pub live is_loading = @saved_sources.is_loading
 pub live is_unreadable = @saved_sources.is_unavailable or @saved_sources.unreadable.has(current)
 pub live is_example = not @saved_sources.all.has(current)
 pub live pasted = @saved_sources.all.get(current) else example.sources()
+pub live are_settings_unreadable = @saved_settings.is_unreadable
 pub live settings = @saved_settings.value
 
 // Each source has a live value of its own, so that editing one doesn't read the others again.
