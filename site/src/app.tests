@@ -120,6 +120,22 @@ test "a dump of 100,000 samples is read whole, though it can't be edited" {
   expect tab.is_visible("This is too long to edit here, but all of it is read.")
 }
 
+// This takes a few seconds. To run the pipeline again after each file would take minutes.
+test "hundreds of files that are dropped together are read in good time, and in order" {
+  set_time_limit(60s)
+  tab = open_empty()
+  names = List.filled_by(600, at => "pass{at}.csv")
+  for at, name in names {
+    lines = List.filled_by(200, line => "{at * 200 + line},A,{line}")
+    tab.add_file(name, "text/csv", lines.join("\n").bytes)
+  }
+
+  tab.drop_files(css(".drop-zone"), names)
+  expect becomes_true(5s, () => tab.texts(css("[role=tab] b"))[0] == "120,000")
+  expect tab.texts(css(".sources .tile strong"))[..600] == names
+  expect tab.value("Dump name") == "pass599.csv"
+}
+
 test "every stage fits on a phone" {
   set_time_limit(120s)
   tab = open_tab("/")
