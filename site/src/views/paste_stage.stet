@@ -14,24 +14,32 @@ live open: Source? = match @chosen {
   else => project.all_dumps.first().map(dump => Source.dump(dump.id))
 }
 
-fn add_dump(name: Str, text: Str) {
-  id = page.uuid()
-  project.change(it => it.dumps.push(Dump { id, name, text }))
-  @chosen = :dump(id)
+fn add_dumps(added: [Dump]) {
+  last = added.last() else return
+  project.change(it => it.dumps.extend(added))
+  @chosen = :dump(last.id)
 }
 
-action open_file(file: File) {
+// Each change runs the whole pipeline again, so the files are added together.
+action open_files(files: List<File>) {
   queue if running
 
-  name = Files.name(file)
-  if await Files.read_text(file) is some(text) {
-    add_dump(name, text)
-  } else {
-    toasts.show("{name} couldn't be read as UTF-8 text.", kind: :error)
+  var opened = List<Dump>()
+  for file in files {
+    name = Files.name(file)
+    if await Files.read_text(file) is some(text) {
+      opened.push(Dump { id: page.uuid(), name, text })
+    } else {
+      toasts.show("{name} couldn't be read as UTF-8 text.", kind: :error)
+    }
   }
+
+  add_dumps(opened)
 }
 
-fn add_blank_dump() { add_dump(project.pasted.unused_name(), "") }
+fn add_blank_dump() {
+  add_dumps([Dump { id: page.uuid(), name: project.pasted.unused_name(), text: "" }])
+}
 
 pub view PasteStage() {
   <div class="paste">
@@ -73,11 +81,11 @@ view SourceList() {
         summary={if dump.is_used { samples } else { "Not used" }}
       />
     }
-    <uploads.DropZone on.files={for file in value { open_file(file) }}>
+    <uploads.DropZone on.files={open_files(value)}>
       <button on.click={add_blank_dump()}>
         <Icon name={icons.plus}/>"Add a dump"
       </button>
-      <uploads.FileButton on.files={for file in value { open_file(file) }}>
+      <uploads.FileButton on.files={open_files(value)}>
         <Icon name={icons.folder_open}/>"Open files"
       </uploads.FileButton>
       <small class="muted">"Or drop dump files here, in any order."</small>
