@@ -90,6 +90,15 @@ test "two tabs share their edits, and neither loses the other's" {
   }
 }
 
+test "a tab that slept through another's choice of orbits doesn't undo it" {
+  tab = helpers.open_folded()
+  theirs = `{"choices":[{"start":0,"end":2400000,"is_folded":false}]}`
+  tab.store(:local, "settings", theirs, is_heard: false)
+  tab.click("Fold orbit 3")
+  tab.reload()
+  expect not tab.is_checked("Fold orbit 1") and tab.is_checked("Fold orbit 3")
+}
+
 test "dropped files become dumps, but not one that isn't text" {
   tab = open_empty()
   tab.add_file("pass.csv", "text/csv", "0,A,1\r\n60,A,2\r\n".bytes)
