@@ -99,6 +99,15 @@ test "a tab that slept through another's choice of orbits doesn't undo it" {
   expect not tab.is_checked("Fold orbit 1") and tab.is_checked("Fold orbit 3")
 }
 
+test "settings still add up while the browser can't save them" {
+  tab = helpers.open_folded()
+  tab.set_storage_full(true)
+  tab.click("Fold orbit 1")
+  tab.click("Fold orbit 3")
+  expect not tab.is_checked("Fold orbit 1") and tab.is_checked("Fold orbit 3")
+  expect tab.has_text(css("[role=alert]"), "couldn't be saved")
+}
+
 test "dropped files become dumps, but not one that isn't text" {
   tab = open_empty()
   tab.add_file("pass.csv", "text/csv", "0,A,1\r\n60,A,2\r\n".bytes)

@@ -76,11 +76,7 @@ pub fn change(make_change: fn(edit Sources)) {
   @saved_sources.set(current, changed)
 }
 
-pub fn adjust(make_change: fn(edit Settings)) {
-  var changed = copy @settings
-  make_change(edit changed)
-  @saved_settings.set(changed)
-}
+pub fn adjust(make_change: pure fn(edit Settings)) { @saved_settings.change(make_change) }
 
 pub action remove_dump(id: Text) {
   overlap if running
