@@ -50,8 +50,8 @@ The spec is silent on these. This is what the page does today.
 - **What's a heading in a dump?** A line that begins with time, timestamp, datetime, date, utc or
   epoch. Below a line that may or may not be one, columns are reported and not read until the next
   heading. That's a line that can't be read and has words enough to name the columns, such as
-  `met,C,D`, or one such as `time sync lost` among lines with commas, tabs or semicolons. Any other
-  message of plain words among such lines costs only itself.
+  `met,C,D`, or one such as `time sync lost` among lines with commas, tabs or semicolons. Among such
+  lines, a message such as `lost lock` costs only itself, unless it seems to move a sensor's column.
   - Some lines can't be told from a heading, and their words become sensors with no table: a row of
     units such as `UTC,DN,DN`, or `time sync lost` at the top or among lines that have only spaces.
   - Some headings can't be told from a remark, and the columns below them are read under the heading
