@@ -24,49 +24,45 @@ Under **Fold**, point at the curve to read a slice, pick out one orbit, unfold t
 timeline, or leave some out. **Export** gives the curves as CSV, and a second file with what became
 of every sample and the lines that it came from.
 
-## Open questions
+## The rules, and their limits
 
-The spec is silent on these. This is what the page does today.
+### Samples
 
-- **Which conflicting copy wins?** None, even if it's two against one.
-- **When is a sensor stuck?** When its counts stay the same for at least 8 samples and 15 minutes.
-  You can change both, or exempt a sensor. The whole run is masked. A gap in the data or a conflict
-  doesn't end a run, and a change of one count does. So four quiet seconds on each side of a day's
-  gap are masked, if their counts happen to match. A long gap could end a run instead.
-- **Are slices equal in time or in angle?** In angle. Each orbit runs from one entry to just before
-  the next, and is cut into 72 equal shares, or any number up to 720. The minutes that are shown are
-  those of the median orbit.
-- **What about a missed shadow entry?** An orbit that's more than a tenth off the median length is
-  left out until you tick it. No entry is ever made up, so a sample before the first, or at or after
-  the last, is in no orbit. That assumes that most entries are right, and **can give a wrong curve,**
-  which only the list of orbits under Fold explains:
-  - If every entry is given twice, a second apart, the one-second slivers are folded and every real
-    orbit is left out.
-  - If most orbits lack an entry, the double ones are folded and the true ones are left out.
-  - A false entry within a tenth of an orbit after a true one shifts that orbit, which is still folded.
+- **No conflicting copy wins,** even if it's two against one.
+- **A sensor is stuck** when its counts stay the same for at least 8 samples and 15 minutes. You can
+  change both, or exempt a sensor. The whole run is masked. A change of one count ends a run, and a
+  conflict doesn't. Nor does a gap, or a sensor that's heard only in short passes could never be found
+  stuck. So four quiet seconds on each side of a day's gap are masked, if their counts happen to match.
+- **The median pools all the samples in a slice,** so an orbit that was sampled faster weighs more.
 
-  The page could ask for the period instead, and take entries that are close together for one.
-- **A median of what?** Of all the samples in a slice, so an orbit that was sampled faster weighs more.
-- **What's a heading in a dump?** A line that begins with time, timestamp, datetime, date, utc or
-  epoch. Below a line that may or may not be one, columns are reported and not read until the next
-  heading. That's a line that can't be read and has words enough to name the columns, such as
-  `met,C,D`, or one such as `time sync lost` among lines with commas, tabs or semicolons. Among such
-  lines, a message such as `lost lock` costs only itself, unless it seems to move a sensor's column.
+### Orbits
+
+- **Slices are equal shares of their own orbit.** Each orbit runs from one entry to just before the
+  next, and is cut into 72, or any number up to 720. The minutes that are shown are those of the median
+  orbit.
+- **No entry is ever made up,** so a sample before the first, or at or after the last, is in no orbit.
+- **An orbit that's more than a tenth off the median length is left out** until you tick it. That
+  assumes that most entries are right.
+
+### Reading and writing
+
+- **A heading in a dump** is a line that begins with time, timestamp, datetime, date, utc or epoch. A
+  dump may have several, and a comment is never one. Below a line that may or may not be a heading,
+  columns are reported and not read until the next. That's a line that can't be read and has words
+  enough to name the columns, such as `met,C,D`, or one such as `time sync lost` among lines with
+  commas, tabs or semicolons. Among such lines, a message such as `lost lock` costs only itself, unless
+  it seems to move a sensor's column.
   - Some lines can't be told from a heading, and their words become sensors with no table: a row of
     units such as `UTC,DN,DN`, or `time sync lost` at the top or among lines that have only spaces.
   - Some headings can't be told from a remark, and the columns below them are read under the heading
     before: `# time,B,A`, and `met C D` above lines with commas. Only the second is reported.
-- **What about a leap second?** 23:59:60 is read as the next day's first second, so samples in those
-  two seconds can be taken for copies of each other, and dropped as conflicting. It could be refused
-  instead, but so would be a shadow entry whose seconds were rounded up to 60.
-- **What if you add to the example?** It becomes your data, and is no longer labeled as made up. So a
-  real BATTERY dump that's added without pressing **Use my own data** is converted by the made-up
-  table, and folded with the made-up dumps. The first dump of your own could clear them instead.
-- **Are the exports for a spreadsheet or a program?** They're halfway. `+X_PANEL` is written as
-  `'+X_PANEL`, so that it can't run as a formula, and a program sees that mark. There's no byte order
-  mark, so Excel may garble a name that isn't ASCII.
+- **A leap second,** 23:59:60, is read as the next day's first second. So samples in those two seconds
+  can be taken for copies of each other, and dropped as conflicting.
+- **The exports keep an apostrophe, and have no byte order mark.** `+X_PANEL` is written as
+  `'+X_PANEL`, so that it can't run as a formula, and a program sees that apostrophe. Excel may garble
+  a name that isn't ASCII.
 
-## The rules, and what's proved
+## What's proved, and what's tested
 
 These are proved for every input, in site/src/rules and site/src/formats/export.stet. They begin
 after the text has been read, and end before anything is drawn or written as CSV.
@@ -92,7 +88,7 @@ after the text has been read, and end before anything is drawn or written as CSV
 - A table's points are accepted just when they have two different counts, and none has two temperatures.
 - An orbit is left out just when you unticked it, or it's more than a tenth off the median length and
   you haven't ticked it. Ticking one changes no other, and the page never leaves them all out by itself.
-  That doesn't make the orbits that it keeps the true ones: see the open questions.
+  That doesn't make the orbits that it keeps the true ones.
 
 These are only tested:
 
