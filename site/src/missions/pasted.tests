@@ -1,29 +1,13 @@
 // Pastes drawn missions into the page, which covers how it joins the stages up.
 import random
 import test_tabs { BrowserTab, css, role }
-import ../helpers { add_dump, go_to, open_mission }
+import ../helpers { add_dump, go_to, open_empty }
 import ./drawn { Mission }
 import ./exported
 import ./model
 import ./written { Pasted }
 
 with test_tabs
-
-// The slices can only be set beside a curve, so this borrows the usual mission, and then switches
-// its dumps off.
-fn open_with_slices(count: Int) -> BrowserTab {
-  tab = open_mission()
-  go_to(tab, "Fold")
-  tab.type("Slices", "{count}")
-  tab.press("enter")
-  go_to(tab, "Paste")
-  for dump in ["Dump 1", "Dump 2"] {
-    tab.click(dump)
-    tab.click("Use this dump")
-  }
-
-  tab
-}
 
 fn paste_all(tab: BrowserTab, pasted: Pasted) {
   for dump in pasted.dumps.filter(text => not text.is_empty()) { add_dump(tab, dump) }
@@ -45,6 +29,8 @@ fn set_up(tab: BrowserTab, mission: Mission) {
   }
 
   go_to(tab, "Fold")
+  tab.type("Slices", "{mission.settings.slices}")
+  tab.press("enter")
   for choice in mission.settings.choices {
     box = "Fold orbit {mission.entries.count(entry => entry <= choice.start)}"
     if tab.is_checked(box) != choice.is_folded { tab.click(box) }
@@ -56,7 +42,7 @@ test "the page's conflicts and downloads agree with the slow model" {
   set_time_limit(5m)
   var rng = random.new(each(1, 2, 3, 21))
   mission = drawn.draw(edit rng)
-  tab = open_with_slices(mission.settings.slices)
+  tab = open_empty()
   paste_all(tab, written.untidily(edit rng, mission).0)
   set_up(tab, mission)
 

@@ -40,14 +40,7 @@ view CurvePanel(sensor: Sensor, period: Int) {
           " through one orbit"
         }
       </h2>
-      <label class="sentence">
-        "Slices"
-        <input
-          inputmode="numeric"
-          value={project.settings.slices}
-          on.change={project.adjust(it => it.slices = value)}
-        />
-      </label>
+      <SlicesField/>
     </header>
     <CurveChart sensor={sensor} period={period}/>
     <ModelGap sensor={sensor} period={period}/>
@@ -57,6 +50,17 @@ view CurvePanel(sensor: Sensor, period: Int) {
       </p>
     }
   </section>
+}
+
+view SlicesField() {
+  <label class="sentence">
+    "Slices"
+    <input
+      inputmode="numeric"
+      value={project.settings.slices}
+      on.change={project.adjust(it => it.slices = value)}
+    />
+  </label>
 }
 
 view ModelGap(sensor: Sensor, period: Int) {
@@ -74,7 +78,13 @@ view ModelGap(sensor: Sensor, period: Int) {
 view NothingKept(sensor: Sensor) {
   reasons = Reason.all.filter(reason => not sensor.dropped_as(reason).is_empty())
 
-  <p class="alert warning">
-    "{sensor.name} has no curve, since all its samples were dropped: {reasons.map(reason => Text(reason.label)).join(", ")}."
-  </p>
+  <section class="panel">
+    <header>
+      <h2>{sensor.name}</h2>
+      <SlicesField/>
+    </header>
+    <p class="alert warning">
+      "{sensor.name} has no curve, since all its samples were dropped: {reasons.map(reason => Text(reason.label)).join(", ")}."
+    </p>
+  </section>
 }

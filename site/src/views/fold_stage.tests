@@ -45,6 +45,15 @@ test "the page says when a curve may be clipped, and why there's none" {
   )
 }
 
+test "the slices can be changed at a sensor that has no curve" {
+  tab = open_folded()
+  tab.click("B")
+  tab.type("Slices", "1")
+  tab.press("enter")
+  tab.click("A")
+  expect readout(tab) == "0.00 to 40.00 min, 6 samples | −5.0 °C | 16.0 °C | 30.0 °C"
+}
+
 test "the dial leaves the empty slice out, and its satellite is at the cursor" {
   tab = open_folded()
   expect tab.count(css(".dial .arc")) == 3
