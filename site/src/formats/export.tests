@@ -4,9 +4,9 @@ import ./tables
 
 const settings = Settings { slices: 3 }
 
-// There are two orbits of 90 seconds, and a count is half a degree above -10 °C.
+// There are two orbits of 90 minutes, and a count is half a degree above -10 °C.
 fn processed(dump: Str) -> (List<Sensor>, Plan) {
-  plan = analysis.plan_for([0, 90_000, 180_000], settings)
+  plan = analysis.plan_for([0, 5_400_000, 10_800_000], settings)
   calibration = tables.read_calibration("A,0,-10\nA,100,40").by_sensor
   (analysis.process_all([dumps.read(dump, 0).by_sensor], calibration, plan, settings), plan)
 }
@@ -15,21 +15,21 @@ fn processed(dump: Str) -> (List<Sensor>, Plan) {
 fn read_back(file: Str) -> List<Text> { csv.rows(file, ',').map(row => row.join(",")) }
 
 test "the curves have a row for each slice, and an empty one is blank" {
-  (sensors, plan) = processed("0,A,1\n10,A,90\n95,A,22\n179,A,20")
+  (sensors, plan) = processed("0,A,1\n600,A,90\n5700,A,22\n10799,A,20")
   expect read_back(curves_csv(sensors, plan)) == [
     "sensor,slice,from_deg,to_deg,from_min,to_min,samples,low_c,median_c,high_c",
-    "A,1,0.00,120.00,0.00,0.50,3,-9.500,1.000,35.000",
-    "A,2,120.00,240.00,0.50,1.00,0,,,",
-    "A,3,240.00,360.00,1.00,1.50,1,0.000,0.000,0.000",
+    "A,1,0.00,120.00,0.00,30.00,3,-9.500,1.000,35.000",
+    "A,2,120.00,240.00,30.00,60.00,0,,,",
+    "A,3,240.00,360.00,60.00,90.00,1,0.000,0.000,0.000",
   ]
 }
 
 test "each sample is accounted for once, with the lines that it came from" {
-  (sensors, _) = processed("125,A,22\n125,A,22\n5,A,1\n5,A,2\n6,A,101")
+  (sensors, _) = processed("7500,A,22\n7500,A,22\n5,A,1\n5,A,2\n6,A,101")
   expect read_back(samples_csv(sensors, ["Pass"]))[1..] == [
     "A,1970-01-01T00:00:05Z,,conflicting copies,,,,Pass line 3: 1 | Pass line 4: 2",
     "A,1970-01-01T00:00:06Z,101,outside the calibration table,,,,Pass line 5: 101",
-    "A,1970-01-01T00:02:05Z,22,kept,2,2,1.000,Pass line 1: 22 | Pass line 2: 22",
+    "A,1970-01-01T02:05:00Z,22,kept,2,2,1.000,Pass line 1: 22 | Pass line 2: 22",
   ]
 }
 

@@ -33,11 +33,11 @@ pub fn draw(edit rng: Rng) -> Mission {
 
 pub fn one_of<T: Copy>(edit rng: Rng, items: [T]) -> T { items[rng.below(items.size)] }
 
-// Beside orbits of ten minutes, one of nine or eleven is only just regular.
+// Beside orbits of 40 minutes, one of 36 or 44 is only just regular.
 fn draw_entries(edit rng: Rng) -> List<Int> {
   var entries: List<Int> = [one_of(edit rng, starts)]
   for at in 0..rng.between(1, 5) {
-    length = one_of(edit rng, [10, 10, 10, 9, 11, 20]) * minute + one_of(edit rng, [0, 0, 0, 1, -1])
+    length = one_of(edit rng, [40, 40, 40, 36, 44, 80]) * minute + one_of(edit rng, [0, 0, 0, 1, -1])
     entries.push(entries[at] + length)
   }
 
@@ -55,7 +55,7 @@ fn draw_settings(edit rng: Rng, entries: [Int]) -> Settings {
   Settings {
     slices: rng.between(1, 7),
     stuck_samples: rng.between(2, 4),
-    stuck_minutes: rng.between(0, 4),
+    stuck_minutes: rng.between(0, 4) * 4,
     trusted: rng.sample(names, 1),
     choices,
   }
@@ -65,7 +65,7 @@ fn draw_sent(edit rng: Rng, sensor: Str, entries: [Int], lowest: Int) -> List<Se
   var times = Set<Int>()
   for _ in 0..rng.between(1, 25) {
     nudge = one_of(edit rng, [0, 0, 0, 1, -1])
-    times.add(one_of(edit rng, entries) + rng.between(-5, 5) * minute + nudge)
+    times.add(one_of(edit rng, entries) + rng.between(-5, 5) * 4 * minute + nudge)
   }
 
   var sent = List<Sent>(), counts = lowest

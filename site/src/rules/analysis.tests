@@ -1,38 +1,40 @@
+const hour = 3_600_000
+
 test "an orbit with a missed entry is left out, unless the engineer says otherwise" {
-  entries: List<Instant> = [0, 100, 300, 400]
+  entries: List<Instant> = [0, hour, 3 * hour, 4 * hour]
   var settings = Settings {}
   expect plan_for(entries, settings).left_out.keys() == [1]
-  settings.choose(Orbit { start: 100, end: 300 }, true)
-  settings.choose(Orbit { start: 0, end: 100 }, false)
+  settings.choose(Orbit { start: hour, end: 3 * hour }, true)
+  settings.choose(Orbit { start: 0, end: hour }, false)
   expect plan_for(entries, settings).left_out.keys() == [0]
 }
 
 test "a choice lapses when a new entry splits its orbit" {
   var settings = Settings {}
-  settings.choose(Orbit { start: 100, end: 300 }, false)
-  expect plan_for([0, 100, 200, 300], settings).left_out.size == 0
+  settings.choose(Orbit { start: hour, end: 3 * hour }, false)
+  expect plan_for([0, hour, 2 * hour, 3 * hour], settings).left_out.size == 0
 }
 
 // The values are few, so that copies overlap, conflict and stick.
-type Minute = Int where 0 <= it <= 13
+type Hour = Int where 0 <= it <= 13
 type Raw = Int where 0 <= it <= 3
-data Sent { is_in_first_dump: Bool, minute: Minute, raw: Raw }
+data Sent { is_in_first_dump: Bool, hour: Hour, raw: Raw }
 
 // A slow model that shares no code with the pipeline. The table covers 1 to 3, at 10 degrees a
-// count. Orbits begin at minutes 1 and 7, and end at 13. Three alike over three minutes are stuck.
+// count. Orbits begin at hours 1 and 7, and end at 13. Three alike over three hours are stuck.
 fn modeled_slice(sent: [Sent], slice: Int) -> List<Int> {
   var agreed = List<(Int, Int)>(), found = List<Int>()
-  for minute in 0..=13 {
-    raws = Set.of(sent.filter(one => one.minute == minute).map(one => Int(one.raw))).keys()
-    if raws is [raw] { agreed.push((minute, raw)) }
+  for time in 0..=13 {
+    raws = Set.of(sent.filter(one => one.hour == time).map(one => Int(one.raw))).keys()
+    if raws is [raw] { agreed.push((time, raw)) }
   }
 
-  for at, (minute, raw) in agreed {
+  for at, (time, raw) in agreed {
     var first = at, last = at
     while first > 0 and agreed[first - 1].1 == raw { first -= 1 }
     while last + 1 < agreed.size and agreed[last + 1].1 == raw { last += 1 }
     is_stuck = last - first >= 2 and agreed[last].0 - agreed[first].0 >= 3
-    if raw >= 1 and not is_stuck and 1 <= minute < 13 and (minute - 1) % 6 / 2 == slice {
+    if raw >= 1 and not is_stuck and 1 <= time < 13 and (time - 1) % 6 / 2 == slice {
       found.push(raw * 10_000)
     }
   }
@@ -45,7 +47,7 @@ test "the pipeline agrees with a slow model" (sent: List<Sent>) {
   for one in sent {
     dump = if one.is_in_first_dump { 0 } else { 1 }
     dumps[dump].get_or_insert("A", [])
-      .push(Received { time: one.minute * 60_000, counts: one.raw, dump, line: 1 })
+      .push(Received { time: one.hour * hour, counts: one.raw, dump, line: 1 })
   }
 
   var tables = Map<Text, Table>()
@@ -53,8 +55,8 @@ test "the pipeline agrees with a slow model" (sent: List<Sent>) {
     lookup.Point { input: 1, temperature: 10_000 },
     lookup.Point { input: 3, temperature: 30_000 },
   ])
-  settings = Settings { slices: 3, stuck_samples: 3, stuck_minutes: 3 }
-  sensors = process_all(dumps, tables, plan_for([420_000, 60_000, 780_000], settings), settings)
+  settings = Settings { slices: 3, stuck_samples: 3, stuck_minutes: 180 }
+  sensors = process_all(dumps, tables, plan_for([7 * hour, hour, 13 * hour], settings), settings)
   expect Tally.of(sensors).received == sent.size
   sensor = sensors.first() else return
   for slice, summary in sensor.curve {

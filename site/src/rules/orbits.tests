@@ -1,6 +1,8 @@
+const hour = 3_600_000
+
 test "entries are sorted, and a repeated one counts once" {
-  orbits = Orbits.between([200, 0, 100, 100])
-  expect orbits.all == [Orbit { start: 0, end: 100 }, Orbit { start: 100, end: 200 }]
+  orbits = Orbits.between([2 * hour, 0, hour, hour])
+  expect orbits.all == [Orbit { start: 0, end: hour }, Orbit { start: hour, end: 2 * hour }]
 }
 
 test "it takes two entries to make an orbit" {
@@ -9,8 +11,8 @@ test "it takes two entries to make an orbit" {
 }
 
 test "a sample at an entry is in the orbit that begins there" {
-  orbits = Orbits.between([0, 100, 200])
-  expect [-1, 0, 99, 100, 199, 200].map(time => orbits.find(time))
+  orbits = Orbits.between([0, hour, 2 * hour])
+  expect [-1, 0, hour - 1, hour, 2 * hour - 1, 2 * hour].map(time => orbits.find(time))
     == [none, some(0), some(0), some(1), some(1), none]
 }
 
@@ -20,7 +22,7 @@ test "a sample on the edge of two slices is in the later one" {
 }
 
 test "a missed entry doesn't set the period, even among just two orbits" {
-  expect Orbits.between([0, 200, 300]).period() == 100
+  expect Orbits.between([0, 2 * hour, 3 * hour]).period() == hour
 }
 
 test "an orbit is regular up to a tenth off the period" {

@@ -1,12 +1,16 @@
-// Counts of 0 to 100 are that many degrees. There are two orbits of two slices, and the second is
-// left out.
-fn processed(pairs: [(Instant, Counts)], stuck_rule: stuck.Rule?) -> Sensor {
-  received = pairs.map(((time, counts)) => Received { time, counts, dump: 0, line: 1 })
+const minute = 60_000
+
+// Times are in minutes, and counts of 0 to 100 are that many degrees. There are two orbits of two
+// slices, and the second is left out.
+fn processed(pairs: [(Int, Counts)], stuck_rule: stuck.Rule?) -> Sensor {
+  received =
+    pairs.map(((time, counts)) => Received { time: time * minute, counts, dump: 0, line: 1 })
   calibration = Table([
     lookup.Point { input: 0, temperature: 0 },
     lookup.Point { input: 100, temperature: 100_000 },
   ])
-  plan = Plan { orbits: Orbits.between([0, 100, 200]), left_out: Set.of([Size(1)]), slices: 2 }
+  two = Orbits.between([0, 100 * minute, 200 * minute])
+  plan = Plan { orbits: two, left_out: Set.of([Size(1)]), slices: 2 }
   process("A", received, calibration, stuck_rule, plan)
 }
 
@@ -40,7 +44,7 @@ test "repeats of one sample don't make a sensor look stuck" {
 
 test "a conflict in the middle of a stuck run doesn't hide it" {
   sensor = processed([(0, 7), (10, 7), (20, 7), (20, 9), (30, 7)], three_alike)
-  expect sensor.stretches == [Stretch { from: 0, to: 30, counts: 7, samples: 3 }]
+  expect sensor.stretches == [Stretch { from: 0, to: 30 * minute, counts: 7, samples: 3 }]
 }
 
 test "with no rule, nothing is masked" {
