@@ -1,0 +1,76 @@
+// Missions with doubled, false and missed shadow entries, which were worked out by hand.
+import test_tabs { BrowserTab, css, role }
+import ../helpers { add_dump, go_to, open_empty }
+import ./exported
+
+with test_tabs
+
+// A space stands for the end of a line. A count of A is a tenth of a degree, in four slices.
+fn open_with(entries: Str, dump: Str) -> BrowserTab {
+  tab = open_empty()
+  add_dump(tab, dump.replace(" ", "\n"))
+  tab.click(role(:button, "Calibration tables"))
+  tab.paste("Calibration points", "A,0,0\nA,1000,100")
+  tab.click("Shadow entries")
+  tab.paste("Shadow times", entries.replace(" ", "\n"))
+  go_to(tab, "Fold")
+  tab.type("Slices", "4")
+  tab.press("enter")
+  tab
+}
+
+// Each slice's minutes, number of samples, low, median and high, from the download.
+fn slices(tab: BrowserTab) -> List<Text> {
+  go_to(tab, "Export")
+  tab.click("Download curves")
+  file = tab.downloads().last() else panic("nothing was downloaded")
+  exported.curves_in(file.text()).map(row => row.split(',').list()[4..].join(","))
+}
+
+fn reports(tab: BrowserTab) -> List<Text> {
+  go_to(tab, "Paste")
+  tab.click(role(:button, "Shadow entries"))
+  tab.texts(css(".problems li"))
+}
+
+fn passed_over(line: Int, used: Int) -> Text {
+  "Line {line}: This entry is passed over, since it's less than 20 minutes after the one on line {used}."
+}
+
+// Fold and Export have to give the same ones.
+fn warnings(tab: BrowserTab) -> List<Text> {
+  go_to(tab, "Export")
+  found = tab.texts(css("p.warning"))
+  go_to(tab, "Fold")
+  expect tab.texts(css(".caveat")) == found
+  found
+}
+
+test "two predictions of the same entries fold the real orbits, and not the slivers" {
+  tab = open_with("0 6000 12000 2 6002 12002", "1,A,500 100,A,100 6100,A,200")
+  expect tab.texts(css(".orbits h2")) == ["2 of 2 orbits folded"]
+  expect slices(tab) == [
+    "0.00,25.00,3,10.000,20.000,50.000",
+    "25.00,50.00,0,,,",
+    "50.00,75.00,0,,,",
+    "75.00,100.00,0,,,",
+  ]
+  expect reports(tab) == [passed_over(4, 1), passed_over(5, 2), passed_over(6, 3)]
+  expect tab.texts(css("[role=tab] .danger")) == ["3 problems"]
+  expect warnings(tab) is [only] and only.starts_with("3 shadow entries were passed over")
+}
+
+test "a false entry soon after a true one doesn't shift the orbit" {
+  tab = open_with("0 6000 6300 12000 18000", "6100,A,250 7500,A,300")
+  expect tab.texts(css(".orbits tbody tr > :nth-child(4)")) == ["0", "2", "0"]
+  expect slices(tab)[..2]
+    == ["0.00,25.00,1,25.000,25.000,25.000", "25.00,50.00,1,30.000,30.000,30.000"]
+  expect reports(tab) == [passed_over(3, 2)]
+  expect warnings(tab) is [only] and only.starts_with("1 shadow entry was passed over")
+}
+
+test "an orbit may last just 20 minutes, counted from the last entry that was used" {
+  tab = open_with("0 0 700 1199.999 1200 2400", "0,A,0")
+  expect tab.texts(css(".orbits tbody tr > :nth-child(3)")) == ["20.0 min", "20.0 min"]
+  expect reports(tab) == [passed_over(3, 1), passed_over(4, 1)]
+}
