@@ -8,8 +8,15 @@ pub data Sent { sensor: Text, time: Int, counts: Int }
 
 pub data Knot { sensor: Text, counts: Int, temperature: Int }
 
-// The entries are in order, and so are each sensor's knots.
-pub data Mission { sent: List<Sent>, knots: List<Knot>, entries: List<Int>, settings: Settings }
+// The true entries are in order, and so are each sensor's knots. The false entries are pasted with
+// them, and have to change nothing.
+pub data Mission {
+  sent: List<Sent> = [],
+  knots: List<Knot> = [],
+  entries: List<Int>,
+  false_entries: List<Int> = [],
+  settings: Settings,
+}
 
 // Some differ only by a capital, or by how they end, and one looks like a time of day.
 const names: List<Text> = ["BATT", "BATT_2", "batt", "TC:12"]
@@ -21,13 +28,14 @@ const starts = [-5 * minute, 1_798_761_300_000, 1_799_145_000_250]
 
 pub fn draw(edit rng: Rng) -> Mission {
   entries = draw_entries(edit rng)
-  var mission = Mission { sent: [], knots: [], entries, settings: draw_settings(edit rng, entries) }
+  var mission = Mission { entries, settings: draw_settings(edit rng, entries) }
   for sensor in rng.sample(names, rng.between(1, 3)) {
     lowest = one_of(edit rng, [0, -4, 2040, 0xffff_ff00])
     mission.sent.append(draw_sent(edit rng, sensor, entries, lowest))
     if rng.chance(0.9) { mission.knots.append(draw_knots(edit rng, sensor, lowest)) }
   }
 
+  mission.false_entries = draw_false_entries(edit rng, entries)
   mission
 }
 
@@ -42,6 +50,12 @@ fn draw_entries(edit rng: Rng) -> List<Int> {
   }
 
   entries
+}
+
+// Each comes less than 20 minutes after a true one.
+fn draw_false_entries(edit rng: Rng, entries: [Int]) -> List<Int> {
+  delays = [1, 2000, 3 * minute, 15 * minute, 20 * minute - 1]
+  List.filled_by(rng.between(0, 6), _ => one_of(edit rng, entries) + one_of(edit rng, delays))
 }
 
 fn draw_settings(edit rng: Rng, entries: [Int]) -> Settings {

@@ -13,7 +13,7 @@ pub fn plainly(mission: Mission) -> Pasted {
   Pasted {
     dumps: [samples.join("\n")],
     calibration: knots.join("\n"),
-    shadows: mission.entries.map(entry => decimal(entry, 3)).join("\n"),
+    shadows: (mission.false_entries + mission.entries).map(entry => decimal(entry, 3)).join("\n"),
   }
 }
 
@@ -123,7 +123,7 @@ fn calibration(edit rng: Rng, mission: Mission) -> Text {
 fn shadows(edit rng: Rng, mission: Mission) -> Text {
   var sheet = Sheet {}
   if rng.chance(0.5) { sheet.add_row(edit rng, ["entry", "exit"], ",") }
-  for entry in jumbled(edit rng, mission.entries) {
+  for entry in jumbled(edit rng, mission.false_entries + mission.entries) {
     var cells: List<Text> = [spelled.instant(edit rng, entry)]
     if rng.chance(0.5) { cells.push(spelled.instant(edit rng, entry + 200_000)) }
     between = spelled.separator(edit rng)

@@ -22,6 +22,8 @@ pub fn Orbit.slice_at(self, time: Instant, count: SliceCount) -> Size {
 }
 
 pub type Orbits { pub readonly all: List<Orbit> }
+  // No satellite goes round in under 20 minutes, so a shorter orbit could only be a false one.
+  claim every orbit in @all { orbit.end - orbit.start >= 20 * 60_000 }
   // There's no gap between orbits, and no overlap.
   claim every at in 1..@all.size { @all[at - 1].end == @all[at].start }
   claim every later in 0..@all.size {
