@@ -40,6 +40,13 @@ of every sample and the lines that it came from.
 - **Slices are equal shares of their own orbit.** Each orbit runs from one entry to just before the
   next, and is cut into 72, or any number up to 720. The minutes that are shown are those of the median
   orbit.
+- **No orbit is shorter than 20 minutes.** The entries are taken in order of time, and the first is
+  used. One that's less than 20 minutes after the last one used is passed over, with its exit. Each
+  such line is reported, naming the line that was used, and Fold and Export say how many there are. An
+  entry at the very same instant as a used one counts once, unreported.
+  - The times alone can't say which entry is true. A false one just before a true one is used in its
+    place, and shifts the orbit until you delete it.
+  - A false entry that's 20 minutes or more from both its neighbors is used, and splits its orbit.
 - **No entry is ever made up,** so a sample before the first, or at or after the last, is in no orbit.
 - **An orbit that's more than a tenth off the median length is left out** until you tick it. That
   assumes that most entries are right.

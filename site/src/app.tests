@@ -84,7 +84,7 @@ test "two tabs share their edits, and neither loses the other's" {
   second = open_tab("/")
   go_to(second, "Paste")
   second.type("Telemetry", "0,A,1")
-  first.type("Shadow times", "0\n100")
+  first.type("Shadow times", "0\n6000")
   for tab in [first, second] {
     expect tab.texts(css(tiles))[..4] == ["1 sample", "6 samples", "1 table", "1 orbit"]
   }

@@ -58,7 +58,7 @@ pub live shadow_share = match (@shadow_times.typical_length(), @period) {
   else => 0.0
 }
 
-pub fn problems_in(source: Source) -> List<cells.Problem> {
+pub fn unread_in(source: Source) -> List<cells.Problem> {
   match source {
     :dump(id) =>
       @all_dumps.find_where(dump => dump.id == id).map(at => @contents[at].problems) else []
@@ -68,7 +68,12 @@ pub fn problems_in(source: Source) -> List<cells.Problem> {
   }
 }
 
-pub live problem_count = @pasted.in_use().sum(source => problems_in(source).size)
+pub fn passed_over_in(source: Source) -> List<cells.Problem> {
+  if source is :shadows { @shadow_times.passed_over } else { [] }
+}
+
+pub live unread_count = @pasted.in_use().sum(source => unread_in(source).size)
+pub live problem_count = @unread_count + @shadow_times.passed_over.size
 
 pub fn change(make_change: fn(edit Sources)) {
   var changed = @pasted

@@ -1,26 +1,47 @@
 // Reads the times of entering shadow. A line may give the exit too, which only shades the charts.
+import ../rules/spacing
 import ../rules/units { Instant }
 import ./cells { Problem, Unreadable }
 
+// `problems` has the lines that can't be read, and `passed_over` those that can but aren't used.
 pub data Shadows {
   entries: List<Instant> = [],
   lengths: List<Int> = [],
   problems: List<Problem> = [],
+  passed_over: List<Problem> = [],
 }
 
+data Shadow { line: Int, entry: Instant, length: Int? }
+
 pub fn read(text: Str) -> Shadows {
-  var shadows = Shadows {}
+  var given = List<Shadow>(), problems = List<Problem>(), first_lines = Map<Instant, Int>()
   for row in cells.rows_below_heading(text) {
     (entry, length) = read_row(row.cells) catch error {
-      shadows.problems.push(Problem { line: row.line, message: error.message })
+      problems.push(Problem { line: row.line, message: error.message })
       continue
     }
 
-    shadows.entries.push(entry)
-    if length is some(known) { shadows.lengths.push(known) }
+    given.push(Shadow { line: row.line, entry, length })
+    if not first_lines.has(entry) { first_lines[entry] = row.line }
+  }
+
+  var shadows = Shadows { entries: given.map(shadow => shadow.entry), problems }
+  sifted = spacing.sift(shadows.entries)
+  for shadow in given {
+    if sifted.passed_over.get(shadow.entry) is some(used) {
+      used_line = first_lines.get(used) else panic("every entry that's used was given")
+      shadows.passed_over.push(too_soon(shadow.line, used_line))
+    } else if shadow.length is some(known) {
+      shadows.lengths.push(known)
+    }
   }
 
   shadows
+}
+
+fn too_soon(line: Int, used_line: Int) -> Problem {
+  why = "it's less than {spacing.least_minutes} minutes after the one on line {used_line}"
+  Problem { line, message: "This entry is passed over, since {why}." }
 }
 
 // The median time in shadow, in milliseconds.

@@ -45,7 +45,8 @@ pub fn one_of<T: Copy>(edit rng: Rng, items: [T]) -> T { items[rng.below(items.s
 fn draw_entries(edit rng: Rng) -> List<Int> {
   var entries: List<Int> = [one_of(edit rng, starts)]
   for at in 0..rng.between(1, 5) {
-    length = one_of(edit rng, [40, 40, 40, 36, 44, 80]) * minute + one_of(edit rng, [0, 0, 0, 1, -1])
+    length =
+      one_of(edit rng, [40, 40, 40, 36, 44, 80]) * minute + one_of(edit rng, [0, 0, 0, 1, -1])
     entries.push(entries[at] + length)
   }
 

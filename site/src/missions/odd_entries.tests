@@ -74,3 +74,17 @@ test "an orbit may last just 20 minutes, counted from the last entry that was us
   expect tab.texts(css(".orbits tbody tr > :nth-child(3)")) == ["20.0 min", "20.0 min"]
   expect reports(tab) == [passed_over(3, 1), passed_over(4, 1)]
 }
+
+test "every entry that's passed over is listed, however many lines can't be read" {
+  doubled = List.filled_by(12, at => "{at * 6000} {at * 6000 + 2}").join(" ")
+  tab = open_with("x1 ".repeat(10) + doubled, "0,A,0")
+  expect reports(tab)[8..]
+    == List.filled_by(12, at => passed_over(12 + 2 * at, 11 + 2 * at)) + [Text("…and 2 more.")]
+}
+
+test "entries that were passed over are warned of even where there's no curve, or no orbit" {
+  tab = open_with("0 6000", "0,B,0")
+  expect warnings(tab) == [] and reports(tab) == []
+  tab.type("Shadow times", each("0\n2\n6000", "0\n2"))
+  expect warnings(tab) is [only] and only.starts_with("1 shadow entry was passed over")
+}

@@ -1,4 +1,5 @@
 // Cuts time into orbits at the shadow entries, and each orbit into slices.
+import ./spacing
 import ./units { Instant }
 
 pub type SliceCount = Int where 1 <= it <= 720, "Enter a whole number from 1 to 720."
@@ -30,21 +31,21 @@ pub type Orbits { pub readonly all: List<Orbit> }
     every earlier in 0..later { @all[earlier].end <= @all[later].start }
   }
 
-// The entries may come in any order, and one that's given twice counts once.
+// The entries may come in any order. Those that `spacing.sift` passes over take no part.
 pub fn Orbits.between(entries: [Instant]) -> Orbits {
+  spec used = spacing.sift(entries).used
   claim every orbit in result.all { entries.has(orbit.start) and entries.has(orbit.end) }
+
+  // There's an orbit from each entry that's used to the next, and no other.
+  claim result.all.size == max(used.size - 1, 0)
+  claim every at, orbit in result.all { orbit.start == used[at] and orbit.end == used[at + 1] }
+
+  // No orbit runs on past an entry that could have ended it.
   claim every orbit in result.all {
-    every entry in entries { entry <= orbit.start or orbit.end <= entry }
+    every entry in entries { entry < orbit.start + 20 * 60_000 or orbit.end <= entry }
   }
 
-  // Every entry but the last begins an orbit.
-  claim every entry in entries {
-    if entries.any(other => other > entry) {
-      any orbit in result.all { orbit.start == entry }
-    }
-  }
-
-  times = Set.of(entries).keys().sorted()
+  times = spacing.sift(entries).used
   count = max(times.size - 1, 0)
   Orbits { all: List.filled_by(count, at => Orbit { start: times[at], end: times[at + 1] }) }
 }

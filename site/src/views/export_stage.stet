@@ -5,6 +5,7 @@ import extra/data_table { DataTable, column }
 import widgets/toasts
 import ../formats/export
 import ../project
+import ./warnings { OrbitWarnings }
 
 fn curves() -> Text { export.curves_csv(project.sensors, project.plan) }
 
@@ -52,6 +53,7 @@ pub view ExportStage() {
       "Every sensor has a row for every slice, as CSV. A slice with no samples has no temperatures."
     </p>
     <Caveats/>
+    <OrbitWarnings/>
     <DataTable table={@table} label="Curves" cards={false}/>
   </section>
 }
@@ -66,7 +68,7 @@ view Caveats() {
       "Some counts of {clipped.join(", ")} fell outside the calibration table, so the true extremes may lie beyond these."
     </p>
   }
-  if project.problem_count > 0 {
+  if project.unread_count > 0 {
     <p class="warning">
       "Some of what was pasted couldn't be read. The problems are listed under Paste."
     </p>

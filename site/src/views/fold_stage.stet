@@ -8,6 +8,7 @@ import ./curve_chart { CurveChart }
 import ./dial { Dial }
 import ./orbit_table { OrbitTable }
 import ./sensor_list { BySensor }
+import ./warnings { OrbitWarnings }
 
 pub view FoldStage(period: Int) {
   <BySensor>
@@ -49,6 +50,7 @@ view CurvePanel(sensor: Sensor, period: Int) {
         "{@off_table.with_noun("sample", "samples")} fell outside the calibration table, so the true extremes may lie beyond this curve."
       </p>
     }
+    <OrbitWarnings/>
   </section>
 }
 
@@ -86,5 +88,6 @@ view NothingKept(sensor: Sensor) {
     <p class="alert warning">
       "{sensor.name} has no curve, since all its samples were dropped: {reasons.map(reason => Text(reason.label)).join(", ")}."
     </p>
+    <OrbitWarnings/>
   </section>
 }

@@ -111,7 +111,7 @@ view SourceList() {
 }
 
 view SourceButton(source: Source, title: Str, summary: Str) {
-  problems = project.problems_in(source).size
+  problems = project.unread_in(source).size + project.passed_over_in(source).size
 
   <button
     class="plain tile"

@@ -5,14 +5,17 @@ import ../project
 import ../sources { Source }
 import ./guides
 
-const most_problems_shown = 8
+const most_unread_shown = 8
 
 // A browser takes seconds to lay out a field that holds more than this.
 const most_bytes_to_edit = 1_000_000
 
 pub view SourceEditor(source: Source) {
   live saved = cells.with_line_feeds(project.pasted.text_of(source) else "")
-  live problems = project.problems_in(source)
+  live unread = project.unread_in(source)
+  live problems = (
+    project.passed_over_in(source) + @unread.first_items(most_unread_shown)
+  ).sorted_by(problem => problem.line)
   var draft = @saved
 
   // The field can only edit a var, so these two keep that var and the saved text alike.
@@ -45,11 +48,11 @@ pub view SourceEditor(source: Source) {
   }
   if not @problems.is_empty() {
     <ul class="alert danger problems" aria-label="Problems">
-      for problem in @problems.first_items(most_problems_shown) key problem.line {
+      for problem in @problems key problem.line {
         <li>"Line {problem.line}: {problem.message}"</li>
       }
-      if @problems.size > most_problems_shown {
-        <li>"…and {(@problems.size - most_problems_shown).with_commas()} more."</li>
+      if @unread.size > most_unread_shown {
+        <li>"…and {(@unread.size - most_unread_shown).with_commas()} more."</li>
       }
     </ul>
   }
@@ -58,7 +61,7 @@ pub view SourceEditor(source: Source) {
 fn marks_for(problems: [Problem], text: Str) -> List<code_view.Mark> {
   if problems.is_empty() { return [] }
   lines = text.lines()
-  problems.first_items(most_problems_shown).map(problem => code_view.Mark {
+  problems.map(problem => code_view.Mark {
     line: problem.line,
     start: 0,
     end: lines[problem.line - 1].size,
