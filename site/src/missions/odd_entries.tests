@@ -88,3 +88,59 @@ test "entries that were passed over are warned of even where there's no curve, o
   tab.type("Shadow times", each("0\n2\n6000", "0\n2"))
   expect warnings(tab) is [only] and only.starts_with("1 shadow entry was passed over")
 }
+
+fn set_period(tab: BrowserTab, minutes: Str) {
+  go_to(tab, "Paste")
+  tab.click(role(:button, "Shadow entries"))
+  tab.type("Orbit period", minutes)
+  tab.press("tab")
+}
+
+// Two of the three orbits lack an entry.
+fn open_sparse() -> BrowserTab {
+  open_with("0 6000 18000 30000", "3000,A,100 9000,A,200 21000,A,300")
+}
+
+test "a period picks the true orbit out from double ones, until it's blanked" {
+  tab = open_sparse()
+  by_median = slices(tab)
+  expect by_median[1..3] == ["50.00,100.00,2,20.000,25.000,30.000", "100.00,150.00,0,,,"]
+
+  set_period(tab, "100")
+  by_period = slices(tab)
+  expect by_period == [
+    "0.00,25.00,0,,,",
+    "25.00,50.00,0,,,",
+    "50.00,75.00,1,10.000,10.000,10.000",
+    "75.00,100.00,0,,,",
+  ]
+  tab.reload()
+  tab.type("Slice", "3")
+  expect tab.texts(css(".readout p")) == ["50.00 to 75.00 min, 1 sample"]
+  expect slices(tab) == by_period
+
+  set_period(tab, "")
+  expect slices(tab) == by_median
+}
+
+test "a period may leave every orbit out, and a tick still decides" {
+  tab = open_sparse()
+  set_period(tab, "300")
+  expect slices(tab)
+    == ["0.00,75.00,0,,,", "75.00,150.00,0,,,", "150.00,225.00,0,,,", "225.00,300.00,0,,,"]
+  go_to(tab, "Fold")
+  tab.click("Fold orbit 1")
+  expect slices(tab)[2] == "150.00,225.00,1,10.000,10.000,10.000"
+}
+
+test "an orbit is folded up to just a tenth off the period" {
+  tab = open_with("0 6600 13200.001", "10,A,100 10,B,100")
+  set_period(tab, "100")
+  go_to(tab, "Fold")
+  expect tab.is_checked("Fold orbit 1") and not tab.is_checked("Fold orbit 2")
+  expect tab.texts(css(".orbits tbody tr > :nth-child(3)")) == ["110.0 min", "irregular 110.0 min"]
+  tab.click("B")
+  tab.type("Slices", "1")
+  tab.press("enter")
+  expect slices(tab) == ["0.00,100.00,1,10.000,10.000,10.000", "0.00,100.00,0,,,"]
+}
