@@ -3,6 +3,7 @@
 // degree.
 import random { Rng }
 import ../rules/analysis { Choice, Settings }
+import ../rules/orbits { PeriodMinutes }
 
 pub data Sent { sensor: Text, time: Int, counts: Int }
 
@@ -26,6 +27,8 @@ const minute = 60_000
 // One mission runs into 1970, and one into a new year.
 const starts = [-5 * minute, 1_798_761_300_000, 1_799_145_000_250]
 
+const periods: [PeriodMinutes; 5] = [40, 40, 40.001, 80, 20]
+
 pub fn draw(edit rng: Rng) -> Mission {
   entries = draw_entries(edit rng)
   var mission = Mission { entries, settings: draw_settings(edit rng, entries) }
@@ -36,6 +39,7 @@ pub fn draw(edit rng: Rng) -> Mission {
   }
 
   mission.false_entries = draw_false_entries(edit rng, entries)
+  if rng.chance(0.5) { mission.settings.period_minutes = one_of(edit rng, periods) }
   mission
 }
 

@@ -103,6 +103,7 @@ fn is_folded(mission: Mission, start: Int, end: Int) -> Bool {
 }
 
 fn period(mission: Mission) -> Int {
+  if mission.settings.period_minutes is some(given) { return given.units * 60_000 / 1000 }
   entries = mission.entries
   middle(List.filled_by(entries.size - 1, at => entries[at + 1] - entries[at]))[0]
 }

@@ -1,7 +1,7 @@
 // Runs the pipeline for every sensor, as the engineer has set it up.
 import json { Json }
 import ./lookup { Table }
-import ./orbits { Orbit, Orbits, SliceCount }
+import ./orbits { Orbit, Orbits, PeriodMinutes, SliceCount }
 import ./pipeline { Judged, Plan, Reason, Sensor }
 import ./repeats { Received }
 import ./stuck
@@ -19,6 +19,7 @@ pub data Settings {
   stuck_minutes: stuck.RunMinutes = 15,
   trusted: List<Text> = [],
   choices: List<Choice> = [],
+  period_minutes: PeriodMinutes? = none,
 }
 
 pub Settings is Json
@@ -70,6 +71,13 @@ pub fn plan_for(entries: [Instant], settings: Settings) -> Plan {
   claim every at, orbit in result.orbits.all {
     result.orbits.period() is some(period)
       and result.left_out.has(at) != (chosen(settings.choices, orbit) else orbit.is_regular(period))
+  }
+
+  // Whatever the other orbits are like, one that's far from a given period isn't folded unasked.
+  claim every at, orbit in result.orbits.all {
+    if settings.period_minutes is some(given) and chosen(settings.choices, orbit) is none {
+      result.left_out.has(at) != orbit.is_regular(given.units * 60)
+    }
   }
 
   // However odd the entries are, the page never leaves every orbit out by itself.

@@ -4,6 +4,9 @@ import ./units { Instant }
 
 pub type SliceCount = Int where 1 <= it <= 720, "Enter a whole number from 1 to 720."
 
+pub type PeriodMinutes = Decimal(3) where 20 <= it <= 100_000,
+  "Enter from 20 to 100000 minutes, with up to three decimals, or leave it blank."
+
 // An orbit has its own shadow entry, and ends just before the next.
 pub data Orbit { start: Instant, end: Instant } where start < end
 
