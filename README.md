@@ -38,8 +38,7 @@ of every sample and the lines that it came from.
 ### Orbits
 
 - **Slices are equal shares of their own orbit.** Each orbit runs from one entry to just before the
-  next, and is cut into 72, or any number up to 720. The minutes that are shown are those of the median
-  orbit.
+  next, and is cut into 72, or any number up to 720.
 - **No orbit is shorter than 20 minutes.** The entries are taken in order of time, and the first is
   used. One that's less than 20 minutes after the last one used is passed over, with its exit. Each
   such line is reported, naming the line that was used, and Fold and Export say how many there are. An
@@ -47,9 +46,17 @@ of every sample and the lines that it came from.
   - The times alone can't say which entry is true. A false one just before a true one is used in its
     place, and shifts the orbit until you delete it.
   - A false entry that's 20 minutes or more from both its neighbors is used, and splits its orbit.
-- **No entry is ever made up,** so a sample before the first, or at or after the last, is in no orbit.
-- **An orbit that's more than a tenth off the median length is left out** until you tick it. That
-  assumes that most entries are right.
+- **No entry is ever made up,** even from the period. So a sample before the first entry that's used,
+  or at or after the last, is in no orbit.
+- **The period** is the **Orbit period** that you give beside the shadow entries, or the orbits' median
+  length while that's blank, as it starts. It sets the minutes that are shown and exported, and those at
+  which the model is compared. It's saved with the other settings. You can give from 20 to 100,000
+  minutes, with up to three decimals after a point, and a comma only between thousands. Anything else
+  is refused with a message, and changes nothing.
+- **An orbit that's more than a tenth off the period is left out** until you tick it.
+  - The median assumes that most entries are right. If most orbits lack an entry, the double ones are
+    folded and the true ones are left out, until you give the period.
+  - A period that you give may leave every orbit out.
 
 ### Reading and writing
 

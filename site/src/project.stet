@@ -36,7 +36,7 @@ pub live shadow_times = shadows.read(@shadows_text)
 pub live model = tables.read_model(@model_text)
 
 pub live plan = analysis.plan_for(@shadow_times.entries, @settings)
-pub live period = @plan.orbits.period()
+pub live period = @plan.period()
 
 // A dump that's switched off keeps its position, and has nothing in it.
 pub live used_contents = List.filled_by(@contents.size, at => {

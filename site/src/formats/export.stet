@@ -28,11 +28,11 @@ pub fn curve_rows(sensors: [Sensor], plan: Plan) -> List<CurveRow> {
   claim if plan.orbits.all.is_empty() {
     result.is_empty()
   } else {
-    plan.orbits.period() is some(period)
+    plan.period() is some(period)
       and result == sensors.flat_map(sensor => rows_of(sensor, plan.slices, period))
   }
 
-  period = plan.orbits.period() else return []
+  period = plan.period() else return []
   sensors.flat_map(sensor => rows_of(sensor, plan.slices, period))
 }
 

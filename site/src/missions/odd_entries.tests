@@ -144,3 +144,44 @@ test "an orbit is folded up to just a tenth off the period" {
   tab.press("enter")
   expect slices(tab) == ["0.00,100.00,1,10.000,10.000,10.000", "0.00,100.00,0,,,"]
 }
+
+test "a period that's refused gets a message, and changes nothing" {
+  tab = open_sparse()
+  set_period(tab, "300")
+  expect tab.count(css(".toast")) == 0
+  set_period(tab, "19.999")
+  expect tab.has_text(css(".toast"), "from 20 to 100,000 minutes")
+  expect tab.value("Orbit period") == "300"
+  expect slices(tab)[0] == "0.00,75.00,0,,,"
+}
+
+test "settings from before there was a period have none, and its decimals are saved" {
+  tab = open_sparse()
+  tab.store(
+    :local,
+    "settings",
+    `{"slices":1,"stuck_samples":8,"stuck_minutes":15,"trusted":[],"choices":[]}`,
+  )
+  tab.reload()
+  expect reports(tab) == [] and tab.value("Orbit period") == ""
+  set_period(tab, " 94.625 ")
+  tab.reload()
+  expect reports(tab) == [] and tab.value("Orbit period") == "94.625"
+  expect slices(tab) == ["0.00,94.63,1,10.000,10.000,10.000"]
+}
+
+// Slice 3's middle is at 62.5 minutes, where the model says 6.25 °C. By the median it's at 125.
+test "a period places the model and the shadow, and makes no orbit by itself" {
+  tab = open_with("0,1500 6000 18000 30000", "3000,A,100")
+  set_period(tab, "100")
+  tab.click("Thermal model")
+  tab.paste("Predicted temperatures", "A,0,0\nA,200,20")
+  go_to(tab, "Fold")
+  expect tab.has_text(css(".comparison"), "+3.8 °C at 62.5 min")
+  expect tab.attribute(css(".area .shadow"), "style") == "left: 0%; width: 25%;"
+
+  expect reports(tab) == []
+  tab.type("Shadow times", "0")
+  go_to(tab, "Fold")
+  expect tab.is_visible("It takes two shadow entries to make an orbit.")
+}

@@ -18,6 +18,7 @@ fn paste_all(tab: BrowserTab, pasted: Pasted) {
 }
 
 fn set_up(tab: BrowserTab, mission: Mission) {
+  tab.type("Orbit period", mission.settings.period_minutes?.text() else "")
   go_to(tab, "Mask stuck")
   tab.type("Least samples", "{mission.settings.stuck_samples}")
   tab.type("Least minutes", "{mission.settings.stuck_minutes}")

@@ -66,10 +66,11 @@ fn Settings.stuck_rule(self, sensor: Str) -> stuck.Rule? {
 
 pub fn plan_for(entries: [Instant], settings: Settings) -> Plan {
   claim result.orbits == Orbits.between(entries) and result.slices == settings.slices
+  claim result.given_period == settings.period_minutes
 
   // The engineer's choice decides. Without one, an orbit is left out just when it's irregular.
   claim every at, orbit in result.orbits.all {
-    result.orbits.period() is some(period)
+    result.period() is some(period)
       and result.left_out.has(at) != (chosen(settings.choices, orbit) else orbit.is_regular(period))
   }
 
@@ -80,13 +81,20 @@ pub fn plan_for(entries: [Instant], settings: Settings) -> Plan {
     }
   }
 
-  // However odd the entries are, the page never leaves every orbit out by itself.
-  claim if settings.choices.is_empty() and not result.orbits.all.is_empty() {
+  // However odd the entries are, the median never leaves every orbit out.
+  claim if settings.choices.is_empty()
+      and settings.period_minutes is none
+      and not result.orbits.all.is_empty() {
     any at in 0..result.orbits.all.size { not result.left_out.has(at) }
   }
 
-  var plan = Plan { orbits: Orbits.between(entries), left_out: Set(), slices: settings.slices }
-  period = plan.orbits.period() else return plan
+  var plan = Plan {
+    orbits: Orbits.between(entries),
+    slices: settings.slices,
+    given_period: settings.period_minutes,
+  }
+
+  period = plan.period() else return plan
   for at, orbit in plan.orbits.all {
     if not settings.folds(orbit, period) { plan.left_out.add(at) }
   }

@@ -4,8 +4,8 @@ import ./units { Instant }
 
 pub type SliceCount = Int where 1 <= it <= 720, "Enter a whole number from 1 to 720."
 
-pub type PeriodMinutes = Decimal(3) where 20 <= it <= 100_000,
-  "Enter from 20 to 100000 minutes, with up to three decimals, or leave it blank."
+pub type Minutes = Decimal(3)
+pub type PeriodMinutes = Minutes where 20 <= it <= 100_000
 
 // An orbit has its own shadow entry, and ends just before the next.
 pub data Orbit { start: Instant, end: Instant } where start < end
@@ -62,11 +62,11 @@ pub fn Orbits.find(self, time: Instant) -> Size? {
   if at < @all.size and @all[at].start <= time { at } else { none }
 }
 
-// The median length. Of two in the middle it's the shorter, since a missed entry only lengthens.
-pub fn Orbits.period(self) -> Int? {
+// Of two in the middle it's the shorter, since a missed entry only lengthens.
+pub fn Orbits.median_length(self) -> Int? {
   claim (result is none) == @all.is_empty()
-  claim if result is some(period) {
-    is_lower_median(period, @all.map(orbit => orbit.end - orbit.start))
+  claim if result is some(median) {
+    is_lower_median(median, @all.map(orbit => orbit.end - orbit.start))
   }
 
   if @all.is_empty() { return none }

@@ -6,7 +6,7 @@ test "entries are sorted, and a repeated one counts once" {
 }
 
 test "it takes two entries to make an orbit" {
-  expect Orbits.between([]).period() is none
+  expect Orbits.between([]).median_length() is none
   expect Orbits.between([5, 5]).find(5) is none
 }
 
@@ -22,7 +22,7 @@ test "a sample on the edge of two slices is in the later one" {
 }
 
 test "a missed entry doesn't set the period, even among just two orbits" {
-  expect Orbits.between([0, 2 * hour, 3 * hour]).period() == hour
+  expect Orbits.between([0, 2 * hour, 3 * hour]).median_length() == hour
 }
 
 test "an orbit is regular up to a tenth off the period" {

@@ -1,10 +1,10 @@
 // Runs one sensor's samples through every stage, and records what became of each.
 import ./fold { Placed, Summary }
 import ./lookup { Table }
-import ./orbits { Orbits, SliceCount }
+import ./orbits { Orbits, PeriodMinutes, SliceCount }
 import ./repeats { Received, Sample }
 import ./stuck { Reading }
-import ./units { Counts, Instant }
+import ./units { Counts, Instant, ms_per_minute }
 
 // Why a sample was dropped. It gets the first reason that applies.
 pub table Reason | label: Str {
@@ -25,7 +25,22 @@ pub fn Fate.placed(self) -> Placed? {
 }
 
 // How every sensor is folded. `left_out` has the positions of the orbits that aren't.
-pub data Plan { orbits: Orbits, left_out: Set<Size>, slices: SliceCount }
+pub data Plan {
+  orbits: Orbits,
+  left_out: Set<Size> = Set(),
+  slices: SliceCount,
+  given_period: PeriodMinutes? = none,
+}
+
+// How many milliseconds an orbit is taken to last. A period alone makes no orbit.
+pub fn Plan.period(self) -> Int? {
+  claim (result is none) == @orbits.all.is_empty()
+  claim if result is some(ms) and @given_period is some(given) { ms * 1000 == given.units * 60_000 }
+  claim if @given_period is none { result == @orbits.median_length() }
+
+  median = try @orbits.median_length()
+  @given_period.map(minutes => minutes.units * ms_per_minute / 1000) else median
+}
 
 pub data Judged { sample: Sample, fate: Fate }
 

@@ -21,7 +21,8 @@ pub fn for_source(source: Source) -> Guide {
     :shadows => Guide {
       label: "Shadow times",
       help: "Give the time of each entry into shadow on a line of its own. Add the exit after it "
-        + "if you'd like the charts shaded.",
+        + "if you'd like the charts shaded. If many entries are missing, give the orbit period "
+        + "too, or the orbits are judged by their median length.",
       sample: "2027-01-05T09:38:36Z\n2027-01-05T11:13:12Z, 2027-01-05T11:48:36Z",
     }
     :model => Guide {

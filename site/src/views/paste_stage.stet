@@ -3,6 +3,7 @@ import icons { Icon }
 import page
 import uploads
 import widgets/toasts
+import ../formats/shadows
 import ../project
 import ../sources { Dump, Source }
 import ./source_editor { SourceEditor }
@@ -65,9 +66,43 @@ view SourceHeader(source: Source) {
       <DumpHeader dump={dump}/>
     }
     :calibration => <h2>"Calibration tables"</h2>
-    :shadows => <h2>"Shadow entries"</h2>
+    :shadows => <ShadowsHeader/>
     :model => <h2>"Thermal model"</h2>
   }
+}
+
+fn set_period(typed: Str) {
+  minutes = shadows.read_period(typed)
+  if minutes is none and not typed.is_empty() {
+    toasts.show(
+      "The orbit period has to be blank, or from 20 to 100,000 minutes with up to three decimals.",
+      kind: :error,
+    )
+    return
+  }
+
+  project.adjust(it => it.period_minutes = minutes)
+}
+
+view ShadowsHeader() {
+  <header>
+    <h2>"Shadow entries"</h2>
+    <label class="sentence period">
+      "Orbit period"
+      <input
+        inputmode="decimal"
+        aria-label="Orbit period"
+        aria-describedby="period-unit"
+        placeholder="median"
+        value={
+          project.settings.period_minutes.map(given => given.text().without_trailing_zeros())
+            else ""
+        }
+        on.change={set_period(value.trim())}
+      />
+      <span id="period-unit">"minutes"</span>
+    </label>
+  </header>
 }
 
 view SourceList() {
