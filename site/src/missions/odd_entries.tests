@@ -185,3 +185,30 @@ test "a period places the model and the shadow, and makes no orbit by itself" {
   go_to(tab, "Fold")
   expect tab.is_visible("It takes two shadow entries to make an orbit.")
 }
+
+fn left_out(how_many: Str, length: Str) -> Text {
+  "{how_many} left out, for being more than a tenth off the {length} minutes. You can tick orbits under Fold, or set the orbit period beside the shadow entries."
+}
+
+test "Fold and Export say how many orbits the page left out, and against what length" {
+  tab = open_sparse()
+  expect warnings(tab) == [left_out("1 of 3 orbits was", "median length of 200")]
+  set_period(tab, "100")
+  tab.reload()
+  expect warnings(tab) == [left_out("2 of 3 orbits were", "given period of 100")]
+  set_period(tab, "300")
+  expect warnings(tab) == [left_out("3 of 3 orbits were", "given period of 300")]
+  expect tab.is_visible("A has no curve, since all its samples were dropped: orbit left out.")
+  set_period(tab, "1436.075")
+  expect warnings(tab) == [left_out("3 of 3 orbits were", "given period of 1,436.075")]
+}
+
+test "an orbit that the engineer has decided on isn't warned of" {
+  tab = open_sparse()
+  tab.click("Fold orbit 2")
+  expect warnings(tab) == [left_out("1 of 3 orbits was", "median length of 200")]
+  for _ in 0..2 {
+    tab.click("Fold orbit 1")
+    expect warnings(tab) == []
+  }
+}
