@@ -38,6 +38,18 @@ pub fn fates(mission: Mission) -> List<Text> {
   rows
 }
 
+// How many orbits are left out that the engineer didn't untick.
+pub fn left_out_unasked(mission: Mission) -> Int {
+  var count = 0
+  for at in 1..mission.entries.size {
+    (start, end) = (mission.entries[at - 1], mission.entries[at])
+    is_chosen = mission.settings.choices.any(choice => choice.start == start)
+    if not is_chosen and not is_folded(mission, start, end) { count += 1 }
+  }
+
+  count
+}
+
 fn sensors_of(mission: Mission) -> List<Text> {
   Set.of(mission.sent.map(one => one.sensor)).keys().sorted()
 }

@@ -34,12 +34,14 @@ fn set_up(tab: BrowserTab, mission: Mission) {
   tab.press("enter")
   for choice in mission.settings.choices {
     box = "Fold orbit {mission.entries.count(entry => entry <= choice.start)}"
+    tab.click(box)
     if tab.is_checked(box) != choice.is_folded { tab.click(box) }
   }
 }
 
-// Between them, these seeds have every fate, a trusted sensor, a chosen orbit, and nothing kept.
-test "the page's conflicts and downloads agree with the slow model" {
+// Between them, these seeds have every fate, a trusted sensor, a chosen orbit, false entries, a
+// period, and nothing kept.
+test "the page's conflicts, warnings and downloads agree with the slow model" {
   set_time_limit(5m)
   var rng = random.new(each(1, 2, 3, 21))
   mission = drawn.draw(edit rng)
@@ -53,6 +55,11 @@ test "the page's conflicts and downloads agree with the slow model" {
     == fates.filter(row => row.contains("conflicting")).map(row => Text(row.cut(',').0))
 
   go_to(tab, "Export")
+  unasked = model.left_out_unasked(mission)
+  said = tab.texts(css("p.warning")).first_where(text => text.contains("left out"))
+  expect said.map(text => Text(text.cut_text(" orbit").0))
+    == if unasked == 0 { none } else { some("{unasked} of {mission.entries.size - 1}") }
+
   tab.click("Download curves")
   tab.click("Download every sample's fate")
   expect exported.curves_in(tab.downloads()[0].text()) == model.curves(mission)
