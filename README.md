@@ -53,7 +53,9 @@ of every sample and the lines that it came from.
   which the model is compared. It's saved with the other settings. You can give from 20 to 100,000
   minutes, with up to three decimals after a point, and a comma only between thousands. Anything else
   is refused with a message, and changes nothing.
-- **An orbit that's more than a tenth off the period is left out** until you tick it.
+- **An orbit that's more than a tenth off the period is left out** until you tick it. Fold and
+  Export say how many of how many, and against what length. They don't count an orbit that you've
+  ticked or unticked.
   - The median assumes that most entries are right. If most orbits lack an entry, the double ones are
     folded and the true ones are left out, until you give the period.
   - A period that you give may leave every orbit out.

@@ -20,6 +20,11 @@ pub fn difference(millidegrees: Int) -> Text {
 
 pub fn minutes(ms: Int) -> Text { "{(F64(ms) / F64(ms_per_minute)).to_fixed(1)} min" }
 
+// As many decimals as a period may be given with, such as "94.625 minutes" or "100 minutes".
+pub fn minutes_in_full(ms: Int) -> Text {
+  "{(F64(ms) / F64(ms_per_minute)).to_fixed(3).without_trailing_zeros().with_commas()} minutes"
+}
+
 pub fn ratio(numerator: Int, denominator: Int) -> Hundredths {
   Hundredths.from_ratio(numerator, denominator, :half_up) else panic("the denominator is positive")
 }

@@ -59,6 +59,10 @@ fn Settings.folds(self, orbit: Orbit, period: Int) -> Bool {
   @choices.first_where(choice => choice.is_about(orbit))?.is_folded else orbit.is_regular(period)
 }
 
+fn Settings.leaves_out_unasked(self, orbit: Orbit, period: Int) -> Bool {
+  not @folds(orbit, period) and not @choices.any(choice => choice.is_about(orbit))
+}
+
 fn Settings.stuck_rule(self, sensor: Str) -> stuck.Rule? {
   if @trusted.has(sensor) { return none }
   stuck.Rule { samples: @stuck_samples, minutes: @stuck_minutes }
@@ -81,6 +85,11 @@ pub fn plan_for(entries: [Instant], settings: Settings) -> Plan {
     }
   }
 
+  // No orbit goes missing in silence: the engineer unticked it, or it's counted for the warning.
+  claim result.left_out.size
+    == result.orbits.all.count(orbit => chosen(settings.choices, orbit) == false)
+      + left_out_unasked(result, settings)
+
   // However odd the entries are, the median never leaves every orbit out.
   claim if settings.choices.is_empty()
       and settings.period_minutes is none
@@ -96,10 +105,21 @@ pub fn plan_for(entries: [Instant], settings: Settings) -> Plan {
 
   period = plan.period() else return plan
   for at, orbit in plan.orbits.all {
+    invariant every position in plan.left_out { position < at }
+    invariant plan.left_out.size
+      == plan.orbits.all[..at].count(done => chosen(settings.choices, done) == false)
+        + plan.orbits.all[..at].count(done => settings.leaves_out_unasked(done, period))
+
     if not settings.folds(orbit, period) { plan.left_out.add(at) }
   }
 
   plan
+}
+
+// How many orbits the page left out by itself.
+pub fn left_out_unasked(plan: Plan, settings: Settings) -> Int {
+  period = plan.period() else return 0
+  plan.orbits.all.count(orbit => settings.leaves_out_unasked(orbit, period))
 }
 
 // Each dump has what was received from each sensor. The sensors come back in order of name.

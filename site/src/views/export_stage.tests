@@ -38,8 +38,9 @@ test "the export warns of clipped curves and unread lines" {
   expect warnings[1].starts_with("Some of what was pasted couldn't be read.")
 }
 
-test "the warnings go once the table covers every count" {
+test "the warnings go once the table covers every count, and the missed entry is given" {
   tab = open_mission()
+  tab.type("Shadow times", helpers.entries + "\n7200")
   tab.click("Calibration tables")
   tab.type("Calibration points", "A,0,-10\nA,501,40")
   for stage in ["Fold", "Export"] {
