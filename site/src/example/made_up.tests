@@ -1,4 +1,5 @@
 // The example mustn't get into someone's own data, or pass for it.
+import random
 import test_tabs { BrowserTab, becomes_true, css, open_tab, role }
 import ../helpers { add_dump, go_to }
 
@@ -65,4 +66,70 @@ test "the page names what's still made up beside my table, and dropped files rem
   expect becomes_true(5s, () => says_removed(tab))
   expect tab.texts(css(tiles)) == ["1 sample", "2 samples", "1 table", "0 orbits", "Optional"]
   expect label(tab) == ""
+}
+
+type Step = rename | switch | rewrite | remove | add | drop | drop_binary | replace(at: Int)
+
+// Each has its button, its field, and its name in the label.
+const others: [(Str, Str, Str); 3] = [
+  ("Calibration tables", "Calibration points", "tables"),
+  ("Shadow entries", "Shadow times", "entries"),
+  ("Thermal model", "Predicted temperatures", "model"),
+]
+
+// Which sources are made up, going by what's been done to them and not by their text.
+data Origins { dumps: List<Bool>, others: List<Bool> }
+
+// A step that needs a dump takes the first.
+fn take_step(tab: BrowserTab, step: Step, edit made_up: Origins) {
+  tab.click(css(".sources > .tile:first-of-type"))
+  match step {
+    :rename => tab.type("Dump name", "Mine")
+    :switch => tab.click("Use this dump")
+    :rewrite => {
+      tab.type("Telemetry", "0,A,1")
+      made_up.dumps[0] = false
+    }
+    :remove => {
+      tab.click("Remove")
+      _ = made_up.dumps.remove(0)
+    }
+    :add => add_dump(tab, "0,A,1")
+    :drop => tab.drop_files(css(".drop-zone"), ["pass.bin", "pass.csv"])
+    :drop_binary => tab.drop_files(css(".drop-zone"), ["pass.bin"])
+    :replace(at) => {
+      tab.click(role(:button, others[at].0))
+      tab.type(others[at].1, "# mine")
+      made_up.others[at] = false
+    }
+  }
+
+  if step is :add | :drop {
+    made_up.dumps = made_up.dumps.filter(is_made_up => not is_made_up) + [false]
+    made_up.others.fill(false)
+  }
+}
+
+test "whatever is done to the example, what's left of it is named until a dump is added" {
+  set_time_limit(5m)
+  (seed, last) = each((1, Step.add), (2, Step.drop), (3, Step.add))
+  var steps: List<Step> = [
+    :rename, :switch, :rewrite, :remove, :drop_binary, :replace(0), :replace(1), :replace(2),
+  ]
+  var rng = random.new(seed)
+  rng.shuffle(edit steps)
+
+  tab = open_example()
+  tab.add_file("pass.csv", "text/csv", "0,A,1".bytes)
+  tab.add_file("pass.bin", "application/octet-stream", [0xff, 0xc0, 0x00])
+  var made_up = Origins { dumps: List.filled(4, true), others: List.filled(3, true) }
+  for step in steps[..6] + [last] {
+    take_step(tab, step, edit made_up)
+    expect becomes_true(5s, () => tab.count(css(tiles)) == made_up.dumps.size + 3)
+    said = label(tab)
+    expect (said == all_made_up) == not (made_up.dumps + made_up.others).has(false)
+    if said == all_made_up { continue }
+    expect said.contains("dump") == made_up.dumps.has(true)
+    expect others.map(other => said.contains(other.2)) == made_up.others
+  }
 }
