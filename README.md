@@ -60,6 +60,17 @@ of every sample and the lines that it came from.
     folded and the true ones are left out, until you give the period.
   - A period that you give may leave every orbit out.
 
+### The example
+
+- **A source is made up while its text is exactly the example's,** even if it's renamed or switched off.
+  A source is a dump, the tables, the entries or the model. Once you change its text it's yours, so if
+  you add one line to the example's tables, the rest of them are no longer called made up.
+- **Adding, opening or dropping in a dump removes every made-up source,** and says so. Your own sources
+  and the settings stay. A file that can't be opened removes nothing, and nor does pasting over one of
+  the example's dumps.
+- **While any made-up source remains, the top of the page and Export say so.** If some sources are
+  yours, they say which are still made up. The exported files themselves have no such label.
+
 ### Reading and writing
 
 - **A heading in a dump** is a line that begins with time, timestamp, datetime, date, utc or epoch. A

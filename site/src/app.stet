@@ -2,6 +2,7 @@ import icons { Icon }
 import widgets/toasts
 import ./project
 import ./views/stages { StagePanel, StageTabs }
+import ./views/warnings { MadeUpWarning }
 
 view Page() {
   if project.is_loading { return }
@@ -47,8 +48,8 @@ view StartOver() {
   }
 
   <div class="row">
-    if project.is_example {
-      <span class="muted">"This is a made-up example."</span>
+    <MadeUpWarning/>
+    if project.is_untouched {
       <button class="primary" on.click={start_empty()}>"Use my own data"</button>
     } else {
       <button class="ghost" on.click={project.load_example()}>"Load the example"</button>

@@ -7,7 +7,7 @@ import ./formats/dumps
 import ./formats/shadows
 import ./formats/tables
 import ./rules/analysis { Settings, Tally }
-import ./sources { Source, Sources }
+import ./sources { Dump, Source, Sources }
 
 const current = "current"
 
@@ -15,11 +15,13 @@ const current = "current"
 // saved there, the page shows the example.
 live saved_sources = storage.records<Sources>("sources")
 live saved_settings = storage.slot("settings", Settings {})
+live example_sources = example.sources()
 
 pub live is_loading = @saved_sources.is_loading
 pub live is_unreadable = @saved_sources.is_unavailable or @saved_sources.unreadable.has(current)
-pub live is_example = not @saved_sources.all.has(current)
-pub live pasted = @saved_sources.all.get(current) else example.sources()
+pub live is_untouched = not @saved_sources.all.has(current)
+pub live pasted = @saved_sources.all.get(current) else @example_sources
+pub live made_up = @pasted.made_up(@example_sources)
 pub live are_settings_unreadable = @saved_settings.is_unreadable
 pub live settings = @saved_settings.value
 
@@ -82,6 +84,24 @@ pub fn change(make_change: fn(edit Sources)) {
 }
 
 pub fn adjust(make_change: pure fn(edit Settings)) { @saved_settings.change(make_change) }
+
+fn own_sources() -> Sources { @pasted.without_made_up(@example_sources) }
+
+pub fn next_dump_name() -> Text { own_sources().unused_name() }
+
+// The example goes, or real counts would be converted by its tables and folded with its samples.
+pub fn add_dumps(added: [Dump]) {
+  if not @made_up.is_empty() {
+    toasts.show(
+      "The made-up example was removed. Your own sources and settings stay.",
+      duration: 15s,
+    )
+  }
+
+  var own = own_sources()
+  own.dumps.extend(added)
+  @saved_sources.set(current, own)
+}
 
 pub action remove_dump(id: Text) {
   overlap if running

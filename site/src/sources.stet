@@ -20,6 +20,9 @@ pub fn Dump.title(self) -> Text {
   if @name.is_blank() { "Unnamed dump" } else { @name }
 }
 
+// The tables, the entries and the model count even when they're blank.
+pub fn Sources.count(self) -> Int { @dumps.size + 3 }
+
 pub fn Sources.in_use(self) -> List<Source> {
   @dumps.filter(dump => dump.is_used).map(dump => Source.dump(dump.id))
     + [Source.calibration, Source.shadows, Source.model]
@@ -53,3 +56,45 @@ pub fn Sources.unused_name(self) -> Text {
 pub fn Sources.put_back(edit self, removed: Dump, at: Int) {
   if @dumps.all(dump => dump.id != removed.id) { @dumps.insert(min(at, @dumps.size), removed) }
 }
+
+// A source is made up while its text is exactly the example's, even if it's renamed or switched
+// off.
+pub fn Sources.made_up(self, example: Sources) -> List<Source> {
+  claim every id: Text {
+    result.has(:dump(id)) == any dump in @dumps {
+      dump.id == id and any other in example.dumps { other.text == dump.text }
+    }
+  }
+
+  claim result.has(:calibration) == (@calibration == example.calibration)
+  claim result.has(:shadows) == (@shadows == example.shadows)
+  claim result.has(:model) == (@model == example.model)
+
+  var found = @dumps.filter(dump => dump.is_from(example)).map(dump => Source.dump(dump.id))
+  if @calibration == example.calibration { found.push(:calibration) }
+  if @shadows == example.shadows { found.push(:shadows) }
+  if @model == example.model { found.push(:model) }
+  found
+}
+
+pub fn Sources.without_made_up(self, example: Sources) -> Sources {
+  // Nothing of the example is left to mix with the engineer's data.
+  claim every source in result.made_up(example) {
+    source is not :dump(_) and result.text_of(source) == ""
+  }
+
+  // Nothing of the engineer's is lost or changed.
+  claim result.dumps == @dumps.filter(dump => example.dumps.all(other => other.text != dump.text))
+  claim @calibration == example.calibration or result.calibration == @calibration
+  claim @shadows == example.shadows or result.shadows == @shadows
+  claim @model == example.model or result.model == @model
+
+  Sources {
+    dumps: @dumps.filter(dump => not dump.is_from(example)),
+    calibration: if @calibration == example.calibration { "" } else { @calibration },
+    shadows: if @shadows == example.shadows { "" } else { @shadows },
+    model: if @model == example.model { "" } else { @model },
+  }
+}
+
+fn Dump.is_from(self, example: Sources) -> Bool { example.dumps.any(dump => dump.text == @text) }

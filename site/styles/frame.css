@@ -21,6 +21,7 @@ h2 { margin: 0; font-size: 1.1rem; overflow-wrap: anywhere }
 .panel > header { display: flex; flex-wrap: wrap; align-items: center; gap: 0.6rem 1.1rem }
 .panel > header > :first-child { flex: 1 1 11rem; margin-inline-end: auto }
 .panel p { max-width: 52rem; margin: 0; font-size: 0.9rem }
+.made-up { overflow-wrap: anywhere }
 label.sentence { display: flex; align-items: center; gap: 0.5rem }
 .sentence input { display: inline-block; width: 4rem; text-align: center }
 

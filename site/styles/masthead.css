@@ -9,6 +9,7 @@
 .title hgroup { flex: 1 1 16rem }
 .title h1 { font-size: 1.3rem }
 .title p { margin: 0; font-size: 0.9rem }
+.title .made-up { max-width: 36rem }
 
 .masthead [role="tablist"] {
   display: grid;

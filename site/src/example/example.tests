@@ -1,3 +1,5 @@
+import codec
+import sha256
 import ../formats/dumps
 import ../formats/shadows as shadow_times
 import ../formats/tables
@@ -15,4 +17,15 @@ test "the example gives every stage something to do" {
   expect tally.dropped_as(:stuck) == 135 + 45 + 40
   expect plan.left_out.keys() == [missed_entry - 1]
   expect sensors.filter(sensor => sensor.curve.has(none)).map(sensor => sensor.name) == ["CAMERA"]
+}
+
+// A saved copy of the example is known only by its text. If that had to change, the page would have
+// to know the old text too, or it would pass for someone's own data.
+test "the example's text is what people have saved" {
+  example = sources()
+  text = example.dumps.map(one => one.text).join("")
+    + example.calibration
+    + example.shadows
+    + example.model
+  expect codec.hex(sha256.sha256(text))[..16] == "73212edb5ebd3e8f"
 }

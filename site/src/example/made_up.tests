@@ -68,6 +68,31 @@ test "the page names what's still made up beside my table, and dropped files rem
   expect label(tab) == ""
 }
 
+test "a file that can't be opened removes nothing" {
+  tab = open_example()
+  before = tab.texts(css(tiles))
+  tab.add_file("pass.bin", "application/octet-stream", [0xff, 0xc0, 0x00])
+  tab.drop_files(css(".drop-zone"), ["pass.bin"])
+  expect becomes_true(5s, () => tab.count(css(".toast")) == 1)
+  expect tab.texts(css(tiles)) == before and not says_removed(tab)
+}
+
+test "a made-up dump that Undo brings back beside my own is named, in every tab" {
+  set_time_limit(120s)
+  (tab, other) = (open_example(), open_example())
+  tab.click("Remove")
+  add_dump(other, "0,A,1")
+  tab.click("Undo")
+  for one in [tab, other] {
+    expect label(one) == "Still made up: the dump “Troll 12:40”."
+  }
+}
+
+test "nothing is said to be removed where nothing was made up" {
+  tab = helpers.open_mission()
+  expect not says_removed(tab) and label(tab) == ""
+}
+
 type Step = rename | switch | rewrite | remove | add | drop | drop_binary | replace(at: Int)
 
 // Each has its button, its field, and its name in the label.

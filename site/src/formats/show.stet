@@ -41,6 +41,12 @@ pub fn iso_time(instant: Instant) -> Text {
 // A time in UTC, such as "2027-01-05 10:30:00".
 pub fn utc(instant: Instant) -> Text { iso_time(instant).replace("T", " ").replace("Z", "") }
 
+// Such as "a, b and c".
+pub fn list(items: [Text]) -> Text {
+  if items.size < 2 { return items.join("") }
+  "{items[..items.size - 1].join(", ")} and {items[items.size - 1]}"
+}
+
 expect "{slice_start(1, 8, 9 * ms_per_minute)}" == "1.13"
 expect temperature(-12_350) == "−12.4 °C" and temperature(-49) == "0.0 °C"
 expect utc(1_799_145_000_000) == "2027-01-05 10:30:00" and utc(250) == "1970-01-01 00:00:00.250"

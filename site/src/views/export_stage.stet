@@ -5,7 +5,7 @@ import extra/data_table { DataTable, column }
 import widgets/toasts
 import ../formats/export
 import ../project
-import ./warnings { OrbitWarnings }
+import ./warnings { MadeUpWarning, OrbitWarnings }
 
 fn curves() -> Text { export.curves_csv(project.sensors, project.plan) }
 
@@ -52,6 +52,7 @@ pub view ExportStage() {
     <p class="muted">
       "Every sensor has a row for every slice, as CSV. A slice with no samples has no temperatures."
     </p>
+    <MadeUpWarning/>
     <Caveats/>
     <OrbitWarnings/>
     <DataTable table={@table} label="Curves" cards={false}/>

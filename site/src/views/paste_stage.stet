@@ -17,7 +17,7 @@ live open: Source? = match @chosen {
 
 fn add_dumps(added: [Dump]) {
   last = added.last() else return
-  project.change(it => it.dumps.extend(added))
+  project.add_dumps(added)
   @chosen = :dump(last.id)
 }
 
@@ -39,7 +39,7 @@ action open_files(files: List<File>) {
 }
 
 fn add_blank_dump() {
-  add_dumps([Dump { id: page.uuid(), name: project.pasted.unused_name(), text: "" }])
+  add_dumps([Dump { id: page.uuid(), name: project.next_dump_name(), text: "" }])
 }
 
 pub view PasteStage() {

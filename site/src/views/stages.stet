@@ -8,7 +8,7 @@ import ./fold_stage { FoldStage }
 import ./mask_stage { MaskStage }
 import ./paste_stage { PasteStage }
 import ./repeats_stage { RepeatsStage }
-import ./warnings { OrbitWarnings }
+import ./warnings { MadeUpWarning, OrbitWarnings }
 
 table Stage | title: Str {
   paste     | "Paste"
@@ -115,6 +115,7 @@ pub view StagePanel() {
 view Missing(children: view()) {
   <div class="empty">
     <p>children()</p>
+    if @stage is :export { <MadeUpWarning/> }
     if @stage is :fold | :export { <OrbitWarnings/> }
     <button class="primary" on.click={go_to_paste()}>"Paste your data"</button>
   </div>

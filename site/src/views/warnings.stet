@@ -33,3 +33,25 @@ view LeftOut() {
     </p>
   }
 }
+
+pub view MadeUpWarning() {
+  if project.made_up.is_empty() { return }
+
+  <p class="warning made-up">
+    if project.made_up.size == project.pasted.count() {
+      "This is a made-up example."
+    } else {
+      "Still made up: {show.list(made_up_names())}."
+    }
+  </p>
+}
+
+fn made_up_names() -> List<Text> {
+  dumps = project.all_dumps.filter(dump => project.made_up.has(:dump(dump.id)))
+  var names = dumps.map(dump => "the dump “{dump.title()}”")
+  if dumps.size > 1 and dumps.size == project.all_dumps.size { names = ["the dumps"] }
+  if project.made_up.has(:calibration) { names.push("the calibration tables") }
+  if project.made_up.has(:shadows) { names.push("the shadow entries") }
+  if project.made_up.has(:model) { names.push("the thermal model") }
+  names
+}
