@@ -91,8 +91,8 @@ of every sample and the lines that it came from.
 
 ## What's proved, and what's tested
 
-These are proved for every input, in site/src/rules and site/src/formats/export.stet. They begin
-after the text has been read, and end before anything is drawn or written as CSV.
+These are proved for every input, in rules/, formats/export.stet and sources.stet. They cover nothing
+about how the text is read, or how anything is drawn or written as CSV.
 
 - **A sample received twice counts once,** in one dump or across several. Each instant at which a
   sensor was heard gives exactly one sample, which has all its copies.
@@ -103,6 +103,9 @@ after the text has been read, and end before anything is drawn or written as CSV
   thousandth of a degree.
 - **Each kept sample falls in exactly one orbit and one slice,** and the slices' counts add up to the
   number kept.
+- **Every orbit begins and ends on entries that you gave, and lasts at least 20 minutes.** There's one
+  from each entry that's used to the next. Each entry's time is either used or passed over, and it's
+  passed over just when it's less than 20 minutes after one that's used.
 - **Empty slices stay empty.** A slice has figures just when a kept sample is in it. Its low and high
   are its own coldest and hottest. Its median is the middle sample, or halfway between the middle two,
   with half a thousandth rounded up. Its row in the export has just those figures.
@@ -113,9 +116,12 @@ after the text has been read, and end before anything is drawn or written as CSV
 - A sample counts as stuck just when it's in a run that meets both limits and its sensor isn't exempt.
   The stuck stretches cover just those runs.
 - A table's points are accepted just when they have two different counts, and none has two temperatures.
-- An orbit is left out just when you unticked it, or it's more than a tenth off the median length and
-  you haven't ticked it. Ticking one changes no other, and the page never leaves them all out by itself.
-  That doesn't make the orbits that it keeps the true ones.
+- An orbit is left out just when you unticked it, or it's more than a tenth off the period and you
+  haven't ticked it. The period is the one that you gave, or else the median length. The number in the
+  warning is that of the orbits left out that you didn't untick. Ticking one changes no other, and with
+  no period and no ticks, at least one is folded. None of that makes the folded orbits the true ones.
+- A source counts as made up just when its text is the example's. Removing the made-up sources leaves
+  none of them, and changes none of yours.
 
 These are only tested:
 
@@ -124,12 +130,16 @@ These are only tested:
   overlapping, shuffled dumps in mixed layouts and spellings, and have to give the same exports.
   Files are also joined with bad headings and messages, and each line has to reach its own sensors or
   be reported. Other damage is tried only on chosen cases.
+- That each entry which is passed over loses its exit and is reported, with the right two lines.
+  Generated lists of entries are compared with a slow model for the reports.
+- That the top of the page and Export name the made-up sources, and that adding a dump removes them.
+  The example is changed in three drawn orders, and both labels are read back after each step.
 - That the page hands the pipeline the dumps that are switched on, and your tables, entries and
   settings. Four generated missions are pasted in, and the downloads compared with the slow model.
 - All that's drawn: the tabs, warnings, charts and tables, a stuck stretch's counts and number of
-  samples, and the comparison with a thermal model. Page tests read these back for a small mission that
-  was worked out by hand.
-- Saving, Undo, and two tabs at once.
+  samples, and the comparison with a thermal model. Page tests read these back for small missions that
+  were worked out by hand.
+- Reading the orbit period that you type, saving, Undo, and two tabs at once.
 - That the pipeline always finishes. The proofs are about calls that return, and any index or sum that
   the compiler couldn't show to be safe is checked as the page runs.
 
@@ -157,7 +167,8 @@ To check it all, run `stet prove --thorough` and then `stet test --thorough --sc
 
 In site/src, rules/ has the pipeline, formats/ reads and writes text, charts/ has the geometry, and
 example/ makes the sample data. None of those has any state. project.stet holds what was pasted, and
-views/ draws it. missions/ has only tests: the generated missions and their slow model.
+views/ draws it. missions/ has only tests: missions with odd entries, and generated ones with their slow
+model.
 
 The page uses Stet's look, tabs, toasts, uploads, icons, data_table and code_view. It leaves out
 extra/zoomable, which would magnify a chart without relabeling its axes; extra/panes, since the page
