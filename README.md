@@ -18,11 +18,13 @@ says how many samples it dropped and why. Press **Use my own data**, and paste t
 | Dumps | `2027-01-05T10:30:00Z, BATTERY, 1620` | Or a column for each sensor, under a heading such as `time,BATTERY,RADIO`. Files can be dropped in too. |
 | Calibration tables | `BATTERY, 1314, 20` | Counts, and then °C. |
 | Shadow entries | `2027-01-05T09:38:36Z` | An exit time may follow, which only shades the charts. |
-| A thermal model | `BATTERY, 35.4, 8.9` | Minutes after entry, and then °C. It's optional. |
+| A thermal model | `BATTERY, 35.4, 8.9` | Minutes after entry, then °C, and perhaps a mode. It's optional. |
+| A mode log | `2027-01-05T11:00:00Z, PAYLOAD_ON` | When each operating mode began, in any order. It's optional. |
 
 Under **Fold**, point at the curve to read a slice, pick out one orbit, unfold the orbits onto a
-timeline, or leave some out. **Export** gives the curves as CSV, and a second file with what became
-of every sample and the lines that it came from.
+timeline, leave some out, or look at one mode. **Export** judges the model against each curve, and gives
+four CSV files: that correlation, the overall curves, every mode's curves, and what became of every
+sample with the lines that it came from.
 
 ## The rules, and their limits
 
@@ -60,11 +62,55 @@ of every sample and the lines that it came from.
     folded and the true ones are left out, until you give the period.
   - A period that you give may leave every orbit out.
 
+### Modes
+
+- **A mode lasts until a different one begins,** and may return later. The last never ends, and
+  repeating the current mode changes nothing. Names have to match exactly, capitals included.
+- **An unreadable line, or two modes at one instant, is reported, and the whole log goes unused.** A line
+  has just a time and a name, so a name with a space needs a comma, tab or semicolon before it.
+  - A first line with no digits, even `soon,HOT`, is taken for a heading and isn't reported.
+- **An orbit is in a mode** if it begins at least the **Settling time** after that mode last began, and
+  ends no later than the next change. Otherwise it's in none, and while a log is in use, Fold and Export
+  say how many folded orbits that is, if any. The settling time is beside the log. It's whole minutes
+  from 0 to 100,000, and starts at 0.
+- **A mode's curves pool the kept samples of its folded orbits.** Modes change no sample's fate, no tick
+  and not the period. The overall curves still have every folded orbit, even one that's in no mode.
+- **Fold shows all modes together, or one.** The curves, samples, dial, readout and comparison follow
+  that choice, and the orbit table always lists every orbit. The choice isn't saved, and while the log
+  lacks the chosen mode, all are shown together.
+- **A mode's shading** is the median shadow of its own orbits, ticked or not. If none of them has an
+  exit, there's no shading.
+
+### Correlation
+
+- **Each curve is compared only with its own model.** A model line's fourth cell names its mode. Without
+  one, or with a blank, it's for the overall curve. A model for a mode that isn't in the log goes unused,
+  and isn't reported, so a misspelled mode shows only as `no model`.
+- **A bad line or a refused table costs that sensor all its models,** even if its mode isn't in the log.
+- **Every sensor has a row for the overall curve, and one for each mode in the log.** They're in order
+  of mode, blank first, and then of sensor, with capitals before small letters. `orbits` counts the row's
+  folded orbits, and `off_table` the sensor's samples in them that were dropped as off the table.
+- **A difference is the median minus the model at a slice's middle.** A slice that's empty, or that the
+  model doesn't reach, isn't compared. A row gives the mean, the root mean square, and the largest in
+  size with its minute, the earliest winning a tie. They're rounded to thousandths of a degree and
+  hundredths of a minute, halves away from zero. Fold's sentence has the same figures, to the same places.
+- **The verdict is the first that applies:** `no model`; `no data`, if no slice was compared; `fail`, if
+  any difference exceeds the **Tolerance** in size; `partial`, if any slice wasn't compared; else `pass`.
+  The tolerance is beside the table. It's from 0 to 100 °C, with up to three decimals after a point, and
+  starts at 5.
+  - Only medians are judged. A row can pass though single samples are far off, or were dropped as off
+    the table, so read `off_table` too.
+- **The file of every mode's curves** is in the same order, and doesn't repeat the overall curves. With
+  no log in use, it has only its heading.
+- The log, the settling time and the tolerance are saved, cleared and restored with the rest. A bad
+  setting, or a blank, is refused with a message and changes nothing.
+
 ### The example
 
 - **A source is made up while its text is exactly the example's,** even if it's renamed or switched off.
   A source is a dump, the tables, the entries or the model. Once you change its text it's yours, so if
   you add one line to the example's tables, the rest of them are no longer called made up.
+  The example has no mode log, so a log is always yours, and a blank one is nobody's.
 - **Adding, opening or dropping in a dump removes every made-up source,** and says so. Your own sources
   and the settings stay. A file that can't be opened removes nothing, and nor does pasting over one of
   the example's dumps.
@@ -154,9 +200,9 @@ To check it all, run `stet prove --thorough` and then `stet test --thorough --sc
 - Counts are whole numbers of up to 32 bits, in decimal or as `0x7FF`. In a sensor's own column, a
   blank or `NaN` means no sample.
 - A line that can't be read is reported, and none of it is used. In a calibration table or a model,
-  it costs the sensor that it names its whole table. So does a line in the middle of that table whose
+  it costs the sensor that it names its whole table, or all its models. So does a line in the middle of that table whose
   name is blank, or is on no other line. A slip that gives another sensor's name can't be seen.
-- In tables, models and shadow entries, a first line that has no digits is passed over as a heading.
+- In tables, models, shadow entries and the mode log, a first line that has no digits is passed over as a heading.
 - Dropping counts that are off the table can hide a real extreme, so Fold and Export warn of it.
 - If two tabs change what was pasted at the same moment, the later save wins, even for another source.
 - Two files can have one name. Rename one to tell their copies apart in a conflict.
