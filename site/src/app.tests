@@ -16,7 +16,8 @@ const tiles = ".sources .tile small"
 
 test "what's pasted is counted, folded, and still there after a reload" {
   tab = open_mission()
-  expect tab.texts(css(tiles)) == ["7 samples", "6 samples", "1 table", "3 orbits", "Optional"]
+  expect tab.texts(css(tiles))
+    == ["7 samples", "6 samples", "1 table", "3 orbits", "Optional", "Optional"]
   tab.reload()
   expect tab.texts(css(".sensors small")) == ["−5.0 °C to 30.0 °C", "No calibration table"]
 }
@@ -115,7 +116,7 @@ test "dropped files become dumps, but not one that isn't text" {
   tab.drop_files(css(".drop-zone"), ["pass.bin", "pass.csv"])
   expect becomes_true(
     5s,
-    () => tab.texts(css(tiles)) == ["2 samples", "0 tables", "0 orbits", "Optional"],
+    () => tab.texts(css(tiles)) == ["2 samples", "0 tables", "0 orbits", "Optional", "Optional"],
   )
   expect tab.has_text(css(".toast"), "pass.bin couldn't be read as UTF-8 text.")
 }

@@ -4,6 +4,7 @@ import widgets/toasts
 import ./example/example
 import ./formats/cells
 import ./formats/dumps
+import ./formats/mode_log
 import ./formats/shadows
 import ./formats/tables
 import ./rules/analysis { Settings, Tally }
@@ -30,15 +31,21 @@ pub live all_dumps = @pasted.dumps
 live calibration_text = @pasted.calibration
 live shadows_text = @pasted.shadows
 live model_text = @pasted.model
+live mode_log_text = @pasted.mode_log
 
 pub live dump_names = @all_dumps.map(dump => dump.title())
 pub live contents = List.filled_by(@all_dumps.size, at => dumps.read(@all_dumps[at].text, at))
 pub live calibration = tables.read_calibration(@calibration_text)
 pub live shadow_times = shadows.read(@shadows_text)
 pub live model = tables.read_model(@model_text)
+pub live logged = mode_log.read(@mode_log_text)
 
 pub live plan = analysis.plan_for(@shadow_times.entries, @settings)
 pub live period = @plan.period()
+
+// There are no names unless a log is in use.
+pub live mode_names = @logged.log.names()
+pub live orbit_modes = @logged.log.assign(@plan.orbits.all, @settings.settling_minutes)
 
 // A dump that's switched off keeps its position, and has nothing in it.
 pub live used_contents = List.filled_by(@contents.size, at => {
@@ -67,6 +74,7 @@ pub fn unread_in(source: Source) -> List<cells.Problem> {
     :calibration => @calibration.problems
     :shadows => @shadow_times.problems
     :model => @model.problems
+    :mode_log => @logged.problems
   }
 }
 

@@ -9,23 +9,25 @@ pub data Sources {
   calibration: Text = "",
   shadows: Text = "",
   model: Text = "",
+  mode_log: Text = "",
 }
 
 pub Sources is Json
 
 // One of the texts that can be pasted.
-pub type Source = dump(id: Text) | calibration | shadows | model
+pub type Source = dump(id: Text) | calibration | shadows | model | mode_log
 
 pub fn Dump.title(self) -> Text {
   if @name.is_blank() { "Unnamed dump" } else { @name }
 }
 
-// The tables, the entries and the model count even when they're blank.
-pub fn Sources.count(self) -> Int { @dumps.size + 3 }
+// The tables, the entries and the model count even when they're blank. A blank log doesn't, since
+// the example has none.
+pub fn Sources.count(self) -> Int { @dumps.size + if @mode_log.is_blank() { 3 } else { 4 } }
 
 pub fn Sources.in_use(self) -> List<Source> {
   @dumps.filter(dump => dump.is_used).map(dump => Source.dump(dump.id))
-    + [Source.calibration, Source.shadows, Source.model]
+    + [Source.calibration, Source.shadows, Source.model, Source.mode_log]
 }
 
 // Returns none for a dump that has been removed.
@@ -35,6 +37,7 @@ pub fn Sources.text_of(self, source: Source) -> edit Text? {
     :calibration => @calibration
     :shadows => @shadows
     :model => @model
+    :mode_log => @mode_log
   }
 }
 
@@ -69,6 +72,7 @@ pub fn Sources.made_up(self, example: Sources) -> List<Source> {
   claim result.has(:calibration) == (@calibration == example.calibration)
   claim result.has(:shadows) == (@shadows == example.shadows)
   claim result.has(:model) == (@model == example.model)
+  claim not result.has(:mode_log)
 
   var found = @dumps.filter(dump => dump.is_from(example)).map(dump => Source.dump(dump.id))
   if @calibration == example.calibration { found.push(:calibration) }
@@ -88,12 +92,14 @@ pub fn Sources.without_made_up(self, example: Sources) -> Sources {
   claim @calibration == example.calibration or result.calibration == @calibration
   claim @shadows == example.shadows or result.shadows == @shadows
   claim @model == example.model or result.model == @model
+  claim result.mode_log == @mode_log
 
   Sources {
     dumps: @dumps.filter(dump => not dump.is_from(example)),
     calibration: if @calibration == example.calibration { "" } else { @calibration },
     shadows: if @shadows == example.shadows { "" } else { @shadows },
     model: if @model == example.model { "" } else { @model },
+    mode_log: @mode_log,
   }
 }
 

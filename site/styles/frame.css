@@ -24,6 +24,7 @@ h2 { margin: 0; font-size: 1.1rem; overflow-wrap: anywhere }
 .made-up { overflow-wrap: anywhere }
 label.sentence { display: flex; align-items: center; gap: 0.5rem }
 .sentence input { display: inline-block; width: 4rem; text-align: center }
+.sentence.wide input { width: 7.5rem }
 
 .by-sensor { display: grid; grid-template-columns: 11rem minmax(0, 1fr); gap: 1rem; align-items: start }
 .detail { display: grid; grid-template-columns: minmax(0, 1fr); gap: 1rem }

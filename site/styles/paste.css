@@ -21,7 +21,6 @@
 .sources .drop-zone small { grid-column: 1 / -1; text-align: center }
 
 .dump-name { max-width: 18rem; font-weight: 600 }
-.period input { width: 7.5rem }
 .problems { display: grid; gap: 0.2rem; margin: 0; list-style: none; overflow-wrap: anywhere }
 
 @media (max-width: 48rem) {

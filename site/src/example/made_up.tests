@@ -33,7 +33,7 @@ test "a dump that's added to the example replaces all of it, and the settings st
   tab.click(role(:button, "Shadow entries"))
   tab.type("Orbit period", "95")
   add_dump(tab, "2027-01-05T10:30:01Z,BATTERY,1620")
-  expect tab.texts(css(tiles)) == ["1 sample", "0 tables", "0 orbits", "Optional"]
+  expect tab.texts(css(tiles)) == ["1 sample", "0 tables", "0 orbits", "Optional", "Optional"]
   expect tab.value("Dump name") == "Dump 1"
   expect says_removed(tab) and label(tab) == ""
   tab.click(role(:button, "Shadow entries"))
@@ -46,7 +46,7 @@ test "the example is still made up with a dump switched off, and that dump goes 
   tab.click("Use this dump")
   expect tab.is_visible(all_made_up) and label(tab) == all_made_up
   add_dump(tab, "2027-01-05T10:30:01Z,BATTERY,1620")
-  expect tab.texts(css(tiles)) == ["1 sample", "0 tables", "0 orbits", "Optional"]
+  expect tab.texts(css(tiles)) == ["1 sample", "0 tables", "0 orbits", "Optional", "Optional"]
   expect says_removed(tab) and label(tab) == ""
 }
 
@@ -64,7 +64,21 @@ test "the page names what's still made up beside my table, and dropped files rem
   tab.add_file("two.csv", "text/csv", "1,BATTERY,2\n2,BATTERY,3".bytes)
   tab.drop_files(css(".drop-zone"), ["one.csv", "two.csv"])
   expect becomes_true(5s, () => says_removed(tab))
-  expect tab.texts(css(tiles)) == ["1 sample", "2 samples", "1 table", "0 orbits", "Optional"]
+  expect tab.texts(css(tiles))
+    == ["1 sample", "2 samples", "1 table", "0 orbits", "Optional", "Optional"]
+  expect label(tab) == ""
+}
+
+test "a log beside the example is mine, and stays when the example goes" {
+  set_time_limit(120s)
+  tab = open_example()
+  tab.click("Mode log")
+  expect tab.value("Mode changes") == "" and label(tab) == all_made_up
+  tab.type("Mode changes", "0,COLD")
+  expect label(tab)
+    == "Still made up: the dumps, the calibration tables, the shadow entries and the thermal model."
+  add_dump(tab, "0,A,1")
+  expect tab.texts(css(tiles)) == ["1 sample", "0 tables", "0 orbits", "Optional", "1 mode"]
   expect label(tab) == ""
 }
 
@@ -150,7 +164,7 @@ test "whatever is done to the example, what's left of it is named until a dump i
   var made_up = Origins { dumps: List.filled(4, true), others: List.filled(3, true) }
   for step in steps[..6] + [last] {
     take_step(tab, step, edit made_up)
-    expect becomes_true(5s, () => tab.count(css(tiles)) == made_up.dumps.size + 3)
+    expect becomes_true(5s, () => tab.count(css(tiles)) == made_up.dumps.size + 4)
     said = label(tab)
     expect (said == all_made_up) == not (made_up.dumps + made_up.others).has(false)
     if said == all_made_up { continue }

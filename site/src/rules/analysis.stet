@@ -1,6 +1,7 @@
 // Runs the pipeline for every sensor, as the engineer has set it up.
 import json { Json }
 import ./lookup { Table }
+import ./modes { SettlingMinutes }
 import ./orbits { Orbit, Orbits, PeriodMinutes, SliceCount }
 import ./pipeline { Judged, Plan, Reason, Sensor }
 import ./repeats { Received }
@@ -20,6 +21,7 @@ pub data Settings {
   trusted: List<Text> = [],
   choices: List<Choice> = [],
   period_minutes: PeriodMinutes? = none,
+  settling_minutes: SettlingMinutes = 0,
 }
 
 pub Settings is Json

@@ -93,3 +93,16 @@ fn ModeLog.mode_of(self, orbit: Orbit, settling: SettlingMinutes) -> Text? {
   latest = @lines[begun - 1]
   if latest.time + settling * ms_per_minute <= orbit.start { latest.mode } else { none }
 }
+
+// `left_out` has the positions of the orbits that aren't folded.
+pub fn folded_in_none(orbit_modes: [Text?], left_out: Set<Size>) -> Int {
+  claim result
+    == range_list(0, orbit_modes.size).count(at => orbit_modes[at] is none and not left_out.has(at))
+
+  var count = 0
+  for at, mode in orbit_modes {
+    if mode is none and not left_out.has(at) { count += 1 }
+  }
+
+  count
+}

@@ -31,5 +31,12 @@ pub fn for_source(source: Source) -> Guide {
         + "shadow and the predicted °C on each line. This never changes the export.",
       sample: "BATTERY, 0, 18.0\nBATTERY, 35.4, 8.9\nBATTERY, 94.6, 18.0",
     }
+    :mode_log => Guide {
+      label: "Mode changes",
+      help: "To fold each operating mode by itself, give a time and the mode that began then on "
+        + "each line, in any order. An orbit is in a mode if it begins at least the settling time "
+        + "after the mode did, and ends no later than the next change.",
+      sample: "2027-01-05T00:00:00Z, STANDBY\n2027-01-05T11:00:00Z, PAYLOAD_ON",
+    }
   }
 }

@@ -16,6 +16,7 @@ data OrbitRow {
   end: Instant,
   length: Int,
   samples: Int,
+  mode: Text?,
   is_folded: Bool,
 }
 
@@ -23,7 +24,7 @@ OrbitRow is fields.Fields
 
 fn OrbitRow.orbit(self) -> Orbit { Orbit { start: @start, end: @end } }
 
-fn rows_for(plan: pipeline.Plan, by_orbit: Map<Int, List<Placed>>) -> List<OrbitRow> {
+fn rows_for(plan: pipeline.Plan, modes: [Text?], by_orbit: Map<Int, List<Placed>>) -> List<OrbitRow> {
   List.filled_by(plan.orbits.all.size, at => {
     orbit = plan.orbits.all[at]
     OrbitRow {
@@ -32,6 +33,7 @@ fn rows_for(plan: pipeline.Plan, by_orbit: Map<Int, List<Placed>>) -> List<Orbit
       end: orbit.end,
       length: orbit.length(),
       samples: by_orbit.get(at)?.size else 0,
+      mode: modes[at],
       is_folded: not plan.left_out.has(at),
     }
   })
@@ -43,11 +45,12 @@ pub view OrbitTable(sensor: Sensor, period: Int) {
     column("start", "Shadow entry (UTC)", width: 180),
     column("length", "Length", width: 170),
     column("samples", "Kept", width: 80),
+    column("mode", "Mode", width: 140),
     column("strip", "Through the orbit", cell_class: "heat-cell", has_data: false),
-  ]
+  ].filter(one => one.field != "mode" or not project.mode_names.is_empty())
   live by_orbit = sensor.judged.filter_map(one => one.fate.placed()).group_by(one => Int(one.orbit))
   live extremes = paths.extremes(sensor.curve)
-  live rows = rows_for(project.plan, @by_orbit)
+  live rows = rows_for(project.plan, project.orbit_modes, @by_orbit)
   live table = data_table.table(@rows, row => "{row.start}", @columns)
 
   <section class="panel orbits">
@@ -68,6 +71,7 @@ pub view OrbitTable(sensor: Sensor, period: Int) {
             }
             {show.minutes(row.length)}
           }
+          "mode" => if row.mode is some(name) { {name} } else { <i class="muted">"no mode"</i> }
           "strip" => <HeatStrip kept={@by_orbit.get(row.number - 1) else []} extremes={@extremes}/>
           else => "{@table.cell_text(row, field)}"
         }

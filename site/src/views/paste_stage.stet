@@ -3,6 +3,7 @@ import icons { Icon }
 import page
 import uploads
 import widgets/toasts
+import ../formats/mode_log
 import ../formats/shadows
 import ../project
 import ../sources { Dump, Source }
@@ -68,6 +69,7 @@ view SourceHeader(source: Source) {
     :calibration => <h2>"Calibration tables"</h2>
     :shadows => <ShadowsHeader/>
     :model => <h2>"Thermal model"</h2>
+    :mode_log => <ModeLogHeader/>
   }
 }
 
@@ -87,7 +89,7 @@ fn set_period(typed: Str) {
 view ShadowsHeader() {
   <header>
     <h2>"Shadow entries"</h2>
-    <label class="sentence period">
+    <label class="sentence wide">
       "Orbit period"
       <input
         inputmode="decimal"
@@ -103,6 +105,38 @@ view ShadowsHeader() {
       <span id="period-unit">"minutes"</span>
     </label>
   </header>
+}
+
+fn set_settling(typed: Str) {
+  minutes = mode_log.read_settling(typed) else {
+    toasts.show("The settling time has to be whole minutes from 0 to 100,000.", kind: :error)
+    return
+  }
+
+  project.adjust(it => it.settling_minutes = minutes)
+}
+
+view ModeLogHeader() {
+  <header>
+    <h2>"Mode log"</h2>
+    <label class="sentence wide">
+      "Settling time"
+      <input
+        inputmode="numeric"
+        aria-label="Settling time"
+        aria-describedby="settling-unit"
+        value="{project.settings.settling_minutes}"
+        on.change={set_settling(value.trim())}
+      />
+      <span id="settling-unit">"minutes"</span>
+    </label>
+  </header>
+}
+
+fn mode_log_summary() -> Text {
+  if not project.logged.problems.is_empty() { return "Not used" }
+  if project.mode_names.is_empty() { return "Optional" }
+  project.mode_names.size.with_noun("mode", "modes")
 }
 
 view SourceList() {
@@ -142,6 +176,7 @@ view SourceList() {
       title="Thermal model"
       summary={if modeled == 0 { "Optional" } else { modeled.with_noun("sensor", "sensors") }}
     />
+    <SourceButton source={:mode_log} title="Mode log" summary={mode_log_summary()}/>
   </div>
 }
 

@@ -2,11 +2,13 @@
 import ../formats/show
 import ../project
 import ../rules/analysis
+import ../rules/modes
 import ../rules/spacing
 
 pub view OrbitWarnings() {
   <PassedOver/>
   <LeftOut/>
+  <InNoMode/>
 }
 
 view PassedOver() {
@@ -30,6 +32,18 @@ view LeftOut() {
     <p class="warning caveat">
       "{left_out.with_commas()} of {orbits} {verb} left out, for being more than a tenth off the {measure} of {show.minutes_in_full(period)}. "
       "You can tick orbits under Fold, or set the orbit period beside the shadow entries."
+    </p>
+  }
+}
+
+view InNoMode() {
+  if project.mode_names.is_empty() { return }
+  count = modes.folded_in_none(project.orbit_modes, project.plan.left_out)
+
+  if count > 0 {
+    <p class="warning caveat">
+      "{count.with_noun("folded orbit is", "folded orbits are")} in no mode. "
+      "An orbit that has a change in it, or begins before a mode has settled, counts only in the overall curves."
     </p>
   }
 }
