@@ -61,12 +61,6 @@ pub live sensors = analysis.process_all(
 
 pub live tally = Tally.of(@sensors)
 
-// How much of an orbit is in shadow, or 0 if no exits were given.
-pub live shadow_share = match (@shadow_times.typical_length(), @period) {
-  (some(shadow), some(orbit)) if shadow < orbit => F64(shadow) / F64(orbit)
-  else => 0.0
-}
-
 pub fn unread_in(source: Source) -> List<cells.Problem> {
   match source {
     :dump(id) =>

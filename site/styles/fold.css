@@ -2,6 +2,9 @@
 .fold aside { grid-template-rows: 1fr; align-items: center; background: var(--night); color: var(--foreground) }
 .fold .caveat { font-size: 0.8rem }
 
+.mode-choice { margin-bottom: 1rem }
+.mode-choice select { width: auto; min-width: 0; max-width: 24rem }
+
 .cursor { min-width: 1px; background: #8892a655 }
 
 .fold footer { margin-top: 0.6rem }

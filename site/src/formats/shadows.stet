@@ -5,9 +5,10 @@ import ../rules/units { Instant }
 import ./cells { Problem, Unreadable }
 
 // `problems` has the lines that can't be read, and `passed_over` those that can but aren't used.
+// `lengths` has each used entry that has an exit, with its time in shadow.
 pub data Shadows {
   entries: List<Instant> = [],
-  lengths: List<Int> = [],
+  lengths: List<(Instant, Int)> = [],
   problems: List<Problem> = [],
   passed_over: List<Problem> = [],
 }
@@ -33,7 +34,7 @@ pub fn read(text: Str) -> Shadows {
       used_line = first_lines.get(used) else panic("every entry that's used was given")
       shadows.passed_over.push(too_soon(shadow.line, used_line))
     } else if shadow.length is some(known) {
-      shadows.lengths.push(known)
+      shadows.lengths.push((shadow.entry, known))
     }
   }
 
@@ -46,8 +47,11 @@ fn too_soon(line: Int, used_line: Int) -> Problem {
 }
 
 // The median time in shadow, in milliseconds.
-pub fn Shadows.typical_length(self) -> Int? {
-  if @lengths.is_empty() { none } else { @lengths.sorted()[(@lengths.size - 1) / 2] }
+pub fn Shadows.typical_length(self) -> Int? { @typical_length_where(_ => true) }
+
+pub fn Shadows.typical_length_where(self, is_wanted: fn(Instant) -> Bool) -> Int? {
+  wanted = @lengths.filter(((entry, _)) => is_wanted(entry)).map(((_, length)) => length)
+  if wanted.is_empty() { none } else { wanted.sorted()[(wanted.size - 1) / 2] }
 }
 
 fn read_row(row: [Text]) -> (Instant, Int?) fails Unreadable {

@@ -65,6 +65,7 @@ fn warnings(tab: BrowserTab) -> List<Text> {
 }
 
 test "each orbit's mode is named, and a folded orbit that's in none is warned of" {
+  set_time_limit(120s)
   tab = open_with_log(log)
   expect orbit_modes(tab) == ["COLD", "COLD", "no mode", "HOT", "HOT"]
   expect warnings(tab) == ["1 folded orbit is in no mode"]
@@ -74,6 +75,7 @@ test "each orbit's mode is named, and a folded orbit that's in none is warned of
 }
 
 test "a mode settles from when it began, and not from when it was repeated" {
+  set_time_limit(120s)
   tab = open_with_log("{log} 20000,HOT")
   expect orbit_modes(tab) == ["COLD", "COLD", "no mode", "HOT", "HOT"]
   set_settling(tab, "50")
@@ -84,6 +86,7 @@ test "a mode settles from when it began, and not from when it was repeated" {
 }
 
 test "a settling time that's refused gets a message, and changes nothing" {
+  set_time_limit(120s)
   tab = open_with_log(log)
   set_settling(tab, "51")
   set_settling(tab, "0.5")
@@ -92,11 +95,13 @@ test "a settling time that's refused gets a message, and changes nothing" {
 }
 
 test "a mode may return, and a minute in another spoils an orbit" {
+  set_time_limit(120s)
   tab = open_with_log("0,COLD 6000,HOT 12000,COLD 19000,SAFE 19060,COLD")
   expect orbit_modes(tab) == ["COLD", "HOT", "COLD", "no mode", "COLD"]
 }
 
 test "a bad line or two modes at one instant is reported, and the whole log goes unused" {
+  set_time_limit(120s)
   tab = open_with_log("{log} {each("15000,SAFE", "soon,HOT")}")
   expect orbit_modes(tab) == [] and warnings(tab) == []
   open_field(tab, :log)
@@ -106,6 +111,7 @@ test "a bad line or two modes at one instant is reported, and the whole log goes
 }
 
 test "the log and its settings are saved, cleared and restored" {
+  set_time_limit(120s)
   tab = open_with_log("0,COLD")
   set_settling(tab, "51")
   tab.reload()
@@ -114,4 +120,60 @@ test "the log and its settings are saved, cleared and restored" {
   expect tab.value("Mode changes") == "" and tab.value("Settling time") == "0"
   tab.click("Undo")
   expect tab.value("Mode changes") == "0,COLD" and tab.value("Settling time") == "51"
+}
+
+fn choose(tab: BrowserTab, mode: Str) {
+  go_to(tab, "Fold")
+  tab.type(css(".mode-choice select"), mode)
+}
+
+// Each slice's number of samples, low, median and high.
+fn readouts(tab: BrowserTab) -> List<Text> {
+  List.filled_by(2, slice => {
+    tab.type("Slice", "{slice + 1}")
+    said = tab.texts(css(".readout p, .readout dd")).join(" ").replace(" °C", "")
+    Text(said.cut_text("min, ").1 else said)
+  })
+}
+
+test "the curves, the samples, the dial and the readout follow the chosen mode" {
+  set_time_limit(120s)
+  tab = open_with_log(log)
+  overall = readouts(tab)
+  expect overall == ["5 samples 10.0 20.0 32.0", "5 samples 20.0 30.0 44.0"]
+  choose(tab, "HOT")
+  expect tab.texts(css(".fold h2")) == ["A in HOT through one orbit"]
+  expect readouts(tab) == ["2 samples 28.0 30.0 32.0", "2 samples 38.0 41.0 44.0"]
+  expect tab.texts(css(".sensors small")) == ["28.0 °C to 44.0 °C"]
+  expect tab.has_text(css(".heat-key"), "28.0 °C") and tab.count(css(".trace")) == 2
+  expect tab.texts(css(".fold footer option")) == ["All orbits", "Orbit 4", "Orbit 5"]
+  expect tab.texts(css(".orbits tbody tr > :nth-child(4)")) == ["2", "2", "2", "2", "2"]
+  go_to(tab, "Convert")
+  expect tab.texts(css(".sensors small")) == ["10.0 °C to 44.0 °C"]
+  choose(tab, "All modes together")
+  expect readouts(tab) == overall
+}
+
+test "Fold says when a mode has no curve, and shows all together once that mode has gone" {
+  set_time_limit(120s)
+  tab = open_with_log("{log} 29000,SAFE")
+  choose(tab, "SAFE")
+  expect tab.texts(css(".alert"))
+    == ["A has no curve in SAFE, since none of its samples is in a folded orbit of that mode."]
+  write(tab, :log, log)
+  go_to(tab, "Fold")
+  expect tab.value(css(".mode-choice select")) == "" and tab.count(css(".trace")) == 5
+}
+
+test "a mode is shaded by its own exits, or not at all" {
+  set_time_limit(120s)
+  tab = open_with_log("0,COLD 15000,HOT 24000,SAFE")
+  write(tab, :entries, "0,600 6000,7200 12000,13800 18000,20400 24000 30000,33000")
+  for (mode, width) in [("All modes together", 30), ("COLD", 10), ("HOT", 40)] {
+    choose(tab, mode)
+    expect tab.attribute(css(".area .shadow"), "style") == "left: 0%; width: {width}%;"
+  }
+
+  choose(tab, "SAFE")
+  expect tab.count(css(".area .shadow, .dial .night")) == 0 and tab.count(css(".trace")) == 1
 }

@@ -4,6 +4,7 @@ import extra/data_table { column }
 import ../charts/axis { Axis }
 import ../charts/paths { Spot }
 import ../formats/show
+import ../project
 import ../rules/lookup { Table }
 import ../rules/pipeline { Sensor }
 import ../rules/stuck { Reading }
@@ -25,7 +26,7 @@ fn rug(readings: [Reading], x: Axis) -> Text {
 }
 
 pub view ConvertStage() {
-  <BySensor>
+  <BySensor sensors={project.sensors}>
     view detail(sensor) {
       if sensor.calibration is some(calibration) {
         outside = sensor.dropped_as(:off_table).filter_map(sample => pipeline.reading_of(sample))

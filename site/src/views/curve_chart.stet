@@ -8,6 +8,7 @@ import ../rules/fold { Summary }
 import ../rules/pipeline { Sensor }
 import ../rules/units { ms_per_minute }
 import ./cursor
+import ./mode_choice
 import ./plot { Plot, Strip }
 
 pub var is_unfolded = false
@@ -15,7 +16,7 @@ var picked_orbit: Int? = none
 
 pub view CurveChart(sensor: Sensor, period: Int) {
   live phase = Axis.spanning("Minutes after entering shadow", 0, period, unit: ms_per_minute)
-  live model = project.model.by_sensor.get(sensor.name)?.points else []
+  live model = mode_choice.model_for(sensor.name)?.points else []
   live y =
     Axis.of_temperatures(paths.extremes(sensor.curve) + @model.map(point => Int(point.temperature)))
   live model_line = paths.line(paths.spots_of(@model, @phase, @y))
@@ -52,9 +53,9 @@ view Backdrop(curve: List<Summary?>) {
   count = F64(curve.size)
 
   <div class="folded-only">
-    if project.shadow_share > 0.0 {
-      <Strip class="shadow" from={0.0} to={project.shadow_share}>"Shadow"</Strip>
-      <Strip class="sunlight" from={project.shadow_share} to={1.0}>"Sunlight"</Strip>
+    if mode_choice.shadow_share > 0.0 {
+      <Strip class="shadow" from={0.0} to={mode_choice.shadow_share}>"Shadow"</Strip>
+      <Strip class="sunlight" from={mode_choice.shadow_share} to={1.0}>"Sunlight"</Strip>
     }
     for gap in paths.spans(curve, true) key gap.start {
       <Strip class="hatched" from={F64(gap.start) / count} to={F64(gap.end) / count}/>

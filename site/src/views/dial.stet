@@ -3,14 +3,14 @@ import ../charts/heat
 import ../charts/paths
 import ../charts/ring { Ring }
 import ../formats/show
-import ../project
 import ../rules/fold { Summary }
 import ./cursor
+import ./mode_choice
 
 const orbit_radius = 78
 
 pub view Dial(curve: List<Summary?>) {
-  live orbit = Ring { shadow_share: project.shadow_share, slices: curve.size }
+  live orbit = Ring { shadow_share: mode_choice.shadow_share, slices: curve.size }
   live extremes = paths.extremes(curve)
   live arcs = heat.paint(curve, @extremes, slice => @orbit.slice_arc(slice, orbit_radius))
 
@@ -21,7 +21,7 @@ pub view Dial(curve: List<Summary?>) {
     aria-label="The median temperature round the orbit"
   >
     <Gradients/>
-    if project.shadow_share > 0.0 {
+    if mode_choice.shadow_share > 0.0 {
       <circle r="110" fill="url(#daylight)"/>
       <path class="night" d={@orbit.shadow(111)}/>
     }

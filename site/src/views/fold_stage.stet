@@ -6,12 +6,16 @@ import ../rules/pipeline { Reason, Sensor }
 import ./cursor { Readout }
 import ./curve_chart { CurveChart }
 import ./dial { Dial }
+import ./mode_choice { ModeChoice }
 import ./orbit_table { OrbitTable }
 import ./sensor_list { BySensor }
 import ./warnings { OrbitWarnings }
 
+live in_mode = mode_choice.mode.map(name => " in {name}") else ""
+
 pub view FoldStage(period: Int) {
-  <BySensor>
+  <ModeChoice/>
+  <BySensor sensors={mode_choice.sensors}>
     view detail(sensor) {
       if sensor.curve.all(summary => summary is none) {
         <NothingKept sensor={sensor}/>
@@ -24,7 +28,10 @@ pub view FoldStage(period: Int) {
           </aside>
         </div>
       }
-      <OrbitTable sensor={sensor} period={period}/>
+      // Every orbit is listed with its own samples, whichever mode is chosen.
+      if project.sensors.first_where(one => one.name == sensor.name) is some(whole) {
+        <OrbitTable sensor={whole} period={period}/>
+      }
     }
   </BySensor>
 }
@@ -35,11 +42,8 @@ view CurvePanel(sensor: Sensor, period: Int) {
   <section class="panel">
     <header>
       <h2>
-        {sensor.name} if curve_chart.is_unfolded {
-          ", orbit after orbit"
-        } else {
-          " through one orbit"
-        }
+        "{sensor.name}{@in_mode}"
+        if curve_chart.is_unfolded { ", orbit after orbit" } else { " through one orbit" }
       </h2>
       <SlicesField/>
     </header>
@@ -66,7 +70,7 @@ view SlicesField() {
 }
 
 view ModelGap(sensor: Sensor, period: Int) {
-  model = project.model.by_sensor.get(sensor.name) else return
+  model = mode_choice.model_for(sensor.name) else return
   found = comparison.compare(sensor.curve, model, period) else return
 
   <p class="comparison">
@@ -86,7 +90,12 @@ view NothingKept(sensor: Sensor) {
       <SlicesField/>
     </header>
     <p class="alert warning">
-      "{sensor.name} has no curve, since all its samples were dropped: {reasons.map(reason => Text(reason.label)).join(", ")}."
+      "{sensor.name} has no curve{@in_mode}, since "
+      if reasons.is_empty() {
+        "none of its samples is in a folded orbit of that mode."
+      } else {
+        "all its samples were dropped: {reasons.map(reason => Text(reason.label)).join(", ")}."
+      }
     </p>
     <OrbitWarnings/>
   </section>

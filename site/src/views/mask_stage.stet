@@ -29,7 +29,7 @@ fn scatter(readings: [Reading], x: Axis, y: Axis) -> Text {
 }
 
 pub view MaskStage() {
-  <BySensor>
+  <BySensor sensors={project.sensors}>
     view detail(sensor) {
       <section class="panel">
         <header>

@@ -2,20 +2,19 @@
 import ../charts/axis { Axis, side }
 import ../charts/paths
 import ../formats/show
-import ../project
 import ../rules/pipeline { Sensor }
 
 var chosen_name = ""
 
-live chosen = project.sensors.find_where(sensor => sensor.name == @chosen_name) else 0
-
 // Draws the list, and `detail` for the chosen sensor beside it.
-pub view BySensor(detail: view(Sensor)) {
-  sensor = project.sensors.get(@chosen) else return
+pub view BySensor(sensors: List<Sensor>, detail: view(Sensor)) {
+  live chosen = sensors.find_where(sensor => sensor.name == @chosen_name) else 0
+
+  sensor = sensors.get(@chosen) else return
 
   <div class="by-sensor">
     <div class="sensors" role="group" aria-label="Sensors">
-      for at, other in project.sensors { <SensorButton sensor={other} is_chosen={at == @chosen}/> }
+      for at, other in sensors { <SensorButton sensor={other} is_chosen={at == @chosen}/> }
     </div>
     <div class="detail">detail(sensor)</div>
   </div>
