@@ -6,20 +6,36 @@ const punctuation = ascii_set(",;\t \"")
 
 pub data Tables { by_sensor: Map<Text, Table> = Map(), problems: List<Problem> = [] }
 
-// What the middle column holds.
+// A sensor has a table for each mode that its lines name, and none stands for the overall curve.
+pub data Models { by_sensor: Map<Text, Map<Text?, Table>> = Map(), problems: List<Problem> = [] }
+
+// What the second column holds.
 type Column = counts | minutes
 
-pub fn read_calibration(text: Str) -> Tables { read(text, :counts) }
+pub fn read_calibration(text: Str) -> Tables {
+  found = read(text, :counts)
+  var tables = Tables { problems: found.problems }
+  for name, by_mode in found.by_sensor {
+    tables.by_sensor[name] = by_mode.get(none) else panic("a calibration line names no mode")
+  }
 
-pub fn read_model(text: Str) -> Tables { read(text, :minutes) }
+  tables
+}
 
-// One bad line costs a sensor its whole table. To skip just that point would draw a straight line
+pub fn read_model(text: Str) -> Models { read(text, :minutes) }
+
+// One bad line costs a sensor all its tables. To skip just that point would draw a straight line
 // across the hole, and give wrong temperatures that look right.
-fn read(text: Str, column: Column) -> Tables {
-  var tables = Tables {}
+fn read(text: Str, column: Column) -> Models {
+  var tables = Models {}
   for name, rows in group_by_sensor(cells.rows_below_heading(text), column) {
-    found = read_table(name, rows, column) catch problem {
-      outcome = if name.is_empty() { "" } else { " The table for {name} isn't used." }
+    found = read_tables(name, rows, column) catch problem {
+      outcome = match column {
+        _ if name.is_empty() => ""
+        :counts => " The table for {name} isn't used."
+        :minutes => " No model for {name} is used."
+      }
+
       tables.problems.push(Problem { ..problem, message: problem.message + outcome })
       continue
     }
@@ -79,10 +95,10 @@ fn is_point(row: [Text], column: Column) -> Bool {
   true
 }
 
-fn read_table(name: Str, rows: [cells.Row], column: Column) -> Table fails Problem {
-  var points = List<Point>()
+fn read_tables(name: Str, rows: [cells.Row], column: Column) -> Map<Text?, Table> fails Problem {
+  var by_mode = Map<Text?, List<(cells.Row, Point)>>()
   for row in rows {
-    point = read_point(row.cells, column) catch error {
+    (mode, point) = read_point(row.cells, column) catch error {
       fail Problem { line: row.line, message: error.message }
     }
 
@@ -91,14 +107,22 @@ fn read_table(name: Str, rows: [cells.Row], column: Column) -> Table fails Probl
       fail Problem { line: row.line, message: error.message }
     }
 
-    points.push(point)
+    by_mode.get_or_insert(mode, []).push((row, point))
   }
 
+  var tables = Map<Text?, Table>()
+  for mode, given in by_mode { tables[mode] = table_of(given, mode) }
+  tables
+}
+
+fn table_of(given: [(cells.Row, Point)], mode: Text?) -> Table fails Problem {
+  (rows, points) = (given.map(((row, _)) => row), given.map(((_, point)) => point))
+  subject = mode.map(name => "The table for the mode {name}") else "A table"
   Table(points) catch fault {
     match fault {
       :too_few_points => fail Problem {
         line: rows[0].line,
-        message: "A table needs at least two points.",
+        message: "{subject} needs at least two points.",
       }
       :two_temperatures(input) => {
         at = points.find_last_where(point => point.input == input)
@@ -112,14 +136,21 @@ fn read_table(name: Str, rows: [cells.Row], column: Column) -> Table fails Probl
   }
 }
 
-fn read_point(row: [Text], column: Column) -> Point fails Unreadable {
-  [name, middle, temperature] = row
-    else fail Unreadable { message: "Expected a sensor, {column.name} and a temperature." }
+fn read_point(row: [Text], column: Column) -> (Text?, Point) fails Unreadable {
+  has_mode = column is :minutes and row.size == 4
+  [name, middle, temperature] = (if has_mode { row[..3] } else { row })
+    else fail Unreadable { message: "Expected a sensor, {cells_after_name(column)}." }
   _ = cells.read_name(name)
   input = match column {
     :counts => cells.read_counts(middle)
     :minutes => cells.read_minutes(middle)
   }
 
-  Point { input, temperature: cells.read_temperature(temperature) }
+  mode: Text? = if has_mode and not row[3].is_empty() { row[3] } else { none }
+  (mode, Point { input, temperature: cells.read_temperature(temperature) })
+}
+
+table cells_after_name(column: Column) -> Str {
+  :counts  => "counts and a temperature"
+  :minutes => "minutes, a temperature and perhaps a mode"
 }

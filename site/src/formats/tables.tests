@@ -84,3 +84,25 @@ test "a long dump that's pasted here by mistake is refused in good time" {
   tables = read_calibration(lines.join("\n"))
   expect tables.by_sensor.size == 0 and tables.problems.size == 40_000
 }
+
+test "a model's fourth cell names its mode, and a blank is for the overall curve" {
+  models = read_model("A,0,1\nA,0,2,HOT\nA,1,1,\nA 1 2 HOT\nA;0;3;hot\nA;1;3;hot")
+  expect models.problems == []
+  expect models.by_sensor.get("A")
+      ?.map((mode, one) => "{mode else "-"} {one.points[1].temperature}")
+    == ["- 1000", "HOT 2000", "hot 3000"]
+}
+
+test "a bad line or a refused table costs that sensor all its models, and no other's" {
+  bad_line = each("A,5,warm,HOT", "A,5,1,HOT,2", "A,5,1,HTO", "A,10,2,HOT", "A,5,1,5", "a,5,1,HOT")
+  models = read_model("A,0,0,HOT\nA,10,1,HOT\n{bad_line}\nA,0,0\nA,10,1\nB,0,0,HOT\nB,1,1,HOT")
+  expect models.by_sensor.keys() == ["B"]
+  expect models.problems.map(problem => problem.line) == [3]
+  expect models.problems[0].message.ends_with("No model for A is used.")
+}
+
+test "a calibration line can't name a mode" {
+  mode = each("HOT", "")
+  expect read_calibration("A,0,0,{mode}\nA,1,1,{mode}").problems.map(problem => problem.message)
+    == ["Expected a sensor, counts and a temperature. The table for A isn't used."]
+}

@@ -6,6 +6,7 @@ with test_tabs
 
 const counts = [100, 200, 120, 220, 200, 300, 280, 380, 320, 440]
 const log = "15000,HOT 0,COLD"
+const model = "A,0,5,COLD A,100,25,COLD A,0,32,HOT A,100,36,HOT"
 
 table Field   | button: Str          | label: Str {
   dump        | "Dump 1"             | "Telemetry"
@@ -36,6 +37,7 @@ fn open_with_log(lines: Str) -> BrowserTab {
   add_dump(tab, dump_of(counts).replace(" ", "\n"))
   write(tab, :calibration, "A,0,0 A,1000,100")
   write(tab, :entries, "0 6000 12000 18000 24000 30000")
+  write(tab, :model, model)
   write(tab, :log, lines)
   go_to(tab, "Fold")
   tab.type("Slices", "2")
@@ -176,4 +178,17 @@ test "a mode is shaded by its own exits, or not at all" {
 
   choose(tab, "SAFE")
   expect tab.count(css(".area .shadow, .dial .night")) == 0 and tab.count(css(".trace")) == 1
+}
+
+test "each curve is drawn and compared only with its own model" {
+  set_time_limit(120s)
+  tab = open_with_log(log)
+  expect tab.count(css(".comparison, .key-model")) == 0
+  choose(tab, "COLD")
+  expect tab.texts(css(".comparison b")) == ["+1.0 °C", "+1.0 °C"]
+  choose(tab, "HOT")
+  expect tab.texts(css(".comparison b")) == ["+1.5 °C", "+6.0 °C"]
+
+  // The chart runs from 26.667 to 45.333 °C.
+  expect tab.attribute(css(".area .model"), "d") == "M0 714L1000 500"
 }

@@ -28,7 +28,8 @@ pub fn for_source(source: Source) -> Guide {
     :model => Guide {
       label: "Predicted temperatures",
       help: "To compare the curves with your model, give a sensor, the minutes after entering "
-        + "shadow and the predicted °C on each line. This never changes the export.",
+        + "shadow and the predicted °C on each line. Add a mode's name if the line is for that "
+        + "mode, and not for the overall curve. Export judges each model, and none changes a curve.",
       sample: "BATTERY, 0, 18.0\nBATTERY, 35.4, 8.9\nBATTERY, 94.6, 18.0",
     }
     :mode_log => Guide {

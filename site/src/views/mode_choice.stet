@@ -29,7 +29,7 @@ pub live shadow_share = match (@shadow_length, project.period) {
 }
 
 pub fn model_for(sensor: Str) -> Table? {
-  if @mode is none { project.model.by_sensor.get(sensor) } else { none }
+  project.model.by_sensor.get(sensor)?.get(@mode)
 }
 
 pub view ModeChoice() {
