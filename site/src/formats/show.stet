@@ -14,9 +14,13 @@ pub fn temperature(millidegrees: Int) -> Text {
   "{sign}{tenths / 10}.{tenths % 10} °C"
 }
 
+// A difference in full, such as "+1.500 °C".
 pub fn difference(millidegrees: Int) -> Text {
-  if millidegrees >= 50 { "+{temperature(millidegrees)}" } else { temperature(millidegrees) }
+  sign = if millidegrees > 0 { "+" } else if millidegrees < 0 { "−" } else { "" }
+  "{sign}{celsius(millidegrees.abs())} °C"
 }
+
+pub fn in_minutes(ms: Int) -> Hundredths { ratio(ms, ms_per_minute) }
 
 pub fn minutes(ms: Int) -> Text { "{(F64(ms) / F64(ms_per_minute)).to_fixed(1)} min" }
 

@@ -185,9 +185,11 @@ test "each curve is drawn and compared only with its own model" {
   tab = open_with_log(log)
   expect tab.count(css(".comparison, .key-model")) == 0
   choose(tab, "COLD")
-  expect tab.texts(css(".comparison b")) == ["+1.0 °C", "+1.0 °C"]
+  expect tab.texts(css(".comparison b")) == ["+1.000 °C", "1.000 °C", "+1.000 °C"]
   choose(tab, "HOT")
-  expect tab.texts(css(".comparison b")) == ["+1.5 °C", "+6.0 °C"]
+  expect tab.texts(css(".comparison")) == [
+    "Median minus model averages +1.500 °C over 2 slices, with a root mean square of 4.743 °C, and reaches +6.000 °C at 75.00 min.",
+  ]
 
   // The chart runs from 26.667 to 45.333 °C.
   expect tab.attribute(css(".area .model"), "d") == "M0 714L1000 500"

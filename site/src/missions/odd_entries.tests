@@ -177,7 +177,7 @@ test "a period places the model and the shadow, and makes no orbit by itself" {
   tab.click("Thermal model")
   tab.paste("Predicted temperatures", "A,0,0\nA,200,20")
   go_to(tab, "Fold")
-  expect tab.has_text(css(".comparison"), "+3.8 °C at 62.5 min")
+  expect tab.has_text(css(".comparison"), "+3.750 °C at 62.50 min")
   expect tab.attribute(css(".area .shadow"), "style") == "left: 0%; width: 25%;"
 
   expect reports(tab) == []

@@ -6,7 +6,7 @@ import ./lookup { Table }
 // In thousandths of a degree. It's positive where the satellite is warmer than its model.
 pub data Gap { at_ms: Int, amount: Int }
 
-pub data Comparison { slices: Int, mean: Int, widest: Gap }
+pub data Comparison { slices: Int, mean: Int, rms: Int, widest: Gap }
 
 // Each median is compared with the model at the middle of its slice. A slice that's empty, or that
 // the model doesn't reach, takes no part.
@@ -20,5 +20,25 @@ pub fn compare(curve: [Summary?], model: Table, period: Int) -> Comparison? {
   }
 
   widest = try gaps.max_by(gap => gap.amount.abs())
-  Comparison { slices: gaps.size, mean: gaps.sum(gap => gap.amount) / gaps.size, widest }
+  Comparison {
+    slices: gaps.size,
+    mean: nearest(gaps.sum(gap => gap.amount), gaps.size),
+    rms: nearest_root(gaps.sum(gap => gap.amount * gap.amount), gaps.size),
+    widest,
+  }
+}
+
+// The whole number that's nearest to total / count. A half goes away from zero.
+fn nearest(total: Int, count: Int) -> Int {
+  require count > 0
+
+  size = (2 * total.abs() + count) / (2 * count)
+  if total < 0 { -size } else { size }
+}
+
+// The same for its square root. Twice the root, rounded down, is odd just from each half upward.
+fn nearest_root(total: Int, count: Int) -> Int {
+  require total >= 0 and count > 0
+
+  ((4 * total / count).isqrt() + 1) / 2
 }

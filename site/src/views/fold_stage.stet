@@ -75,9 +75,10 @@ view ModelGap(sensor: Sensor, period: Int) {
 
   <p class="comparison">
     "Median minus model averages " <b>{show.difference(found.mean)}</b>
-    " over {found.slices.with_noun("slice", "slices")}, and reaches "
+    " over {found.slices.with_noun("slice", "slices")}, with a root mean square of "
+    <b>"{show.celsius(found.rms)} °C"</b> ", and reaches "
     <b>{show.difference(found.widest.amount)}</b>
-    " at {show.minutes(found.widest.at_ms)}."
+    " at {show.in_minutes(found.widest.at_ms)} min."
   </p>
 }
 

@@ -73,9 +73,9 @@ fn open_with_model(text: Str) -> BrowserTab {
 // At 5, 15 and 35 minutes, the model says 5, 15 and 35 °C, and the medians are 12, -5 and 22.5 °C.
 test "a model is drawn, and compared in the slices that have samples" {
   tab = open_with_model("A,0,0\nA,40,40")
-  expect tab.texts(css(".comparison b")) == ["−8.5 °C", "−20.0 °C"]
+  expect tab.texts(css(".comparison b")) == ["−8.500 °C", "14.204 °C", "−20.000 °C"]
   expect tab.has_text(css(".comparison"), "over 3 slices")
-    and tab.has_text(css(".comparison"), "at 15.0 min")
+    and tab.has_text(css(".comparison"), "at 15.00 min")
 
   // The chart grows to hold the model, and runs from -8.75 to 43.75 °C.
   expect tab.attribute(css(".area .model"), "d") == "M0 833L1000 71"
@@ -83,7 +83,7 @@ test "a model is drawn, and compared in the slices that have samples" {
 
 test "a model isn't extrapolated either" {
   tab = open_with_model("A,0,0\nA,7.5,7.5")
-  expect tab.texts(css(".comparison b")) == ["+7.0 °C", "+7.0 °C"]
+  expect tab.texts(css(".comparison b")) == ["+7.000 °C", "7.000 °C", "+7.000 °C"]
 }
 
 test "the dial is colored by the medians, and marks the entry at the edge of the shadow" {
