@@ -4,6 +4,7 @@
 @import "./styles/paste.css";
 @import "./styles/charts.css";
 @import "./styles/fold.css";
+@import "./styles/export.css";
 
 @palette { color: #d9622b; gray: cool }
 

@@ -9,6 +9,10 @@ pub data Tables { by_sensor: Map<Text, Table> = Map(), problems: List<Problem> =
 // A sensor has a table for each mode that its lines name, and none stands for the overall curve.
 pub data Models { by_sensor: Map<Text, Map<Text?, Table>> = Map(), problems: List<Problem> = [] }
 
+pub fn Models.table_for(self, sensor: Str, mode: Text?) -> read Table? {
+  (try @by_sensor.get(sensor)).get(mode)
+}
+
 // What the second column holds.
 type Column = counts | minutes
 

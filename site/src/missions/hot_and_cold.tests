@@ -1,6 +1,7 @@
 // A mission of five orbits whose payload comes on in the third, which was worked out by hand.
-import test_tabs { BrowserTab, css, role }
+import test_tabs { BrowserTab, css, open_tab, role }
 import ../helpers { add_dump, go_to, open_empty }
+import ./exported
 
 with test_tabs
 
@@ -66,6 +67,28 @@ fn warnings(tab: BrowserTab) -> List<Text> {
   found.map(text => Text(text.cut('.').0))
 }
 
+fn download(tab: BrowserTab, button: Str) -> Text {
+  go_to(tab, "Export")
+  tab.click(button)
+  tab.downloads().last()?.text() else panic("nothing was downloaded")
+}
+
+fn correlation(tab: BrowserTab) -> List<Text> {
+  exported.curves_in(download(tab, "Download correlation"))
+}
+
+fn set_tolerance(tab: BrowserTab, degrees: Str) {
+  go_to(tab, "Export")
+  tab.type("Tolerance", degrees)
+  tab.press("tab")
+}
+
+const usual_rows: List<Text> = [
+  ",A,5,0,0,,,,,5.000,no model",
+  "COLD,A,2,0,2,1.000,1.000,1.000,25.00,5.000,pass",
+  "HOT,A,2,0,2,1.500,4.743,6.000,75.00,5.000,fail",
+]
+
 test "each orbit's mode is named, and a folded orbit that's in none is warned of" {
   set_time_limit(120s)
   tab = open_with_log(log)
@@ -80,11 +103,16 @@ test "a mode settles from when it began, and not from when it was repeated" {
   set_time_limit(120s)
   tab = open_with_log("{log} 20000,HOT")
   expect orbit_modes(tab) == ["COLD", "COLD", "no mode", "HOT", "HOT"]
+  expect correlation(tab) == usual_rows
   set_settling(tab, "50")
   expect orbit_modes(tab) == ["no mode", "COLD", "no mode", "HOT", "HOT"]
   set_settling(tab, "51")
   expect orbit_modes(tab) == ["no mode", "COLD", "no mode", "no mode", "HOT"]
   expect warnings(tab) == ["3 folded orbits are in no mode"]
+  expect correlation(tab)[1..] == [
+    "COLD,A,1,0,2,2.000,2.000,2.000,25.00,5.000,pass",
+    "HOT,A,1,0,2,4.000,6.403,9.000,75.00,5.000,fail",
+  ]
 }
 
 test "a settling time that's refused gets a message, and changes nothing" {
@@ -100,12 +128,18 @@ test "a mode may return, and a minute in another spoils an orbit" {
   set_time_limit(120s)
   tab = open_with_log("0,COLD 6000,HOT 12000,COLD 19000,SAFE 19060,COLD")
   expect orbit_modes(tab) == ["COLD", "HOT", "COLD", "no mode", "COLD"]
+  expect correlation(tab)[1..] == [
+    "COLD,A,3,0,2,10.000,10.000,10.000,25.00,5.000,fail",
+    "HOT,A,1,0,2,-17.000,17.464,-21.000,25.00,5.000,fail",
+    "SAFE,A,0,0,0,,,,,5.000,no model",
+  ]
 }
 
 test "a bad line or two modes at one instant is reported, and the whole log goes unused" {
   set_time_limit(120s)
   tab = open_with_log("{log} {each("15000,SAFE", "soon,HOT")}")
   expect orbit_modes(tab) == [] and warnings(tab) == []
+  expect correlation(tab) == usual_rows[..1]
   open_field(tab, :log)
   expect tab.texts(css(".problems li")) is [only] and only.starts_with("Line 3: ")
   expect tab.texts(css(".sources .tile small")).last() == "Not used, 1 problem"
@@ -116,12 +150,17 @@ test "the log and its settings are saved, cleared and restored" {
   set_time_limit(120s)
   tab = open_with_log("0,COLD")
   set_settling(tab, "51")
+  set_tolerance(tab, "0.25")
   tab.reload()
   open_field(tab, :log)
   tab.click("Clear everything")
   expect tab.value("Mode changes") == "" and tab.value("Settling time") == "0"
   tab.click("Undo")
   expect tab.value("Mode changes") == "0,COLD" and tab.value("Settling time") == "51"
+  go_to(tab, "Export")
+  expect tab.value("Tolerance") == "0.25"
+  tab.click("Load the example")
+  expect tab.value("Tolerance") == "5"
 }
 
 fn choose(tab: BrowserTab, mode: Str) {
@@ -193,4 +232,110 @@ test "each curve is drawn and compared only with its own model" {
 
   // The chart runs from 26.667 to 45.333 °C.
   expect tab.attribute(css(".area .model"), "d") == "M0 714L1000 500"
+}
+
+test "the correlation's table and file judge each mode, and a failure stands out" {
+  set_time_limit(120s)
+  tab = open_with_log(log)
+  expect correlation(tab) == usual_rows
+  expect tab.downloads()[0].text().lines()[0].replace("\"", "")
+    == "mode,sensor,orbits,off_table,slices,mean_c,rms_c,worst_c,worst_min,tolerance_c,verdict"
+  expect tab.texts(css(".correlation tbody tr > :first-child")) == ["overall", "COLD", "HOT"]
+  expect tab.texts(css(".correlation tr:has(.danger) > *"))
+    == ["HOT", "A", "fail", "2", "0", "2", "1.500", "4.743", "6.000", "75.00"]
+  expect tab.texts(css(".totals .badge")) == ["no model: 1", "fail: 1", "pass: 1"]
+}
+
+test "a difference may equal the tolerance, and a short model gives only a partial verdict" {
+  set_time_limit(120s)
+  tab = open_with_log(log)
+  set_tolerance(tab, "5.999")
+  expect correlation(tab)[2].ends_with(",5.999,fail")
+  set_tolerance(tab, "6")
+  passing = correlation(tab)
+  expect passing[2].ends_with(",6.000,pass")
+  tab.reload()
+  set_tolerance(tab, "-1")
+  expect tab.has_text(css(".toast"), "from 0 to 100 °C")
+  expect tab.value("Tolerance") == "6" and correlation(tab) == passing
+  write(tab, :model, "{model} A,0,15 A,50,35")
+  expect correlation(tab)
+    == [Text(",A,5,0,1,-5.000,5.000,-5.000,25.00,6.000,partial")] + passing[1..]
+}
+
+test "a mode's empty slice stays empty, and only its folded orbits' counts are off the table" {
+  set_time_limit(120s)
+  tab = open_with_log(log)
+  write(tab, :dump, dump_of([100, 200, 120, 220, 200, 300, 280, 1001, 320, 1001]))
+  go_to(tab, "Fold")
+  expect readouts(tab)[1] == "3 samples 20.0 22.0 30.0"
+  choose(tab, "HOT")
+  expect readouts(tab)[1] == "0 samples – – –"
+  expect correlation(tab)[1..]
+    == [usual_rows[1], "HOT,A,2,2,1,-3.000,3.000,-3.000,25.00,5.000,partial"]
+  go_to(tab, "Fold")
+  tab.click("Fold orbit 5")
+  expect correlation(tab) == [
+    ",A,4,1,0,,,,,5.000,no model",
+    usual_rows[1],
+    "HOT,A,1,1,1,-5.000,5.000,-5.000,25.00,5.000,partial",
+  ]
+  go_to(tab, "Fold")
+  tab.click("Fold orbit 4")
+  expect correlation(tab)[1..] == [usual_rows[1], "HOT,A,0,0,0,,,,,5.000,no data"]
+}
+
+test "a sensor is stuck across a change of mode" {
+  set_time_limit(120s)
+  tab = open_with_log("0,COLD 12000,HOT")
+  stuck = List.filled_by(8, at => "{11_400 + 150 * at},A,500").join(" ")
+  write(tab, :dump, "1500,A,100 1500,A,100 {stuck}")
+  expect tab.texts(css("[role=tab] small")).has("−8 stuck")
+  choose(tab, "COLD")
+  expect readouts(tab) == ["1 sample 10.0 10.0 10.0", "0 samples – – –"]
+  expect correlation(tab)[1..]
+    == ["COLD,A,2,0,1,0.000,0.000,0.000,25.00,5.000,partial", "HOT,A,3,0,0,,,,,5.000,no data"]
+}
+
+test "a model for a mode that isn't in the log goes unused, unless its table is refused" {
+  set_time_limit(120s)
+  tab = open_with_log("{log} soon,HOT")
+  write(tab, :log, log)
+  write(tab, :model, "{model} A,50,40,HTO")
+  expect tab.texts(css(".problems li"))
+    == ["Line 5: The table for the mode HTO needs at least two points. No model for A is used."]
+  expect correlation(tab)
+    == [usual_rows[0], "COLD,A,2,0,0,,,,,5.000,no model", "HOT,A,2,0,0,,,,,5.000,no model"]
+  write(tab, :model, "{model} A,50,40,HTO A,60,40,HTO")
+  expect tab.count(css(".problems")) == 0 and correlation(tab) == usual_rows
+}
+
+test "the example's correlation has only overall rows, and its array fails" {
+  set_time_limit(120s)
+  tab = open_tab("/")
+  expect tab.texts(css(".made-up")) == ["This is a made-up example."]
+  rows = correlation(tab)
+  expect rows.map(row => row.split(',').list()[..3].join(","))
+    == [",ARRAY,13", ",BATTERY,13", ",CAMERA,13", ",RADIO,13", ",STAR_TRACKER,13"]
+  expect rows[0].ends_with(",fail")
+  tab.click("Use my own data")
+  expect tab.count(css(".made-up")) == 0
+}
+
+test "what was saved before there were modes opens with no log, and the usual settings" {
+  set_time_limit(120s)
+  tab = open_tab("/")
+  dumps = `"dumps":[{"id":"1","name":"Dump 1","text":"1500,A,100","is_used":true}]`
+  rest = `"calibration":"A,0,0\nA,1000,100","shadows":"0\n6000","model":"A,0,5\nA,100,5"`
+  tab.store_file("sources/current", "\{{dumps},{rest}}".bytes)
+  tab.store(
+    :local,
+    "settings",
+    `{"slices":1,"stuck_samples":8,"stuck_minutes":15,"trusted":[],"choices":[],"period_minutes":95}`,
+  )
+  tab.reload()
+  expect correlation(tab) == [",A,1,0,1,5.000,5.000,5.000,47.50,5.000,pass"]
+  open_field(tab, :log)
+  expect tab.value("Mode changes") == "" and tab.value("Settling time") == "0"
+  expect tab.count(css(".alert")) == 0
 }

@@ -1,5 +1,6 @@
 // Runs the pipeline for every sensor, as the engineer has set it up.
 import json { Json }
+import ./comparison { Tolerance }
 import ./lookup { Table }
 import ./modes { SettlingMinutes }
 import ./orbits { Orbit, Orbits, PeriodMinutes, SliceCount }
@@ -22,6 +23,7 @@ pub data Settings {
   choices: List<Choice> = [],
   period_minutes: PeriodMinutes? = none,
   settling_minutes: SettlingMinutes = 0,
+  tolerance: Tolerance = 5,
 }
 
 pub Settings is Json

@@ -3,10 +3,34 @@
 import ./fold { Summary }
 import ./lookup { Table }
 
+pub type Degrees = Decimal(3)
+pub type Tolerance = Degrees where 0 <= it <= 100
+
+// A curve gets the first of these that applies.
+pub table Verdict | label: Str {
+  no_model        | "no model"
+  no_data         | "no data"
+  failed          | "fail"
+  partial         | "partial"
+  passed          | "pass"
+}
+
 // In thousandths of a degree. It's positive where the satellite is warmer than its model.
 pub data Gap { at_ms: Int, amount: Int }
 
 pub data Comparison { slices: Int, mean: Int, rms: Int, widest: Gap }
+
+pub fn judge(
+  curve: [Summary?],
+  model: read Table?,
+  period: Int,
+  tolerance: Tolerance,
+) -> (Comparison?, Verdict) {
+  known = model else return (none, :no_model)
+  found = compare(curve, known, period) else return (none, :no_data)
+  if found.widest.amount.abs() > tolerance.units { return (found, :failed) }
+  (found, if found.slices < curve.size { :partial } else { :passed })
+}
 
 // Each median is compared with the model at the middle of its slice. A slice that's empty, or that
 // the model doesn't reach, takes no part.

@@ -28,3 +28,16 @@ test "the largest differences fit, in the most slices" {
   found = compare(curve_of(List.filled(720, some(-273_150))), flat(10_000_000), 720_000)
   expect found?.slices == 720 and found?.mean == -10_273_150 and found?.rms == 10_273_150
 }
+
+fn verdict_on(medians: [Int?], model: Table?) -> Verdict {
+  judge(curve_of(medians), model, medians.size * 1000, 0.005).1
+}
+
+test "the verdict is the first that applies" {
+  expect verdict_on([none, none], none) == :no_model
+  expect verdict_on([none, 9], flat(0, until_ms: 1499)) == :no_data
+  expect verdict_on([none, -6], flat(0)) == :failed
+  expect verdict_on([none, -5], flat(0)) == :partial
+  expect verdict_on([5, -5], flat(0, until_ms: 1499)) == :partial
+  expect verdict_on([5, -5], flat(0, until_ms: 1500)) == :passed
+}

@@ -4,8 +4,21 @@ import ./fold
 import ./pipeline { Judged, Plan, Sensor }
 import ./units { Instant }
 
-// `sensor` has just the samples in a mode's folded orbits, and `orbits` counts those orbits.
+// `sensor` has just the samples in a mode's folded orbits, and `orbits` counts those orbits. The
+// overall curve's part has no mode, and every folded orbit.
 pub data Part { mode: Text?, orbits: Int, sensor: Sensor }
+
+pub fn overall(sensors: [Sensor], plan: Plan) -> List<Part> {
+  orbits = plan.orbits.all.size - plan.left_out.size
+  sensors.map(sensor => {
+    judged = sensor.judged.filter(one => is_folded_at(one.sample.time, plan))
+    Part { mode: none, orbits, sensor: Sensor { ..sensor, judged } }
+  })
+}
+
+fn is_folded_at(time: Instant, plan: Plan) -> Bool {
+  plan.orbits.find(time) is some(at) and not plan.left_out.has(at)
+}
 
 // `orbit_modes` has the mode of each of the plan's orbits. The parts are in the order of `names`,
 // and then of `sensors`.

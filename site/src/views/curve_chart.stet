@@ -16,7 +16,7 @@ var picked_orbit: Int? = none
 
 pub view CurveChart(sensor: Sensor, period: Int) {
   live phase = Axis.spanning("Minutes after entering shadow", 0, period, unit: ms_per_minute)
-  live model = mode_choice.model_for(sensor.name)?.points else []
+  live model = project.model.table_for(sensor.name, mode_choice.mode)?.points else []
   live y =
     Axis.of_temperatures(paths.extremes(sensor.curve) + @model.map(point => Int(point.temperature)))
   live model_line = paths.line(paths.spots_of(@model, @phase, @y))

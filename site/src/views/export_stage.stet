@@ -1,10 +1,12 @@
-// The finished curves, to read, copy or download.
+// The finished curves and the verdicts on the model, to read, copy or download.
 import browser
 import icons { Icon }
 import extra/data_table { DataTable, column }
 import widgets/toasts
 import ../formats/export
 import ../project
+import ../rules/parts
+import ./correlation_panel { CorrelationPanel }
 import ./warnings { MadeUpWarning, OrbitWarnings }
 
 fn curves() -> Text { export.curves_csv(project.sensors, project.plan) }
@@ -23,7 +25,23 @@ action copy_curves() {
   }
 }
 
-pub view ExportStage() {
+pub view ExportStage(period: Int) {
+  live overall = parts.overall(project.sensors, project.plan)
+  live by_mode =
+    parts.of_modes(project.sensors, project.mode_names, project.orbit_modes, project.plan)
+
+  <div class="detail">
+    <div class="panel notices">
+      <MadeUpWarning/>
+      <Caveats/>
+      <OrbitWarnings/>
+    </div>
+    <CorrelationPanel all={@overall + @by_mode} period={period}/>
+    <CurvesPanel/>
+  </div>
+}
+
+view CurvesPanel() {
   live columns = [
     column("sensor", "Sensor", filter: true),
     column("slice", "Slice"),
@@ -38,7 +56,7 @@ pub view ExportStage() {
   live rows = export.curve_rows(project.sensors, project.plan)
   live table = data_table.table(@rows, row => "{row.sensor} {row.slice}", @columns)
 
-  <section class="panel">
+  <section class="panel curves">
     <header>
       <h2>"Low, median and high through the orbit"</h2>
       <div class="row">
@@ -52,9 +70,6 @@ pub view ExportStage() {
     <p class="muted">
       "Every sensor has a row for every slice, as CSV. A slice with no samples has no temperatures."
     </p>
-    <MadeUpWarning/>
-    <Caveats/>
-    <OrbitWarnings/>
     <DataTable table={@table} label="Curves" cards={false}/>
   </section>
 }

@@ -7,7 +7,7 @@ with test_tabs
 test "the table, the download and the clipboard have the same curves" {
   tab = open_mission()
   go_to(tab, "Export")
-  expect tab.texts(css("tbody tr:first-child > *"))
+  expect tab.texts(css(".curves tbody tr:first-child > *"))
     == ["A", "1", "0.00", "0.00", "0.56", "2", "10.000", "20.000", "30.000"]
   tab.click("Download curves")
   file = tab.downloads()[0].text()

@@ -70,7 +70,7 @@ view SlicesField() {
 }
 
 view ModelGap(sensor: Sensor, period: Int) {
-  model = mode_choice.model_for(sensor.name) else return
+  model = project.model.table_for(sensor.name, mode_choice.mode) else return
   found = comparison.compare(sensor.curve, model, period) else return
 
   <p class="comparison">

@@ -1,6 +1,5 @@
 // The mode that Fold shows, which its curves, its figures and its shading all follow.
 import ../project
-import ../rules/lookup { Table }
 import ../rules/parts
 import ../rules/pipeline { Sensor }
 
@@ -26,10 +25,6 @@ live shadow_length = match @mode {
 pub live shadow_share = match (@shadow_length, project.period) {
   (some(shadow), some(orbit)) if shadow < orbit => F64(shadow) / F64(orbit)
   else => 0.0
-}
-
-pub fn model_for(sensor: Str) -> Table? {
-  project.model.by_sensor.get(sensor)?.get(@mode)
 }
 
 pub view ModeChoice() {

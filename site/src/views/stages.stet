@@ -107,7 +107,7 @@ pub view StagePanel() {
       (:mask, _) => <MaskStage/>
       (_, none) => <Missing>"It takes two shadow entries to make an orbit."</Missing>
       (:fold, some(period)) => <FoldStage period={period}/>
-      (:export, _) => <ExportStage/>
+      (:export, some(period)) => <ExportStage period={period}/>
     }
   </tabs.Panel>
 }
