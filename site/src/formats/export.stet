@@ -1,7 +1,9 @@
-// The two files that leave the page: the curves, and an account of every sample.
+// The files of the overall curves and of every mode's, and an account of every sample.
 import csv
 import fields
+import format
 import ../rules/fold { Summary }
+import ../rules/parts { Part }
 import ../rules/pipeline { Judged, Plan, Sensor }
 import ../rules/repeats { Received }
 import ./show { Celsius, Hundredths }
@@ -71,6 +73,26 @@ pub fn curves_csv(sensors: [Sensor], plan: Plan) -> Text {
   out.write_header<CurveRow>()
   for row in curve_rows(sensors, plan) {
     out.write_record(row) catch _ { panic("every field of a row fits in a cell") }
+  }
+
+  out.take_text()
+}
+
+data ModeCurveRow { mode: Text?, curve: format.Flat<CurveRow> }
+ModeCurveRow is csv.Csv
+
+pub fn mode_curves_csv(by_mode: [Part], slices: Int, period: Int) -> Text {
+  var out = csv.Writer.for_people(',')
+  out.write_header<ModeCurveRow>()
+  for part in by_mode {
+    for row in rows_of(part.sensor, slices, period) {
+      out.write_record(ModeCurveRow {
+        mode: part.mode,
+        curve: format.Flat { value: row },
+      }) catch _ {
+        panic("every field of a row fits in a cell")
+      }
+    }
   }
 
   out.take_text()

@@ -77,6 +77,10 @@ fn correlation(tab: BrowserTab) -> List<Text> {
   exported.curves_in(download(tab, "Download correlation"))
 }
 
+fn mode_curves(tab: BrowserTab) -> List<Text> {
+  exported.curves_in(download(tab, "Download every mode's curves"))
+}
+
 fn set_tolerance(tab: BrowserTab, degrees: Str) {
   go_to(tab, "Export")
   tab.type("Tolerance", degrees)
@@ -133,13 +137,15 @@ test "a mode may return, and a minute in another spoils an orbit" {
     "HOT,A,1,0,2,-17.000,17.464,-21.000,25.00,5.000,fail",
     "SAFE,A,0,0,0,,,,,5.000,no model",
   ]
+  expect mode_curves(tab)[4..]
+    == ["SAFE,A,1,0.00,180.00,0.00,50.00,0,,,", "SAFE,A,2,180.00,360.00,50.00,100.00,0,,,"]
 }
 
 test "a bad line or two modes at one instant is reported, and the whole log goes unused" {
   set_time_limit(120s)
   tab = open_with_log("{log} {each("15000,SAFE", "soon,HOT")}")
   expect orbit_modes(tab) == [] and warnings(tab) == []
-  expect correlation(tab) == usual_rows[..1]
+  expect correlation(tab) == usual_rows[..1] and mode_curves(tab) == []
   open_field(tab, :log)
   expect tab.texts(css(".problems li")) is [only] and only.starts_with("Line 3: ")
   expect tab.texts(css(".sources .tile small")).last() == "Not used, 1 problem"
@@ -238,7 +244,7 @@ test "the correlation's table and file judge each mode, and a failure stands out
   set_time_limit(120s)
   tab = open_with_log(log)
   expect correlation(tab) == usual_rows
-  expect tab.downloads()[0].text().lines()[0].replace("\"", "")
+  expect tab.downloads()[0].text().lines()[0]
     == "mode,sensor,orbits,off_table,slices,mean_c,rms_c,worst_c,worst_min,tolerance_c,verdict"
   expect tab.texts(css(".correlation tbody tr > :first-child")) == ["overall", "COLD", "HOT"]
   expect tab.texts(css(".correlation tr:has(.danger) > *"))
@@ -338,4 +344,20 @@ test "what was saved before there were modes opens with no log, and the usual se
   open_field(tab, :log)
   expect tab.value("Mode changes") == "" and tab.value("Settling time") == "0"
   expect tab.count(css(".alert")) == 0
+}
+
+test "every mode's curves have a file of their own, and a log changes neither older file" {
+  set_time_limit(120s)
+  tab = open_with_log(log)
+  expect mode_curves(tab) == [
+    "COLD,A,1,0.00,180.00,0.00,50.00,2,10.000,11.000,12.000",
+    "COLD,A,2,180.00,360.00,50.00,100.00,2,20.000,21.000,22.000",
+    "HOT,A,1,0.00,180.00,0.00,50.00,2,28.000,30.000,32.000",
+    "HOT,A,2,180.00,360.00,50.00,100.00,2,38.000,41.000,44.000",
+  ]
+  buttons = ["Download curves", "Download every sample's fate"]
+  older = buttons.map(button => download(tab, button))
+  expect tab.downloads()[0].text().lines()[0] == "mode,{older[0].lines()[0]}"
+  write(tab, :log, "")
+  expect buttons.map(button => download(tab, button)) == older
 }

@@ -5,7 +5,7 @@ import extra/data_table { DataTable, column }
 import widgets/toasts
 import ../formats/export
 import ../project
-import ../rules/parts
+import ../rules/parts { Part }
 import ./correlation_panel { CorrelationPanel }
 import ./warnings { MadeUpWarning, OrbitWarnings }
 
@@ -13,6 +13,11 @@ fn curves() -> Text { export.curves_csv(project.sensors, project.plan) }
 
 fn download_samples() {
   Files.download(File([export.samples_csv(project.sensors, project.dump_names)], "samples.csv"))
+}
+
+fn download_modes(by_mode: [Part], period: Int) {
+  text = export.mode_curves_csv(by_mode, project.plan.slices, period)
+  Files.download(File([text], "mode_curves.csv"))
 }
 
 action copy_curves() {
@@ -37,11 +42,11 @@ pub view ExportStage(period: Int) {
       <OrbitWarnings/>
     </div>
     <CorrelationPanel all={@overall + @by_mode} period={period}/>
-    <CurvesPanel/>
+    <CurvesPanel on.download_modes={download_modes(@by_mode, period)}/>
   </div>
 }
 
-view CurvesPanel() {
+view CurvesPanel(on.download_modes) {
   live columns = [
     column("sensor", "Sensor", filter: true),
     column("slice", "Slice"),
@@ -61,6 +66,7 @@ view CurvesPanel() {
       <h2>"Low, median and high through the orbit"</h2>
       <div class="row">
         <button class="ghost" on.click={download_samples()}>"Download every sample's fate"</button>
+        <button class="ghost" on.click={on.download_modes()}>"Download every mode's curves"</button>
         <button on.click={copy_curves()}><Icon name={icons.clipboard}/>"Copy curves"</button>
         <button class="primary" on.click={Files.download(File([curves()], "curves.csv"))}>
           <Icon name={icons.download}/>"Download curves"
