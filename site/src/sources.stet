@@ -23,7 +23,9 @@ pub fn Dump.title(self) -> Text {
 
 // The tables, the entries and the model count even when they're blank. A blank log doesn't, since
 // the example has none.
-pub fn Sources.count(self) -> Int { @dumps.size + if @mode_log.is_blank() { 3 } else { 4 } }
+pub fn Sources.count(self) -> Int {
+  @dumps.size + if @mode_log.is_blank() { 3 } else { 4 }
+}
 
 pub fn Sources.in_use(self) -> List<Source> {
   @dumps.filter(dump => dump.is_used).map(dump => Source.dump(dump.id))

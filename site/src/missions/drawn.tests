@@ -3,11 +3,17 @@
 // degree.
 import random { Rng }
 import ../rules/analysis { Choice, Settings }
+import ../rules/comparison { Tolerance }
 import ../rules/orbits { PeriodMinutes }
 
 pub data Sent { sensor: Text, time: Int, counts: Int }
 
 pub data Knot { sensor: Text, counts: Int, temperature: Int }
+
+pub data Change { time: Int, mode: Text }
+
+// The mode is blank for the overall curve. Each knot has milliseconds in place of counts.
+pub data Prediction { sensor: Text, mode: Text, knots: List<Knot> }
 
 // The true entries are in order, and so are each sensor's knots. The false entries are pasted with
 // them, and have to change nothing.
@@ -16,6 +22,8 @@ pub data Mission {
   knots: List<Knot> = [],
   entries: List<Int>,
   false_entries: List<Int> = [],
+  log: List<Change> = [],
+  predictions: List<Prediction> = [],
   settings: Settings,
 }
 
@@ -41,6 +49,30 @@ pub fn draw(edit rng: Rng) -> Mission {
   mission.false_entries = draw_false_entries(edit rng, entries)
   if rng.chance(0.5) { mission.settings.period_minutes = one_of(edit rng, periods) }
   mission
+}
+
+const modes: List<Text> = ["HOT", "hot", "COLD_2"]
+const tolerances: [Tolerance; 4] = [0, 30.5, 100, 100]
+
+// The changes fall on the edges of orbits and of the settling time, and some models stop short.
+pub fn add_modes(edit rng: Rng, edit mission: Mission) {
+  mission.settings.settling_minutes = one_of(edit rng, [0, 0, 4, 40])
+  mission.settings.tolerance = one_of(edit rng, tolerances)
+  for _ in 0..rng.between(1, 5) {
+    early = one_of(edit rng, [0, 0, 4, 40]) * minute + one_of(edit rng, [0, 0, 0, 1, -1])
+    time = one_of(edit rng, mission.entries) - early
+    if mission.log.any(change => change.time == time) { continue }
+    mission.log.push(Change { time, mode: one_of(edit rng, modes) })
+  }
+
+  for sensor in names {
+    for mode in rng.sample(modes + [Text("")], 3) {
+      times = [one_of(edit rng, [0, 0, 10]), 15, one_of(edit rng, [30, 80, 80])]
+      knots =
+        times.map(at => Knot { sensor, counts: at * minute, temperature: rng.between(-9000, 9000) })
+      mission.predictions.push(Prediction { sensor, mode, knots })
+    }
+  }
 }
 
 pub fn one_of<T: Copy>(edit rng: Rng, items: [T]) -> T { items[rng.below(items.size)] }

@@ -1,20 +1,24 @@
-// Takes drawn missions all the way from pasted text to both exports.
+// Takes drawn missions all the way from pasted text to the exports.
 import csv
 import random
 import time
+import ../formats/correlation
 import ../formats/dumps
 import ../formats/export
+import ../formats/mode_log
 import ../formats/shadows
 import ../formats/tables
 import ../rules/analysis { Settings }
-import ../rules/pipeline { Reason }
+import ../rules/comparison { Verdict }
+import ../rules/parts
+import ../rules/pipeline { Plan, Reason, Sensor }
 import ./drawn
 import ./model
 import ./written { Pasted }
 
 data Exports { curves: Text, samples: Text }
 
-fn exports_of(pasted: Pasted, settings: Settings) -> Exports {
+fn processed(pasted: Pasted, settings: Settings) -> (List<Sensor>, Plan) {
   contents = List.filled_by(pasted.dumps.size, at => dumps.read(pasted.dumps[at], at))
   calibration = tables.read_calibration(pasted.calibration)
   shadow_times = shadows.read(pasted.shadows)
@@ -28,7 +32,12 @@ fn exports_of(pasted: Pasted, settings: Settings) -> Exports {
     plan,
     settings,
   )
-  names = List.filled_by(contents.size, at => "Dump {at + 1}")
+  (sensors, plan)
+}
+
+fn exports_of(pasted: Pasted, settings: Settings) -> Exports {
+  (sensors, plan) = processed(pasted, settings)
+  names = List.filled_by(pasted.dumps.size, at => "Dump {at + 1}")
   Exports { curves: export.curves_csv(sensors, plan), samples: export.samples_csv(sensors, names) }
 }
 
@@ -76,4 +85,35 @@ test "the drawn missions meet every fate often" {
   for _ in 0..40 { rows.append(model.fates(drawn.draw(edit rng))) }
   expect rows.count(row => row.contains(",kept,")) >= 100
   for reason in Reason.all { expect rows.count(row => row.contains(reason.label)) >= 20 }
+}
+
+test "the modes' curves and the correlation agree with a slow model" (seed: Int) {
+  set_time_limit(120s)
+  var rng = random.new(seed)
+  var mission = drawn.draw(edit rng)
+  drawn.add_modes(edit rng, edit mission)
+  (sensors, plan) = processed(written.plainly(mission), mission.settings)
+  log = mode_log.read(written.mode_log(edit rng, mission)).log
+  models = tables.read_model(written.predictions(edit rng, mission))
+
+  period = plan.period() else panic("every mission has an orbit")
+  orbit_modes = log.assign(plan.orbits.all, mission.settings.settling_minutes)
+  by_mode = parts.of_modes(sensors, log.names(), orbit_modes, plan)
+  all = parts.overall(sensors, plan) + by_mode
+  rows = correlation.rows(all, models, period, mission.settings.tolerance)
+  expect curves_in(export.mode_curves_csv(by_mode, plan.slices, period))
+    == model.mode_curves(mission)
+  expect curves_in(correlation.to_csv(rows)) == model.correlation(mission)
+}
+
+test "the drawn missions meet every verdict often" {
+  set_time_limit(120s)
+  var rng = random.new(1), rows = List<Text>()
+  for _ in 0..80 {
+    var mission = drawn.draw(edit rng)
+    drawn.add_modes(edit rng, edit mission)
+    rows.append(model.correlation(mission).filter(row => not row.starts_with(",")))
+  }
+
+  for verdict in Verdict.all { expect rows.count(row => row.ends_with(verdict.label)) >= 5 }
 }

@@ -1,14 +1,21 @@
-// A slow model of both exports, written from README.md. It shares no code with the program.
+// A slow model of the exports, written from README.md. It shares no code with the program.
 import ./drawn { Mission }
 
 type Outcome = kept(orbit: Int, slice: Int, temperature: Int) | dropped(why: Text)
 
 // The rows of the curves' file, below its heading.
-pub fn curves(mission: Mission) -> List<Text> {
+pub fn curves(mission: Mission) -> List<Text> { curves_in(mission, "") }
+
+pub fn mode_curves(mission: Mission) -> List<Text> {
+  modes_of(mission).flat_map(mode => curves_in(mission, mode).map(row => "{mode},{row}"))
+}
+
+// Here and below, a blank mode stands for the overall curve.
+fn curves_in(mission: Mission, mode: Str) -> List<Text> {
   var rows = List<Text>()
   count = mission.settings.slices
   for sensor in sensors_of(mission) {
-    outcomes = times_of(mission, sensor).map(time => outcome(mission, sensor, time))
+    outcomes = outcomes_in(mission, sensor, mode)
     for slice in 1..=count {
       edges = [slice - 1, slice]
       degrees = edges.map(edge => decimal(nearest(36_000 * edge, count), 2))
@@ -48,6 +55,82 @@ pub fn left_out_unasked(mission: Mission) -> Int {
   }
 
   count
+}
+
+pub fn correlation(mission: Mission) -> List<Text> {
+  var rows = List<Text>()
+  for mode in [Text("")] + modes_of(mission) {
+    for sensor in sensors_of(mission) {
+      orbits = folded_in(mission, mode).size
+      off_table = outcomes_in(mission, sensor, mode)
+        .count(one => one == :dropped("outside the calibration table"))
+      rows.push("{mode},{sensor},{orbits},{off_table},{judgment(mission, sensor, mode)}")
+    }
+  }
+
+  rows
+}
+
+pub fn folded_in_no_mode(mission: Mission) -> Int {
+  folded_in(mission, "").size - modes_of(mission).sum(mode => folded_in(mission, mode).size)
+}
+
+fn judgment(mission: Mission, sensor: Str, mode: Str) -> Text {
+  (count, tolerance) = (mission.settings.slices, mission.settings.tolerance.units)
+  prediction = mission.predictions.first_where(one => one.sensor == sensor and one.mode == mode)
+    else return "0,,,,,{decimal(tolerance, 3)},no model"
+
+  var gaps = List<Int>(), worst = 0, worst_ms = 0
+  outcomes = outcomes_in(mission, sensor, mode)
+  for slice in 1..=count {
+    ms = (2 * slice - 1) * period(mission) / (2 * count)
+    predicted = convert(prediction.knots, ms) else continue
+    found = temperatures_in(outcomes, slice)
+    if found.is_empty() { continue }
+    gap = median_of(found) - predicted
+    if gaps.all(other => other.abs() < gap.abs()) { (worst, worst_ms) = (gap, ms) }
+    gaps.push(gap)
+  }
+
+  if gaps.is_empty() { return "0,,,,,{decimal(tolerance, 3)},no data" }
+  mean = gaps.sum().sign() * nearest(gaps.sum().abs(), gaps.size)
+  var rms = 0
+  squares = gaps.sum(gap => gap * gap)
+  while (2 * rms + 1) * (2 * rms + 1) * gaps.size <= 4 * squares { rms += 1 }
+
+  is_over = gaps.any(gap => gap.abs() > tolerance)
+  verdict = if is_over { "fail" } else if gaps.size < count { "partial" } else { "pass" }
+  degrees = [mean, rms, worst].map(one => decimal(one, 3)).join(",")
+  "{gaps.size},{degrees},{decimal(nearest(worst_ms, 600), 2)},{decimal(tolerance, 3)},{verdict}"
+}
+
+fn modes_of(mission: Mission) -> List<Text> {
+  Set.of(mission.log.map(change => change.mode)).keys().sorted()
+}
+
+fn mode_at(mission: Mission, time: Int) -> Text? {
+  mission.log.filter(change => change.time <= time).max_by(change => change.time)?.mode
+}
+
+// The satellite has to be in the mode all the time, from the settling time before to the end.
+fn folded_in(mission: Mission, mode: Str) -> List<(Int, Int)> {
+  var found = List<(Int, Int)>()
+  for at in 1..mission.entries.size {
+    (start, end) = (mission.entries[at - 1], mission.entries[at])
+    from = start - mission.settings.settling_minutes * 60_000
+    times = mission.log.map(change => change.time).filter(time => from < time < end) + [from]
+    is_in = mode.is_empty() or times.all(time => mode_at(mission, time) == mode)
+    if is_in and is_folded(mission, start, end) { found.push((start, end)) }
+  }
+
+  found
+}
+
+fn outcomes_in(mission: Mission, sensor: Str, mode: Str) -> List<Outcome> {
+  orbits = folded_in(mission, mode)
+  times_of(mission, sensor)
+    .filter(time => orbits.any(((start, end)) => start <= time < end))
+    .map(time => outcome(mission, sensor, time))
 }
 
 fn sensors_of(mission: Mission) -> List<Text> {
@@ -120,14 +203,21 @@ fn period(mission: Mission) -> Int {
   middle(List.filled_by(entries.size - 1, at => entries[at + 1] - entries[at]))[0]
 }
 
-fn figures(outcomes: [Outcome], slice: Int) -> Text {
+fn temperatures_in(outcomes: [Outcome], slice: Int) -> List<Int> {
   var found = List<Int>()
   for one in outcomes {
     if one is :kept(_, its_slice, temperature) and its_slice == slice { found.push(temperature) }
   }
 
+  found
+}
+
+fn median_of(found: [Int]) -> Int { nearest(middle(found).sum(), middle(found).size) }
+
+fn figures(outcomes: [Outcome], slice: Int) -> Text {
+  found = temperatures_in(outcomes, slice)
   (some(low), some(high)) = (found.min(), found.max()) else return "0,,,"
-  median = nearest(middle(found).sum(), middle(found).size)
+  median = median_of(found)
   "{found.size},{decimal(low, 3)},{decimal(median, 3)},{decimal(high, 3)}"
 }
 

@@ -1,5 +1,5 @@
 // Pastes drawn missions into the page, which covers how it joins the stages up.
-import random
+import random { Rng }
 import test_tabs { BrowserTab, css, role }
 import ../helpers { add_dump, go_to, open_empty }
 import ./drawn { Mission }
@@ -39,15 +39,29 @@ fn set_up(tab: BrowserTab, mission: Mission) {
   }
 }
 
+fn paste_modes(tab: BrowserTab, edit rng: Rng, mission: Mission) {
+  go_to(tab, "Paste")
+  tab.click("Thermal model")
+  tab.paste("Predicted temperatures", written.predictions(edit rng, mission))
+  tab.click("Mode log")
+  tab.paste("Mode changes", written.mode_log(edit rng, mission))
+  tab.type("Settling time", "{mission.settings.settling_minutes}")
+  go_to(tab, "Export")
+  tab.type("Tolerance", "{mission.settings.tolerance}")
+  tab.press("enter")
+}
+
 // Between them, these seeds have every fate, a trusted sensor, a chosen orbit, false entries, a
 // period, and nothing kept.
 test "the page's conflicts, warnings and downloads agree with the slow model" {
   set_time_limit(5m)
   var rng = random.new(each(1, 2, 3, 21))
-  mission = drawn.draw(edit rng)
+  var mission = drawn.draw(edit rng)
   tab = open_empty()
   paste_all(tab, written.untidily(edit rng, mission).0)
   set_up(tab, mission)
+  drawn.add_modes(edit rng, edit mission)
+  paste_modes(tab, edit rng, mission)
 
   fates = model.fates(mission)
   go_to(tab, "Remove repeats")
@@ -64,4 +78,11 @@ test "the page's conflicts, warnings and downloads agree with the slow model" {
   tab.click("Download every sample's fate")
   expect exported.curves_in(tab.downloads()[0].text()) == model.curves(mission)
   expect exported.fates_in(tab.downloads()[1].text()) == fates
+
+  in_none = tab.texts(css("p.warning")).first_where(text => text.contains("in no mode"))
+  expect (in_none?.cut(' ').0.to_int() else 0) == model.folded_in_no_mode(mission)
+  tab.click("Download every mode's curves")
+  tab.click("Download correlation")
+  expect exported.curves_in(tab.downloads()[2].text()) == model.mode_curves(mission)
+  expect exported.curves_in(tab.downloads()[3].text()) == model.correlation(mission)
 }

@@ -132,3 +132,30 @@ fn shadows(edit rng: Rng, mission: Mission) -> Text {
 
   sheet.text
 }
+
+pub fn mode_log(edit rng: Rng, mission: Mission) -> Text {
+  var sheet = Sheet {}
+  if rng.chance(0.5) { sheet.add_row(edit rng, ["time", "mode"], ",") }
+  for change in jumbled(edit rng, mission.log) {
+    (time, between) = (spelled.instant(edit rng, change.time), spelled.separator(edit rng))
+    sheet.add_row(edit rng, [time, change.mode], between)
+  }
+
+  sheet.text
+}
+
+pub fn predictions(edit rng: Rng, mission: Mission) -> Text {
+  var rows = List<List<Text>>(), sheet = Sheet {}
+  for one in mission.predictions {
+    for knot in one.knots {
+      rows.push([one.sensor, "{knot.counts / 60_000}", decimal(knot.temperature, 3), one.mode])
+    }
+  }
+
+  for row in jumbled(edit rng, rows) {
+    between = spelled.separator(edit rng)
+    sheet.add_row(edit rng, row, between)
+  }
+
+  sheet.text
+}

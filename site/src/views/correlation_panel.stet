@@ -10,9 +10,9 @@ import ../rules/parts { Part }
 
 table badge_for(verdict: Verdict) -> Literal {
   :no_model or :no_data => ""
-  :failed => "danger"
-  :partial => "warning"
-  :passed => "success"
+  :failed               => "danger"
+  :partial              => "warning"
+  :passed               => "success"
 }
 
 pub view CorrelationPanel(all: List<Part>, period: Int) {
@@ -31,7 +31,9 @@ pub view CorrelationPanel(all: List<Part>, period: Int) {
   live rows = correlation.rows(all, project.model, period, project.settings.tolerance)
   live table = data_table.table(@rows, row => "{row.mode}\n{row.sensor}", @columns)
 
-  fn download() { Files.download(File([correlation.to_csv(@rows)], "correlation.csv")) }
+  fn download() {
+    Files.download(File([correlation.to_csv(@rows)], "correlation.csv"))
+  }
 
   <section class="panel correlation">
     <header>
@@ -47,7 +49,8 @@ pub view CorrelationPanel(all: List<Part>, period: Int) {
       view cell(row, field) {
         match field {
           "mode" if row.mode.is_empty() => <i class="muted">"overall"</i>
-          "verdict" => if Verdict.all.first_where(one => one.label == row.verdict) is some(verdict) {
+          "verdict" => if Verdict.all.first_where(one => one.label == row.verdict)
+              is some(verdict) {
             <span class="badge {badge_for(verdict)}">{row.verdict}</span>
           }
           else => "{@table.cell_text(row, field)}"
@@ -71,7 +74,10 @@ view Totals(rows: List<Row>) {
 
 fn set_tolerance(typed: Str) {
   tolerance = correlation.read_tolerance(typed) else {
-    toasts.show("The tolerance has to be from 0 to 100 °C, with up to three decimals.", kind: :error)
+    toasts.show(
+      "The tolerance has to be from 0 to 100 °C, with up to three decimals.",
+      kind: :error,
+    )
     return
   }
 

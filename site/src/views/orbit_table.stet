@@ -24,7 +24,11 @@ OrbitRow is fields.Fields
 
 fn OrbitRow.orbit(self) -> Orbit { Orbit { start: @start, end: @end } }
 
-fn rows_for(plan: pipeline.Plan, modes: [Text?], by_orbit: Map<Int, List<Placed>>) -> List<OrbitRow> {
+fn rows_for(
+  plan: pipeline.Plan,
+  modes: [Text?],
+  by_orbit: Map<Int, List<Placed>>,
+) -> List<OrbitRow> {
   List.filled_by(plan.orbits.all.size, at => {
     orbit = plan.orbits.all[at]
     OrbitRow {
