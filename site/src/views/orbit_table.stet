@@ -49,7 +49,7 @@ pub view OrbitTable(sensor: Sensor, period: Int) {
     column("start", "Shadow entry (UTC)", width: 180),
     column("length", "Length", width: 170),
     column("samples", "Kept", width: 80),
-    column("mode", "Mode", width: 140),
+    column("mode", "Mode"),
     column("strip", "Through the orbit", cell_class: "heat-cell", has_data: false),
   ].filter(one => one.field != "mode" or not project.mode_names.is_empty())
   live by_orbit = sensor.judged.filter_map(one => one.fate.placed()).group_by(one => Int(one.orbit))
