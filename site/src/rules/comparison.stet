@@ -26,23 +26,91 @@ pub fn judge(
   period: Int,
   tolerance: Tolerance,
 ) -> (Comparison?, Verdict) {
+  claim (result.1 is :no_model) == (model is none)
+  claim if model is some(given) {
+    result.1 == deserved(curve, given, period, tolerance.units)
+      and result.0 == compare(curve, given, period)
+  }
+
+  // Nothing passes with a slice that's empty, beyond the ends of its model, or out of tolerance.
+  claim if result.1 is :passed {
+    model is some(given) and every slice, summary in curve {
+      at_ms = middle_of(slice, curve.size, period)
+      summary is some(measured)
+        and given.points.any(point => point.input <= at_ms)
+        and given.points.any(point => point.input >= at_ms)
+        and given.temperature_at(at_ms) is some(predicted)
+        and -tolerance.units <= measured.median - predicted <= tolerance.units
+    }
+  }
+
   known = model else return (none, :no_model)
   found = compare(curve, known, period) else return (none, :no_data)
   if found.widest.amount.abs() > tolerance.units { return (found, :failed) }
   (found, if found.slices < curve.size { :partial } else { :passed })
 }
 
-// Each median is compared with the model at the middle of its slice. A slice that's empty, or that
-// the model doesn't reach, takes no part.
-pub fn compare(curve: [Summary?], model: Table, period: Int) -> Comparison? {
-  var gaps = List<Gap>()
-  for slice, summary in curve {
-    at_ms = (2 * slice + 1) * period / (2 * curve.size)
-    measured = summary else continue
-    predicted = model.temperature_at(at_ms) else continue
-    gaps.push(Gap { at_ms, amount: measured.median - predicted })
+spec fn deserved(curve: [Summary?], model: Table, period: Int, tolerance: Int) -> Verdict {
+  if every slice in 0..curve.size { gap_at(curve, slice, model, period) is none } {
+    return :no_data
   }
 
+  is_over = any slice in 0..curve.size {
+    gap_at(curve, slice, model, period) is some(gap) and gap.amount.abs() > tolerance
+  }
+
+  if is_over { return :failed }
+  if any slice in 0..curve.size { gap_at(curve, slice, model, period) is none } { return :partial }
+  :passed
+}
+
+// Each median is compared with the model at the middle of its slice. A slice that's empty, or that
+// the model doesn't reach, takes no part.
+fn gap_at(curve: [Summary?], slice: Int, model: Table, period: Int) -> Gap? {
+  require 0 <= slice < curve.size
+
+  at_ms = middle_of(slice, curve.size, period)
+  measured = try curve[slice]
+  predicted = try model.temperature_at(at_ms)
+  Gap { at_ms, amount: measured.median - predicted }
+}
+
+// It's cut to the millisecond.
+fn middle_of(slice: Int, count: Int, period: Int) -> Int {
+  require 0 <= slice < count
+  claim if period >= 0 {
+    0 <= (2 * slice + 1) * period - 2 * count * result < 2 * count
+  }
+
+  (2 * slice + 1) * period / (2 * count)
+}
+
+fn gaps_in(curve: [Summary?], model: Table, period: Int) -> List<Gap> {
+  claim every gap: Gap {
+    result.has(gap) == any slice in 0..curve.size { gap_at(curve, slice, model, period) == gap }
+  }
+
+  claim (result.size < curve.size)
+    == any slice in 0..curve.size { gap_at(curve, slice, model, period) is none }
+
+  var gaps = List<Gap>()
+  for slice in 0..curve.size {
+    if gap_at(curve, slice, model, period) is some(gap) { gaps.push(gap) }
+  }
+
+  gaps
+}
+
+pub fn compare(curve: [Summary?], model: Table, period: Int) -> Comparison? {
+  spec compared = gaps_in(curve, model, period)
+  claim (result is none) == compared.is_empty()
+  claim if result is some(found) {
+    found.slices == compared.size
+      and compared.has(found.widest)
+      and compared.all(gap => gap.amount.abs() <= found.widest.amount.abs())
+  }
+
+  gaps = gaps_in(curve, model, period)
   widest = try gaps.max_by(gap => gap.amount.abs())
   Comparison {
     slices: gaps.size,
@@ -55,6 +123,11 @@ pub fn compare(curve: [Summary?], model: Table, period: Int) -> Comparison? {
 // The whole number that's nearest to total / count. A half goes away from zero.
 fn nearest(total: Int, count: Int) -> Int {
   require count > 0
+  claim if total >= 0 {
+    -count < 2 * (result * count - total) <= count
+  } else {
+    -count <= 2 * (result * count - total) < count
+  }
 
   size = (2 * total.abs() + count) / (2 * count)
   if total < 0 { -size } else { size }
@@ -63,6 +136,8 @@ fn nearest(total: Int, count: Int) -> Int {
 // The same for its square root. Twice the root, rounded down, is odd just from each half upward.
 fn nearest_root(total: Int, count: Int) -> Int {
   require total >= 0 and count > 0
+  claim result >= 0 and 4 * total < (2 * result + 1) * (2 * result + 1) * count
+  claim result == 0 or (2 * result - 1) * (2 * result - 1) * count <= 4 * total
 
   ((4 * total / count).isqrt() + 1) / 2
 }

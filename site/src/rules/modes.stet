@@ -74,34 +74,68 @@ pub fn ModeLog.assign(self, all: [Orbit], settling: SettlingMinutes) -> List<Tex
   }
 
   changes = @without_repeats()
+  prove every orbit in all {
+    every mode: Text {
+      is_in(orbit, mode, changes.lines, settling) == is_in(orbit, mode, @lines, settling)
+    }
+  } by {
+    repeats_change_nothing(changes, self, orbit, settling)
+  }
+
   all.map(orbit => changes.mode_of(orbit, settling))
 }
 
 fn ModeLog.without_repeats(self) -> ModeLog {
+  claim every at in 1..result.lines.size { result.lines[at - 1].mode != result.lines[at].mode }
+  claim are_changes_of(result.lines, @lines)
+
   var lines = List<Line>()
-  for line in @lines {
+  for at, line in @lines {
+    invariant are_changes_of(lines, @lines[..at])
+
     if lines.last()?.mode != line.mode { lines.push(line) }
   }
 
   ModeLog { lines }
 }
 
-// Every line of this log has to be a change.
+// Each change is one of the lines, and each line has the mode of the latest change up to it.
+spec fn are_changes_of(changes: [Line], lines: [Line]) -> Bool {
+  changes.all(change => lines.has(change)) and every line in lines {
+    any change in changes {
+      change.mode == line.mode
+        and change.time <= line.time
+        and every other in changes { other.time <= change.time or line.time < other.time }
+    }
+  }
+}
+
+proof fn repeats_change_nothing(changes: ModeLog, log: ModeLog, orbit: Orbit, settling: Int) {
+  require are_changes_of(changes.lines, log.lines)
+  claim every mode: Text {
+    is_in(orbit, mode, changes.lines, settling) == is_in(orbit, mode, log.lines, settling)
+  }
+}
+
 fn ModeLog.mode_of(self, orbit: Orbit, settling: SettlingMinutes) -> Text? {
+  proved require every at in 1..@lines.size { @lines[at - 1].mode != @lines[at].mode }
+  claim every mode: Text { (result == mode) == is_in(orbit, mode, @lines, settling) }
+
   begun = @lines.partition_point(line => line.time < orbit.end)
   if begun == 0 { return none }
   latest = @lines[begun - 1]
   if latest.time + settling * ms_per_minute <= orbit.start { latest.mode } else { none }
 }
 
-// `left_out` has the positions of the orbits that aren't folded.
-pub fn folded_in_none(orbit_modes: [Text?], left_out: Set<Size>) -> Int {
-  claim result
-    == range_list(0, orbit_modes.size).count(at => orbit_modes[at] is none and not left_out.has(at))
+// Counts the folded orbits in one mode, or in none. `left_out` has the positions that aren't
+// folded.
+pub fn count_folded(wanted: Text?, orbit_modes: [Text?], left_out: Set<Size>) -> Int {
+  claim result == range_list(0, orbit_modes.size)
+    .count(at => orbit_modes[at] == wanted and not left_out.has(at))
 
   var count = 0
   for at, mode in orbit_modes {
-    if mode is none and not left_out.has(at) { count += 1 }
+    if mode == wanted and not left_out.has(at) { count += 1 }
   }
 
   count

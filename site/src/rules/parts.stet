@@ -1,6 +1,7 @@
 // Splits each sensor's samples by the mode of their orbit, and folds each part by itself. The
 // samples have their fates already, so no mode can change one.
 import ./fold
+import ./modes
 import ./pipeline { Judged, Plan, Sensor }
 import ./units { Instant }
 
@@ -9,6 +10,13 @@ import ./units { Instant }
 pub data Part { mode: Text?, orbits: Int, sensor: Sensor }
 
 pub fn overall(sensors: [Sensor], plan: Plan) -> List<Part> {
+  claim result.size == sensors.size
+  claim every at, part in result {
+    part.mode is none
+      and part.sensor.name == sensors[at].name
+      and part.sensor.curve == sensors[at].curve
+  }
+
   orbits = plan.orbits.all.size - plan.left_out.size
   sensors.map(sensor => {
     judged = sensor.judged.filter(one => is_folded_at(one.sample.time, plan))
@@ -24,27 +32,85 @@ fn is_folded_at(time: Instant, plan: Plan) -> Bool {
 // and then of `sensors`.
 pub fn of_modes(sensors: [Sensor], names: [Text], orbit_modes: [Text?], plan: Plan) -> List<Part> {
   require orbit_modes.size == plan.orbits.all.size
+  claim result.size == names.size * sensors.size
+  claim every at, part in result {
+    is_part_of(part, sensors[at % sensors.size], names[at / sensors.size], orbit_modes, plan)
+  }
 
-  folded = folded_modes(orbit_modes, plan)
-  groups = sensors.map(sensor => {
-    sensor.judged.group_by(one => mode_at(one.sample.time, folded, plan))
-  })
+  if names.is_empty() { return [] }
+  by_sensor = sensors.map(sensor => split(sensor, names, orbit_modes, plan))
+  List.filled_by(names.size * sensors.size, at => by_sensor[at % sensors.size][at / sensors.size])
+}
 
-  names.flat_map(name => {
-    orbits = folded.count(mode => mode == name)
-    List.filled_by(sensors.size, at => {
-      Part { mode: name, orbits, sensor: refold(sensors[at], groups[at].get(name) else [], plan) }
-    })
+fn split(whole: Sensor, names: [Text], orbit_modes: [Text?], plan: Plan) -> List<Part> {
+  proved require orbit_modes.size == plan.orbits.all.size
+  claim result.size == names.size
+  claim every at, part in result { is_part_of(part, whole, names[at], orbit_modes, plan) }
+
+  groups = group(whole.judged, orbit_modes, plan)
+  names.map(name => Part {
+    mode: name,
+    orbits: modes.count_folded(name, orbit_modes, plan.left_out),
+    sensor: refold(whole, groups.get(name) else [], plan),
   })
 }
 
-// An orbit that's left out counts for no mode.
-fn folded_modes(orbit_modes: [Text?], plan: Plan) -> List<Text?> {
-  List.filled_by(orbit_modes.size, at => if plan.left_out.has(at) { none } else { orbit_modes[at] })
+// The part has just the sensor's samples in this mode's folded orbits, with their fates unchanged,
+// and its curve is the fold of those that were kept.
+spec fn is_part_of(
+  part: Part,
+  whole: Sensor,
+  mode: Text,
+  orbit_modes: [Text?],
+  plan: Plan,
+) -> Bool {
+  kept = part.sensor.judged.filter_map(one => one.fate.placed())
+  part.mode == mode
+    and part.sensor.name == whole.name
+    and part.sensor.judged
+      == whole.judged.filter(one => is_during(one.sample.time, mode, orbit_modes, plan))
+    and kept.all(one => one.slice < plan.slices)
+    and part.sensor.curve == fold.fold(kept, plan.slices)
+}
+
+spec fn is_during(time: Int, mode: Text, orbit_modes: [Text?], plan: Plan) -> Bool {
+  any at, orbit in plan.orbits.all {
+    orbit.start <= time < orbit.end
+      and not plan.left_out.has(at)
+      and at < orbit_modes.size
+      and orbit_modes[at] == mode
+  }
+}
+
+// No sample counts toward two modes' curves.
+pub proof fn modes_share_nothing(time: Int, a: Text, b: Text, orbit_modes: [Text?], plan: Plan) {
+  claim if is_during(time, a, orbit_modes, plan) and is_during(time, b, orbit_modes, plan) {
+    a == b
+  }
+}
+
+fn group(judged: [Judged], orbit_modes: [Text?], plan: Plan) -> Map<Text, List<Judged>> {
+  proved require orbit_modes.size == plan.orbits.all.size
+  claim every mode: Text {
+    (result.get(mode) else [])
+      == judged.filter(one => is_during(one.sample.time, mode, orbit_modes, plan))
+  }
+
+  var groups = Map<Text, List<Judged>>()
+  for one in judged {
+    mode = mode_at(one.sample.time, orbit_modes, plan) else continue
+    groups.get_or_insert(mode, []).push(one)
+  }
+
+  groups
 }
 
 fn mode_at(time: Instant, orbit_modes: [Text?], plan: Plan) -> Text? {
-  orbit_modes[try plan.orbits.find(time)]
+  proved require orbit_modes.size == plan.orbits.all.size
+  claim every mode: Text { (result == mode) == is_during(time, mode, orbit_modes, plan) }
+
+  at = try plan.orbits.find(time)
+  if plan.left_out.has(at) { none } else { orbit_modes[at] }
 }
 
 fn refold(whole: Sensor, judged: [Judged], plan: Plan) -> Sensor {

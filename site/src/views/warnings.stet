@@ -39,7 +39,7 @@ view LeftOut() {
 view InNoMode() {
   if project.mode_names.is_empty() { return }
 
-  count = modes.folded_in_none(project.orbit_modes, project.plan.left_out)
+  count = modes.count_folded(none, project.orbit_modes, project.plan.left_out)
 
   if count > 0 {
     <p class="warning caveat">
