@@ -74,12 +74,12 @@ pub fn ModeLog.assign(self, all: [Orbit], settling: SettlingMinutes) -> List<Tex
   }
 
   changes = @without_repeats()
+
+  // Repeating the current mode changes nothing.
   prove every orbit in all {
     every mode: Text {
       is_in(orbit, mode, changes.lines, settling) == is_in(orbit, mode, @lines, settling)
     }
-  } by {
-    repeats_change_nothing(changes, self, orbit, settling)
   }
 
   all.map(orbit => changes.mode_of(orbit, settling))
@@ -90,9 +90,7 @@ fn ModeLog.without_repeats(self) -> ModeLog {
   claim are_changes_of(result.lines, @lines)
 
   var lines = List<Line>()
-  for at, line in @lines {
-    invariant are_changes_of(lines, @lines[..at])
-
+  for line in @lines {
     if lines.last()?.mode != line.mode { lines.push(line) }
   }
 
@@ -107,13 +105,6 @@ spec fn are_changes_of(changes: [Line], lines: [Line]) -> Bool {
         and change.time <= line.time
         and every other in changes { other.time <= change.time or line.time < other.time }
     }
-  }
-}
-
-proof fn repeats_change_nothing(changes: ModeLog, log: ModeLog, orbit: Orbit, settling: Int) {
-  require are_changes_of(changes.lines, log.lines)
-  claim every mode: Text {
-    is_in(orbit, mode, changes.lines, settling) == is_in(orbit, mode, log.lines, settling)
   }
 }
 

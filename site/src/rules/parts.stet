@@ -113,6 +113,7 @@ fn mode_at(time: Instant, orbit_modes: [Text?], plan: Plan) -> Text? {
   if plan.left_out.has(at) { none } else { orbit_modes[at] }
 }
 
+// A stuck stretch may run through several modes, so only the whole sensor lists those.
 fn refold(whole: Sensor, judged: [Judged], plan: Plan) -> Sensor {
   curve = fold.fold(judged.filter_map(one => one.fate.placed()), plan.slices)
   Sensor { name: whole.name, calibration: whole.calibration, judged, stretches: [], curve }
