@@ -86,6 +86,8 @@ sample with the lines that it came from.
 - **Each curve is compared only with its own model.** A model line's fourth cell names its mode. Without
   one, or with a blank, it's for the overall curve. A model for a mode that isn't in the log goes unused,
   and isn't reported, so a misspelled mode shows only as `no model`.
+  - So two or more lines with the same slip in a fourth cell leave a hole in their model, unreported.
+    Decimal commas can do that: `A,10,18,5` and `A,20,19,5` are a model for the mode `5`.
 - **A bad line or a refused table costs that sensor all its models,** even if its mode isn't in the log.
 - **Every sensor has a row for the overall curve, and one for each mode in the log.** They're in order
   of mode, blank first, and then of sensor, with capitals before small letters. `orbits` counts the row's
@@ -166,26 +168,39 @@ about how the text is read, or how anything is drawn or written as CSV.
   haven't ticked it. The period is the one that you gave, or else the median length. The number in the
   warning is that of the orbits left out that you didn't untick. Ticking one changes no other, and with
   no period and no ticks, at least one is folded. None of that makes the folded orbits the true ones.
-- A source counts as made up just when its text is the example's. Removing the made-up sources leaves
-  none of them, and changes none of yours.
+- **An orbit is in at most one mode.** It's in one just when the log gives that mode at least the
+  settling time before the orbit begins, and no other from then until it ends. Lines that were read are
+  refused as a log just when one instant has two modes. The count of folded orbits in each mode, and
+  in none, is exact.
+- **A mode's curve holds exactly the kept samples of its own folded orbits,** with their fates
+  unchanged, and no sample is in two modes. It's folded as the overall curve is, so its empty slices
+  stay empty.
+- **A curve passes just when every slice has samples, lies within its model, and is within the
+  tolerance.** Otherwise it gets the first verdict that applies. No difference is larger in size than
+  the one that's called the worst. Handing each curve its own model is only tested.
+- A source counts as made up just when its text is the example's, and the mode log never does. Removing
+  the made-up sources leaves none of them, and changes none of yours.
 
 These are only tested:
 
-- Reading the pasted text, and writing both CSV files, with their angles, minutes and line numbers.
+- Reading the pasted text, and writing the CSV files, with their angles, minutes and line numbers.
   Generated missions of up to three sensors are compared with a slow model. They're also written as
   overlapping, shuffled dumps in mixed layouts and spellings, and have to give the same exports.
   Files are also joined with bad headings and messages, and each line has to reach its own sensors or
   be reported. Other damage is tried only on chosen cases.
-- That each entry which is passed over loses its exit and is reported, with the right two lines.
+- The correlation's rows: each one's model, its mean and root mean square, the earliest winning a tie,
+  `off_table`, and the overall row's `orbits`. Generated missions with logs and models are compared with
+  the slow model, for this file and for every mode's curves.
+ is passed over loses its exit and is reported, with the right two lines.
   Generated lists of entries are compared with a slow model for the reports.
 - That the top of the page and Export name the made-up sources, and that adding a dump removes them.
   The example is changed in three drawn orders, and both labels are read back after each step.
-- That the page hands the pipeline the dumps that are switched on, and your tables, entries and
-  settings. Four generated missions are pasted in, and the downloads compared with the slow model.
+- That the page hands the pipeline the dumps that are switched on, and your tables, entries, model,
+  log and settings. Four generated missions are pasted in, and the downloads compared with the slow model.
 - All that's drawn: the tabs, warnings, charts and tables, a stuck stretch's counts and number of
-  samples, and the comparison with a thermal model. Page tests read these back for small missions that
-  were worked out by hand.
-- Reading the orbit period that you type, saving, Undo, and two tabs at once.
+  samples, the choice of a mode, its shading, and Fold's sentence on the model. Page tests read these
+  back for small missions that were worked out by hand.
+- Reading the orbit period, settling time and tolerance that you type, saving, Undo, and two tabs at once.
 - That the pipeline always finishes. The proofs are about calls that return, and any index or sum that
   the compiler couldn't show to be safe is checked as the page runs.
 
@@ -213,9 +228,10 @@ To check it all, run `stet prove --thorough` and then `stet test --thorough --sc
 
 In site/src, rules/ has the pipeline, formats/ reads and writes text, charts/ has the geometry, and
 example/ makes the sample data. None of those has any state. project.stet holds what was pasted, and
-views/ draws it. missions/ has only tests: missions with odd entries, and generated ones with their slow
-model.
+views/ draws it. missions/ has only tests: missions with odd entries or with modes, and generated ones
+with their slow model.
 
 The page uses Stet's look, tabs, toasts, uploads, icons, data_table and code_view. It leaves out
 extra/zoomable, which would magnify a chart without relabeling its axes; extra/panes, since the page
-scrolls as one; and tooltips, since a slice's figures are always in view beside the chart.
+scrolls as one; and tooltips, since a slice's figures are always in view beside the chart. The mode is
+chosen in a plain select, as the orbit is.
