@@ -191,7 +191,7 @@ These are only tested:
 - The correlation's rows: each one's model, its mean and root mean square, the earliest winning a tie,
   `off_table`, and the overall row's `orbits`. Generated missions with logs and models are compared with
   the slow model, for this file and for every mode's curves.
- is passed over loses its exit and is reported, with the right two lines.
+- That each entry which is passed over loses its exit and is reported, with the right two lines.
   Generated lists of entries are compared with a slow model for the reports.
 - That the top of the page and Export name the made-up sources, and that adding a dump removes them.
   The example is changed in three drawn orders, and both labels are read back after each step.
