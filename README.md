@@ -81,6 +81,27 @@ sample with the lines that it came from.
 - **A mode's shading** is the median shadow of its own orbits, ticked or not. If none of them has an
   exit, there's no shading.
 
+### Smoothing
+
+- **Smoothing** is beside Slices, and is shared by all sensors and modes. It's an odd whole number of
+  slices from 1 to 15, and starts at 1, which is off. Anything else, or a blank, is refused with a
+  message and changes nothing. It's saved, cleared and restored with the other settings.
+- **A slice's smoothed median** is the median of all its curve's kept samples in that many slices,
+  centered on it. The last slice is next to the first, and none is taken twice. A mode's curve uses
+  only that mode's samples.
+  - It pools samples and not medians, so a fuller slice weighs more. It may lie outside the slice's own
+    low and high.
+- **An empty slice has no smoothed median,** even if its neighbors have samples, since empty slices stay
+  empty. So it's still a gap in the chart, blank in the files, and not compared with the model. It
+  does count as one of its neighbors' slices, which reach no further to make up for it.
+- **While smoothing is on,** Fold's chart draws the smoothed median, and the readout adds it. Fold's
+  sentence and the Correlation use it in place of the median, and say over how many slices, which is
+  never more than there are. Both files of curves, Copy curves and Export's table of curves gain a last
+  column, `smoothed_c`. The dial, the sensors' small charts and the orbit table aren't smoothed.
+  - Smoothing flattens a real peak as it does noise, so it can turn a `fail` into a `pass`. The
+    correlation's file keeps its columns, and doesn't say that it was smoothed.
+- **Smoothing changes no sample's fate,** and no slice's count, low, median or high.
+
 ### Correlation
 
 - **Each curve is compared only with its own model.** A model line's fourth cell names its mode. Without
@@ -92,10 +113,11 @@ sample with the lines that it came from.
 - **Every sensor has a row for the overall curve, and one for each mode in the log.** They're in order
   of mode, blank first, and then of sensor, with capitals before small letters. `orbits` counts the row's
   folded orbits, and `off_table` the sensor's samples in them that were dropped as off the table.
-- **A difference is the median minus the model at a slice's middle.** A slice that's empty, or that the
-  model doesn't reach, isn't compared. A row gives the mean, the root mean square, and the largest in
-  size with its minute, the earliest winning a tie. They're rounded to thousandths of a degree and
-  hundredths of a minute, halves away from zero. Fold's sentence has the same figures, to the same places.
+- **A difference is the median minus the model at a slice's middle.** While smoothing is on, that's the
+  smoothed median. A slice that's empty, or that the model doesn't reach, isn't compared. A row gives
+  the mean, the root mean square, and the largest in size with its minute, the earliest winning a tie.
+  They're rounded to thousandths of a degree and hundredths of a minute, halves away from zero. Fold's
+  sentence has the same figures, to the same places.
 - **The verdict is the first that applies:** `no model`; `no data`, if no slice was compared; `fail`, if
   any difference exceeds the **Tolerance** in size; `partial`, if any slice wasn't compared; else `pass`.
   The tolerance is beside the table. It's from 0 to 100 °C, with up to three decimals after a point, and
