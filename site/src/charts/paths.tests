@@ -1,10 +1,10 @@
 const tens = Axis { title: "", low: 0.0, high: 10.0 }
 
 const gappy: List<Summary?> = [
-  Summary { samples: 3, low: 1, median: 2, high: 4 },
+  Summary { samples: 3, low: 1, median: 2, high: 4, smoothed: 2 },
   none,
-  Summary { samples: 3, low: 5, median: 6, high: 9 },
-  Summary { samples: 3, low: 3, median: 7, high: 8 },
+  Summary { samples: 3, low: 5, median: 6, high: 9, smoothed: 6 },
+  Summary { samples: 3, low: 3, median: 7, high: 8, smoothed: 7 },
 ]
 
 test "neither the median nor the band crosses an empty slice" {

@@ -1,6 +1,7 @@
 // Runs the pipeline for every sensor, as the engineer has set it up.
 import json { Json }
 import ./comparison { Tolerance }
+import ./fold { Smoothing }
 import ./lookup { Table }
 import ./modes { SettlingMinutes }
 import ./orbits { Orbit, Orbits, PeriodMinutes, SliceCount }
@@ -24,6 +25,7 @@ pub data Settings {
   period_minutes: PeriodMinutes? = none,
   settling_minutes: SettlingMinutes = 0,
   tolerance: Tolerance = 5,
+  smoothing: Smoothing = 1,
 }
 
 pub Settings is Json
@@ -74,7 +76,7 @@ fn Settings.stuck_rule(self, sensor: Str) -> stuck.Rule? {
 
 pub fn plan_for(entries: [Instant], settings: Settings) -> Plan {
   claim result.orbits == Orbits.between(entries) and result.slices == settings.slices
-  claim result.given_period == settings.period_minutes
+  claim result.given_period == settings.period_minutes and result.smoothing == settings.smoothing
 
   // The engineer's choice decides. Without one, an orbit is left out just when it's irregular.
   claim every at, orbit in result.orbits.all {
@@ -104,6 +106,7 @@ pub fn plan_for(entries: [Instant], settings: Settings) -> Plan {
   var plan = Plan {
     orbits: Orbits.between(entries),
     slices: settings.slices,
+    smoothing: settings.smoothing,
     given_period: settings.period_minutes,
   }
 

@@ -2,7 +2,13 @@ import ./lookup { Point }
 
 // Each slice lasts a second.
 fn curve_of(medians: [Int?]) -> List<Summary?> {
-  medians.map(one => one.map(median => Summary { samples: 1, low: median, median, high: median }))
+  medians.map(one => one.map(median => Summary {
+    samples: 1,
+    low: median,
+    median,
+    high: median,
+    smoothed: median,
+  }))
 }
 
 fn flat(temperature: Int, until_ms: Int = 720_000) -> Table {

@@ -2,14 +2,23 @@
 import ./orbits { SliceCount }
 import ./units { Millidegrees }
 
+// How many slices a smoothed median is taken over. With 1, it's just the median.
+pub type Smoothing = Int where 1 <= it <= 15 and it % 2 == 1
+
 // A sample that was kept, with the positions of its orbit and its slice.
 pub data Placed { orbit: Size, slice: Size, temperature: Millidegrees }
 
-pub data Summary { samples: Size, low: Millidegrees, median: Millidegrees, high: Millidegrees }
-  where samples > 0 and low <= median <= high
+// Only `smoothed` takes in other slices' samples, so it may be below `low` or above `high`.
+pub data Summary {
+  samples: Size,
+  low: Millidegrees,
+  median: Millidegrees,
+  high: Millidegrees,
+  smoothed: Millidegrees,
+} where samples > 0 and low <= median <= high
 
 // Returns a summary for each slice, or none for a slice that's empty.
-pub fn fold(kept: [Placed], count: SliceCount) -> List<Summary?> {
+pub fn fold(kept: [Placed], count: SliceCount, smoothing: Smoothing) -> List<Summary?> {
   require kept.all(one => one.slice < count)
   claim result.size == count
 
@@ -32,7 +41,21 @@ pub fn fold(kept: [Placed], count: SliceCount) -> List<Summary?> {
     slices[placed.slice].push(placed.temperature)
   }
 
-  slices.map(temperatures => summarize(temperatures))
+  List.filled_by(count, slice => {
+    own = try summarize(slices[slice])
+    if smoothing == 1 { return own }
+    Summary { ..own, smoothed: median_of(pool(slices, slice, smoothing).sorted()) }
+  })
+}
+
+// The samples of the slices that are centered on this one, going round the orbit at most once.
+fn pool(slices: [List<Millidegrees>], center: Int, smoothing: Smoothing) -> List<Millidegrees> {
+  var pooled = List<Millidegrees>()
+  for step in 0..min(smoothing, slices.size) {
+    pooled.extend(slices[(center - smoothing / 2 + step).floor_mod(slices.size)])
+  }
+
+  pooled
 }
 
 spec fn temperatures_in(kept: [Placed], slice: Int) -> [Millidegrees] {
@@ -63,6 +86,10 @@ fn summarize(temperatures: [Millidegrees]) -> Summary? {
   if temperatures.is_empty() { return none }
   sorted = temperatures.sorted()
   samples = sorted.size
-  median = (sorted[(samples - 1) / 2] + sorted[samples / 2] + 1).floor_div(2)
-  Summary { samples, low: sorted[0], median, high: sorted[samples - 1] }
+  median = median_of(sorted)
+  Summary { samples, low: sorted[0], median, high: sorted[samples - 1], smoothed: median }
+}
+
+fn median_of(rising: [Millidegrees]) -> Millidegrees {
+  (rising[(rising.size - 1) / 2] + rising[rising.size / 2] + 1).floor_div(2)
 }

@@ -70,7 +70,7 @@ spec fn is_part_of(
     and part.sensor.judged
       == whole.judged.filter(one => is_during(one.sample.time, mode, orbit_modes, plan))
     and kept.all(one => one.slice < plan.slices)
-    and part.sensor.curve == fold.fold(kept, plan.slices)
+    and part.sensor.curve == fold.fold(kept, plan.slices, plan.smoothing)
 }
 
 spec fn is_during(time: Int, mode: Text, orbit_modes: [Text?], plan: Plan) -> Bool {
@@ -115,6 +115,6 @@ fn mode_at(time: Instant, orbit_modes: [Text?], plan: Plan) -> Text? {
 
 // A stuck stretch may run through several modes, so only the whole sensor lists those.
 fn refold(whole: Sensor, judged: [Judged], plan: Plan) -> Sensor {
-  curve = fold.fold(judged.filter_map(one => one.fate.placed()), plan.slices)
+  curve = fold.fold(judged.filter_map(one => one.fate.placed()), plan.slices, plan.smoothing)
   Sensor { name: whole.name, calibration: whole.calibration, judged, stretches: [], curve }
 }

@@ -1,5 +1,5 @@
 // Runs one sensor's samples through every stage, and records what became of each.
-import ./fold { Placed, Summary }
+import ./fold { Placed, Smoothing, Summary }
 import ./lookup { Table }
 import ./orbits { Orbits, PeriodMinutes, SliceCount }
 import ./repeats { Received, Sample }
@@ -29,6 +29,7 @@ pub data Plan {
   orbits: Orbits,
   left_out: Set<Size> = Set(),
   slices: SliceCount,
+  smoothing: Smoothing = 1,
   given_period: PeriodMinutes? = none,
 }
 
@@ -85,7 +86,8 @@ pub fn process(
 
   // Each sample has one fate, and the curve is the fold of just those that were kept.
   claim result.judged.map(one => one.sample) == repeats.merge(received)
-  claim result.curve == fold.fold(result.judged.filter_map(one => one.fate.placed()), plan.slices)
+  claim result.curve
+    == fold.fold(result.judged.filter_map(one => one.fate.placed()), plan.slices, plan.smoothing)
   claim every one in result.judged {
     if one.fate is :kept(placed) { is_sound(placed, one.sample, calibration, plan) }
   }
@@ -128,7 +130,7 @@ pub fn process(
     fate: judge(sample, calibration, stuck_times.has(sample.time), plan),
   })
 
-  curve = fold.fold(judged.filter_map(one => one.fate.placed()), plan.slices)
+  curve = fold.fold(judged.filter_map(one => one.fate.placed()), plan.slices, plan.smoothing)
   Sensor { name, calibration, judged, stretches, curve }
 }
 

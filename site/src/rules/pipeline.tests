@@ -35,7 +35,8 @@ test "each stage drops its own samples, and the rest make the curve" {
     :dropped(:orbit_left_out),
     :dropped(:no_orbit),
   ]
-  expect sensor.curve == [some(Summary { samples: 1, low: 2000, median: 2000, high: 2000 }), none]
+  expect sensor.curve
+    == [some(Summary { samples: 1, low: 2000, median: 2000, high: 2000, smoothed: 2000 }), none]
 }
 
 test "repeats of one sample don't make a sensor look stuck" {

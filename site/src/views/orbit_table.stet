@@ -99,7 +99,7 @@ view FoldBox(row: OrbitRow) {
 
 view HeatStrip(kept: List<Placed>, extremes: List<Int>) {
   slices = project.plan.slices
-  cells = heat.paint(fold.fold(kept, slices), extremes, slice => "M{slice} 0h1v1h-1Z")
+  cells = heat.paint(fold.fold(kept, slices, 1), extremes, slice => "M{slice} 0h1v1h-1Z")
 
   <svg
     class="heat-strip hatched"
