@@ -18,7 +18,7 @@ view Page() {
       }
       if project.are_settings_unreadable {
         <p class="alert danger" role="alert">
-          "Your settings couldn't be read, so the slices, the stuck rule, the orbit period, the settling time, the tolerance and the choice of orbits are back at their defaults."
+          "Your settings couldn't be read, so the slices, the smoothing, the stuck rule, the orbit period, the settling time, the tolerance and the choice of orbits are back at their defaults."
         </p>
       }
       <StagePanel/>

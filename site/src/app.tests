@@ -175,7 +175,7 @@ test "saved data that can't be read isn't passed over in silence" {
 test "nor are settings that can't be read, since the defaults give other curves" {
   tab = helpers.open_folded()
   expect tab.count(css(".alert")) == 0
-  tab.store(:local, "settings", each("damaged", `{"slices":0}`))
+  tab.store(:local, "settings", each("damaged", `{"slices":0}`, `{"smoothing":2}`))
   tab.reload()
   expect tab.value("Slices") == "72"
   expect tab.texts(css(".alert")).any(text => text.starts_with("Your settings couldn't be read"))

@@ -38,11 +38,17 @@ pub fn spans(curve: [Summary?], are_empty: Bool) -> List<Span> {
   found
 }
 
-// The line stops at each empty slice, and starts again after it.
 pub fn median_line(curve: [Summary?], y: Axis) -> Text {
-  spans(curve, false)
-    .map(span => line(edge(curve, span, summary => y.share(summary.median))))
-    .join("")
+  line_through(curve, summary => y.share(summary.median))
+}
+
+pub fn smoothed_line(curve: [Summary?], y: Axis) -> Text {
+  line_through(curve, summary => y.share(summary.smoothed))
+}
+
+// The line stops at each empty slice, and starts again after it.
+fn line_through(curve: [Summary?], height: fn(Summary) -> F64) -> Text {
+  spans(curve, false).map(span => line(edge(curve, span, height))).join("")
 }
 
 // The area from the lows to the highs, with the same gaps.

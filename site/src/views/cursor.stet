@@ -2,6 +2,7 @@
 import ../formats/show
 import ../project
 import ../rules/fold { Summary }
+import ./smoothing
 
 // It's kept as a share of the orbit, so it stays in place when the number of slices changes.
 var share = 0.3
@@ -30,6 +31,9 @@ pub view Readout(summary: Summary?, period: Int) {
       <Figure name="Low" temperature={summary?.low}/>
       <Figure name="Median" temperature={summary?.median}/>
       <Figure name="High" temperature={summary?.high}/>
+      if smoothing.is_on {
+        <Figure name="Smoothed median" temperature={summary?.smoothed}/>
+      }
     </dl>
   </div>
 }

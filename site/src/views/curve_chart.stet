@@ -10,6 +10,7 @@ import ../rules/units { ms_per_minute }
 import ./cursor
 import ./mode_choice
 import ./plot { Plot, Strip }
+import ./smoothing
 
 pub var is_unfolded = false
 var picked_orbit: Int? = none
@@ -34,12 +35,14 @@ pub view CurveChart(sensor: Sensor, period: Int) {
       <path class="band folded-only" d={paths.band(sensor.curve, @y)}/>
       for one in @drawn { <OrbitDots of={one} timeline={@timeline}/> }
       <path class="model folded-only" d={@model_line}/>
-      <path class="median folded-only" d={paths.median_line(sensor.curve, @y)}/>
+      <path class="median folded-only" d={paths.smoothed_line(sensor.curve, @y)}/>
     </Plot>
     <footer class="row">
       <ul class="legend">
         <li class="key-dot">"Sample"</li>
-        <li class="key-median folded-only">"Median"</li>
+        <li class="key-median folded-only">
+          if smoothing.is_on { "Smoothed median" } else { "Median" }
+        </li>
         <li class="key-band folded-only">"Low to high"</li>
         if not @model.is_empty() { <li class="key-model folded-only">"Model"</li> }
         if sensor.curve.has(none) { <li class="key-hatched folded-only">"No samples"</li> }

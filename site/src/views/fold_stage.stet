@@ -9,6 +9,7 @@ import ./dial { Dial }
 import ./mode_choice { ModeChoice }
 import ./orbit_table { OrbitTable }
 import ./sensor_list { BySensor }
+import ./smoothing { SmoothingField }
 import ./warnings { OrbitWarnings }
 
 live in_mode = mode_choice.mode.map(name => " in {name}") else ""
@@ -46,6 +47,7 @@ view CurvePanel(sensor: Sensor, period: Int) {
         if curve_chart.is_unfolded { ", orbit after orbit" } else { " through one orbit" }
       </h2>
       <SlicesField/>
+      <SmoothingField/>
     </header>
     <CurveChart sensor={sensor} period={period}/>
     <ModelGap sensor={sensor} period={period}/>
@@ -89,6 +91,7 @@ view NothingKept(sensor: Sensor) {
     <header>
       <h2>{sensor.name}</h2>
       <SlicesField/>
+      <SmoothingField/>
     </header>
     <p class="alert warning">
       "{sensor.name} has no curve{@in_mode}, since "

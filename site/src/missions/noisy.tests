@@ -1,0 +1,177 @@
+// A mission of two orbits whose median zigzags, which was worked out by hand.
+import test_tabs { BrowserTab, css, open_tab, role }
+import ../helpers { add_dump, go_to, open_empty }
+
+with test_tabs
+
+const counts = [100, 300, 200, 500, 400, 120, 340, 220, 560, 420]
+const model = "A,0,32\nA,100,32"
+
+fn dump_of(all: [Int]) -> Text {
+  List.filled_by(all.size, at => "{600 + 1200 * at},A,{all[at]}").join("\n")
+}
+
+fn write(tab: BrowserTab, source: Str, field: Str, text: Str) {
+  go_to(tab, "Paste")
+  tab.click(role(:button, source))
+  tab.type(field, text)
+}
+
+fn set(tab: BrowserTab, field: Str, typed: Str) {
+  go_to(tab, if field == "Tolerance" { "Export" } else { "Fold" })
+  tab.type(field, typed)
+  tab.press("tab")
+}
+
+// A count of A is a tenth of a degree. The five slices' middles are at 10, 30, 50, 70 and 90
+// minutes.
+fn open_noisy(dump: Str = dump_of(counts)) -> BrowserTab {
+  tab = open_empty()
+  add_dump(tab, dump)
+  write(tab, "Calibration tables", "Calibration points", "A,0,0\nA,1000,100")
+  write(tab, "Shadow entries", "Shadow times", "0\n6000\n12000")
+  write(tab, "Thermal model", "Predicted temperatures", model)
+  set(tab, "Tolerance", "12")
+  set(tab, "Slices", "5")
+  tab
+}
+
+// One of the readout's figures, for each slice.
+fn figures(tab: BrowserTab, name: Str) -> Text {
+  go_to(tab, "Fold")
+  at = tab.texts(css(".readout dt")).find(name) else panic("the readout lacks that figure")
+  slices = tab.value("Slices").to_int() else panic("the slices aren't a number")
+  List
+    .filled_by(slices, slice => {
+      tab.type("Slice", "{slice + 1}")
+      tab.texts(css(".readout dd"))[at].replace(" °C", "")
+    })
+    .join(" ")
+}
+
+fn smoothed(tab: BrowserTab) -> Text { figures(tab, "Smoothed median") }
+
+test "the chart draws the smoothed median, and the readout gives it beside the median" {
+  set_time_limit(120s)
+  tab = open_noisy()
+  tab.type("Slice", "1")
+  expect tab.texts(css(".readout dt")) == ["Low", "Median", "High"]
+  expect tab.texts(css(".key-median")) == ["Median"]
+  unsmoothed = [".area .band", ".tile .median"].map(path => tab.attribute(css(path), "d"))
+
+  set(tab, "Smoothing", "3")
+  expect tab.texts(css(".readout dt")) == ["Low", "Median", "High", "Smoothed median"]
+  expect tab.texts(css(".readout dd")) == ["10.0 °C", "11.0 °C", "12.0 °C", "32.0 °C"]
+  expect tab.texts(css(".key-median")) == ["Smoothed median"]
+  expect [".area .band", ".tile .median"].map(path => tab.attribute(css(path), "d")) == unsmoothed
+
+  // The chart runs from 6.166 to 59.834 °C, and the line through 32, 21, 32, 41 and 41 °C.
+  expect tab.attribute(css(".area .median"), "d")
+    == "M0 519L100 519L300 724L500 519L700 351L900 351L1000 351"
+}
+
+test "a slice with more samples weighs more in its neighbors' smoothed medians" {
+  set_time_limit(120s)
+  tab = open_noisy(dump: "{dump_of(counts)}\n700,A,101\n800,A,102\n900,A,103")
+  set(tab, "Smoothing", "3")
+  expect smoothed(tab) == "12.0 12.0 32.0 41.0 12.0"
+  expect figures(tab, "Median") == "10.2 32.0 21.0 53.0 41.0"
+}
+
+test "a smoothing as wide as the orbit, or wider, takes each slice once" {
+  set_time_limit(120s)
+  tab = open_noisy()
+  for slices in ["5", "15"] {
+    set(tab, "Smoothing", slices)
+    expect smoothed(tab) == "32.0 32.0 32.0 32.0 32.0"
+  }
+
+  set(tab, "Slices", "2")
+  set(tab, "Smoothing", "3")
+  expect figures(tab, "Median") == "21.0 41.0" and smoothed(tab) == "32.0 32.0"
+}
+
+test "an orbit that's unticked takes no part in the smoothing" {
+  set_time_limit(120s)
+  tab = open_noisy()
+  tab.click("Fold orbit 2")
+  set(tab, "Smoothing", "3")
+  expect smoothed(tab) == "30.0 20.0 30.0 40.0 40.0"
+}
+
+fn open_with_modes() -> BrowserTab {
+  tab = open_noisy()
+  write(tab, "Mode log", "Mode changes", "0,COLD\n6000,HOT")
+  write(tab, "Thermal model", "Predicted temperatures", "{model}\nA,0,32,HOT\nA,100,32,HOT")
+  set(tab, "Smoothing", "3")
+  tab
+}
+
+test "a mode is smoothed over its own samples alone" {
+  set_time_limit(120s)
+  tab = open_with_modes()
+  expect smoothed(tab) == "32.0 21.0 32.0 41.0 41.0"
+  tab.type(css(".mode-choice select"), "COLD")
+  expect smoothed(tab) == "30.0 20.0 30.0 40.0 40.0"
+  tab.type(css(".mode-choice select"), "HOT")
+  expect smoothed(tab) == "34.0 22.0 34.0 42.0 42.0"
+}
+
+// The third slice's counts are off the table.
+fn open_with_gap() -> BrowserTab {
+  tab = open_noisy(dump: dump_of([100, 300, 1001, 500, 400, 120, 340, 1001, 560, 420]))
+  set(tab, "Smoothing", "3")
+  tab
+}
+
+test "an empty slice has no smoothed median, and the line stops at it" {
+  set_time_limit(120s)
+  tab = open_with_gap()
+  expect smoothed(tab) == "32.0 21.0 – 46.0 41.0"
+  expect tab.attribute(css(".area .median"), "d")
+    == "M0 519L100 519L300 724L400 724M600 258L700 258L900 351L1000 351"
+}
+
+test "a smoothing that's refused gets a message, and changes nothing" {
+  set_time_limit(120s)
+  tab = open_noisy()
+  set(tab, "Smoothing", "3")
+  for typed in ["0", "2", "17", "1.5", "", "-1", "three"] {
+    expect tab.count(css(".toast")) == 0
+    set(tab, "Smoothing", typed)
+    expect tab.has_text(css(".toast"), "an odd whole number of slices from 1 to 15")
+    expect tab.value("Smoothing") == "3"
+    tab.reload()
+    expect tab.value("Smoothing") == "3"
+  }
+
+  expect smoothed(tab) == "32.0 21.0 32.0 41.0 41.0"
+}
+
+test "the smoothing starts at 1, and is cleared and restored with the rest" {
+  set_time_limit(120s)
+  tab = open_noisy()
+  expect tab.value("Smoothing") == "1"
+  set(tab, "Smoothing", "3")
+  tab.click("Clear everything")
+  tab.click("Undo")
+  go_to(tab, "Fold")
+  expect tab.value("Smoothing") == "3"
+
+  tab.click("Clear everything")
+  add_dump(tab, "0,A,1")
+  write(tab, "Shadow entries", "Shadow times", "0\n6000")
+  go_to(tab, "Fold")
+  expect tab.has_text(css(".alert"), "A has no curve") and tab.value("Smoothing") == "1"
+}
+
+test "settings that were saved before there was smoothing open with it off" {
+  set_time_limit(120s)
+  tab = open_tab("/")
+  expect tab.value("Smoothing") == "1"
+  older = `"slices":5,"stuck_samples":8,"stuck_minutes":15,"trusted":[],"choices":[]`
+  tab.store(:local, "settings", "\{{older},\"settling_minutes\":0,\"tolerance\":12}")
+  tab.reload()
+  expect tab.value("Slices") == "5" and tab.value("Smoothing") == "1"
+  expect tab.count(css(".alert")) == 0
+}
