@@ -1,6 +1,7 @@
 // A mission of two orbits whose median zigzags, which was worked out by hand.
 import test_tabs { BrowserTab, css, open_tab, role }
 import ../helpers { add_dump, go_to, open_empty }
+import ./exported
 
 with test_tabs
 
@@ -174,4 +175,50 @@ test "settings that were saved before there was smoothing open with it off" {
   tab.reload()
   expect tab.value("Slices") == "5" and tab.value("Smoothing") == "1"
   expect tab.count(css(".alert")) == 0
+}
+
+fn download(tab: BrowserTab, button: Str) -> Text {
+  go_to(tab, "Export")
+  tab.click(button)
+  tab.downloads().last()?.text() else panic("nothing was downloaded")
+}
+
+fn correlation(tab: BrowserTab) -> List<Text> {
+  exported.curves_in(download(tab, "Download correlation"))
+}
+
+test "the correlation and Fold's sentence judge the smoothed median, and say so" {
+  set_time_limit(120s)
+  tab = open_noisy()
+  expect correlation(tab) == [",A,2,0,5,-0.400,14.724,-21.000,10.00,12.000,fail"]
+  expect tab.has_text(css(".correlation > .muted"), "Median minus model, at the middle")
+
+  set(tab, "Smoothing", "3")
+  expect tab.texts(css(".comparison")) == [
+    "Median (smoothed over 3 slices) minus model averages +1.400 °C over 5 slices, with a root mean square of 7.523 °C, and reaches −11.000 °C at 30.00 min.",
+  ]
+  expect correlation(tab) == [",A,2,0,5,1.400,7.523,-11.000,30.00,12.000,pass"]
+  expect tab.downloads()[1].text().lines()[0] == tab.downloads()[0].text().lines()[0]
+  expect tab.has_text(css(".correlation > .muted"), "Median (smoothed over 3 slices) minus model")
+  expect tab.texts(css(".correlation tbody tr > *"))
+    == ["overall", "A", "pass", "2", "0", "5", "1.400", "7.523", "-11.000", "30.00"]
+
+  set(tab, "Smoothing", "15")
+  expect tab.has_text(css(".comparison"), "(smoothed over 5 slices) minus model averages 0.000 °C")
+}
+
+test "a mode's model is judged against that mode's smoothed median" {
+  set_time_limit(120s)
+  expect correlation(open_with_modes()) == [
+    ",A,2,0,5,1.400,7.523,-11.000,30.00,12.000,pass",
+    "COLD,A,1,0,0,,,,,12.000,no model",
+    "HOT,A,1,0,5,2.800,7.849,-10.000,30.00,12.000,pass",
+  ]
+}
+
+test "smoothing doesn't let a curve with an empty slice pass" {
+  set_time_limit(120s)
+  tab = open_with_gap()
+  set(tab, "Tolerance", "14")
+  expect correlation(tab) == [",A,2,2,4,3.000,9.975,14.000,70.00,14.000,partial"]
 }

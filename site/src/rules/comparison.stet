@@ -40,7 +40,7 @@ pub fn judge(
         and given.points.any(point => point.input <= at_ms)
         and given.points.any(point => point.input >= at_ms)
         and given.temperature_at(at_ms) is some(predicted)
-        and -tolerance.units <= measured.median - predicted <= tolerance.units
+        and -tolerance.units <= measured.smoothed - predicted <= tolerance.units
     }
   }
 
@@ -64,15 +64,15 @@ spec fn deserved(curve: [Summary?], model: Table, period: Int, tolerance: Int) -
   :passed
 }
 
-// Each median is compared with the model at the middle of its slice. A slice that's empty, or that
-// the model doesn't reach, takes no part.
+// Each smoothed median, which is the median while smoothing is off, is compared with the model at
+// the middle of its slice. A slice that's empty, or that the model doesn't reach, takes no part.
 fn gap_at(curve: [Summary?], slice: Int, model: Table, period: Int) -> Gap? {
   require 0 <= slice < curve.size
 
   at_ms = middle_of(slice, curve.size, period)
   measured = try curve[slice]
   predicted = try model.temperature_at(at_ms)
-  Gap { at_ms, amount: measured.median - predicted }
+  Gap { at_ms, amount: measured.smoothed - predicted }
 }
 
 // It's cut to the millisecond.

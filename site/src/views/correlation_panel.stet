@@ -7,6 +7,7 @@ import ../formats/correlation { Row }
 import ../project
 import ../rules/comparison { Verdict }
 import ../rules/parts { Part }
+import ./smoothing
 
 table badge_for(verdict: Verdict) -> Literal {
   :no_model or :no_data => ""
@@ -42,7 +43,7 @@ pub view CorrelationPanel(all: List<Part>, period: Int) {
       <button on.click={download()}><Icon name={icons.download}/>"Download correlation"</button>
     </header>
     <p class="muted">
-      "Median minus model, at the middle of each slice. A curve passes only if every slice has samples, has a prediction, and is within the tolerance."
+      "{smoothing.compared} minus model, at the middle of each slice. A curve passes only if every slice has samples, has a prediction, and is within the tolerance."
     </p>
     <Totals rows={@rows}/>
     <DataTable table={@table} label="Correlation" cards={false}>

@@ -76,7 +76,7 @@ view ModelGap(sensor: Sensor, period: Int) {
   found = comparison.compare(sensor.curve, model, period) else return
 
   <p class="comparison">
-    "Median minus model averages " <b>{show.difference(found.mean)}</b>
+    "{smoothing.compared} minus model averages " <b>{show.difference(found.mean)}</b>
     " over {found.slices.with_noun("slice", "slices")}, with a root mean square of "
     <b>"{show.celsius(found.rms)} °C"</b> ", and reaches "
     <b>{show.difference(found.widest.amount)}</b>

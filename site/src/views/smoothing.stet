@@ -5,6 +5,14 @@ import ../rules/fold { Smoothing }
 
 pub live is_on = project.settings.smoothing > 1
 
+// What the model is compared with. No slice is taken twice, however large the setting.
+pub live compared: Text = if @is_on {
+  slices = min(project.settings.smoothing, project.settings.slices)
+  "Median (smoothed over {slices.with_noun("slice", "slices")})"
+} else {
+  "Median"
+}
+
 fn read_smoothing(text: Str) -> Smoothing? { Smoothing.of(try text.to_int()) }
 
 fn set_smoothing(typed: Str) {
