@@ -9,6 +9,7 @@ import ../rules/repeats { Received }
 import ./show { Celsius, Hundredths }
 
 // Slices count from 1. The angles are exact for every orbit, and the minutes are a typical one's.
+// `smoothed_c` is none while smoothing is off, and the files then have no such column.
 pub data CurveRow {
   sensor: Text,
   slice: Int,
@@ -20,6 +21,7 @@ pub data CurveRow {
   low_c: Celsius?,
   median_c: Celsius?,
   high_c: Celsius?,
+  smoothed_c: Celsius?,
 }
 
 CurveRow is csv.Csv
@@ -31,19 +33,20 @@ pub fn curve_rows(sensors: [Sensor], plan: Plan) -> List<CurveRow> {
     result.is_empty()
   } else {
     plan.period() is some(period)
-      and result == sensors.flat_map(sensor => rows_of(sensor, plan.slices, period))
+      and result == sensors.flat_map(sensor => rows_of(sensor, plan, period))
   }
 
   period = plan.period() else return []
-  sensors.flat_map(sensor => rows_of(sensor, plan.slices, period))
+  sensors.flat_map(sensor => rows_of(sensor, plan, period))
 }
 
-fn rows_of(sensor: Sensor, slices: Int, period: Int) -> List<CurveRow> {
+fn rows_of(sensor: Sensor, plan: Plan, period: Int) -> List<CurveRow> {
   claim result.size == sensor.curve.size
   claim every at, row in result {
-    row.sensor == sensor.name and row.slice == at + 1 and reports(row, sensor.curve[at])
+    row.sensor == sensor.name and row.slice == at + 1 and reports(row, sensor.curve[at], plan)
   }
 
+  slices = plan.slices
   List.filled_by(sensor.curve.size, slice => {
     summary = sensor.curve[slice]
     CurveRow {
@@ -57,20 +60,33 @@ fn rows_of(sensor: Sensor, slices: Int, period: Int) -> List<CurveRow> {
       low_c: summary.map(found => show.celsius(found.low)),
       median_c: summary.map(found => show.celsius(found.median)),
       high_c: summary.map(found => show.celsius(found.high)),
+      smoothed_c: if plan.smoothing > 1 {
+        summary.map(found => show.celsius(found.smoothed))
+      } else {
+        none
+      },
     }
   })
 }
 
-spec fn reports(row: CurveRow, summary: Summary?) -> Bool {
+spec fn reports(row: CurveRow, summary: Summary?, plan: Plan) -> Bool {
   row.samples == (summary?.samples else 0)
     and row.low_c?.units == summary?.low
     and row.median_c?.units == summary?.median
     and row.high_c?.units == summary?.high
+    and row.smoothed_c?.units == if plan.smoothing == 1 { none } else { summary?.smoothed }
+}
+
+fn writer_for<T: csv.Csv>(plan: Plan) -> csv.Writer {
+  names = csv.column_names<T>().filter(name => plan.smoothing > 1 or name != "smoothed_c")
+  var out = csv.Writer.for_people(',')
+  out.write_row(names)
+  out.use_header(names)
+  out
 }
 
 pub fn curves_csv(sensors: [Sensor], plan: Plan) -> Text {
-  var out = csv.Writer.for_people(',')
-  out.write_header<CurveRow>()
+  var out = writer_for<CurveRow>(plan)
   for row in curve_rows(sensors, plan) {
     out.write_record(row) catch _ { panic("every field of a row fits in a cell") }
   }
@@ -81,11 +97,10 @@ pub fn curves_csv(sensors: [Sensor], plan: Plan) -> Text {
 data ModeCurveRow { mode: Text?, curve: format.Flat<CurveRow> }
 ModeCurveRow is csv.Csv
 
-pub fn mode_curves_csv(by_mode: [Part], slices: Int, period: Int) -> Text {
-  var out = csv.Writer.for_people(',')
-  out.write_header<ModeCurveRow>()
+pub fn mode_curves_csv(by_mode: [Part], plan: Plan, period: Int) -> Text {
+  var out = writer_for<ModeCurveRow>(plan)
   for part in by_mode {
-    for row in rows_of(part.sensor, slices, period) {
+    for row in rows_of(part.sensor, plan, period) {
       out.write_record(ModeCurveRow {
         mode: part.mode,
         curve: format.Flat { value: row },

@@ -41,6 +41,6 @@ test "a spreadsheet won't run a sensor's name as a formula" {
 test "nor a mode's, and a temperature below zero stays a number" {
   (sensors, plan) = processed("0,A,1")
   by_mode = parts.of_modes(sensors, ["=ON"], ["=ON", none], plan)
-  expect read_back(mode_curves_csv(by_mode, plan.slices, 5_400_000))[1]
+  expect read_back(mode_curves_csv(by_mode, plan, 5_400_000))[1]
     == "'=ON,A,1,0.00,120.00,0.00,30.00,1,-9.500,-9.500,-9.500"
 }

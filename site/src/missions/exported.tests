@@ -101,8 +101,7 @@ test "the modes' curves and the correlation agree with a slow model" (seed: Int)
   by_mode = parts.of_modes(sensors, log.names(), orbit_modes, plan)
   all = parts.overall(sensors, plan) + by_mode
   rows = correlation.rows(all, models, period, mission.settings.tolerance)
-  expect curves_in(export.mode_curves_csv(by_mode, plan.slices, period))
-    == model.mode_curves(mission)
+  expect curves_in(export.mode_curves_csv(by_mode, plan, period)) == model.mode_curves(mission)
   expect curves_in(correlation.to_csv(rows)) == model.correlation(mission)
 }
 

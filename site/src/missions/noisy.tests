@@ -1,4 +1,5 @@
 // A mission of two orbits whose median zigzags, which was worked out by hand.
+import csv
 import test_tabs { BrowserTab, css, open_tab, role }
 import ../helpers { add_dump, go_to, open_empty }
 import ./exported
@@ -216,9 +217,69 @@ test "a mode's model is judged against that mode's smoothed median" {
   ]
 }
 
-test "smoothing doesn't let a curve with an empty slice pass" {
+test "smoothing doesn't let a curve with an empty slice pass, or fill that slice's row" {
   set_time_limit(120s)
   tab = open_with_gap()
   set(tab, "Tolerance", "14")
   expect correlation(tab) == [",A,2,2,4,3.000,9.975,14.000,70.00,14.000,partial"]
+  expect lines_of(tab, "Download curves")[3] == "A,3,144.00,216.00,40.00,60.00,0,,,,"
+}
+
+fn lines_of(tab: BrowserTab, button: Str) -> List<Text> {
+  csv.rows(download(tab, button), ',').map(row => row.join(","))
+}
+
+const smoothed_curves: List<Text> = [
+  "sensor,slice,from_deg,to_deg,from_min,to_min,samples,low_c,median_c,high_c,smoothed_c",
+  "A,1,0.00,72.00,0.00,20.00,2,10.000,11.000,12.000,32.000",
+  "A,2,72.00,144.00,20.00,40.00,2,30.000,32.000,34.000,21.000",
+  "A,3,144.00,216.00,40.00,60.00,2,20.000,21.000,22.000,32.000",
+  "A,4,216.00,288.00,60.00,80.00,2,50.000,53.000,56.000,41.000",
+  "A,5,288.00,360.00,80.00,100.00,2,40.000,41.000,42.000,41.000",
+]
+
+test "smoothing adds a last column to the curves, and changes nothing else in the files" {
+  set_time_limit(120s)
+  tab = open_noisy()
+  plain = lines_of(tab, "Download curves")
+  expect plain == smoothed_curves.map(line => Text(line.cut_last(',').0))
+  expect lines_of(tab, "Download every mode's curves") == ["mode,{plain[0]}"]
+  expect tab.count(css(".curves thead th")) == 9
+  fates = download(tab, "Download every sample's fate")
+
+  set(tab, "Smoothing", "3")
+  expect download(tab, "Download every sample's fate") == fates
+  expect lines_of(tab, "Download curves") == smoothed_curves
+  tab.click("Copy curves")
+  expect tab.copied() == download(tab, "Download curves")
+  expect tab.texts(css(".curves thead th"))[8..] == ["High (°C)", "Smoothed (°C)"]
+  expect tab.texts(css(".curves tbody tr > :last-child"))
+    == ["32.000", "21.000", "32.000", "41.000", "41.000"]
+}
+
+test "the file of every mode's curves has each mode's own smoothed medians" {
+  set_time_limit(120s)
+  tab = open_with_modes()
+  lines = lines_of(tab, "Download every mode's curves")
+  expect lines[0] == "mode,{smoothed_curves[0]}"
+  expect lines[1..].map(line => "{line.cut(',').0} {line.cut_last(',').1 else ""}") == [
+    "COLD 30.000", "COLD 20.000", "COLD 30.000", "COLD 40.000", "COLD 40.000",
+    "HOT 34.000", "HOT 22.000", "HOT 34.000", "HOT 42.000", "HOT 42.000",
+  ]
+  expect lines_of(tab, "Download curves") == smoothed_curves
+}
+
+test "a table that's sorted by the smoothed median survives another tab's turning it off" {
+  set_time_limit(120s)
+  tab = open_noisy()
+  set(tab, "Smoothing", "3")
+  go_to(tab, "Export")
+  tab.click(css(".curves thead th:last-child button"))
+  expect tab.texts(css(".curves tbody tr > :nth-child(2)")) == ["2", "1", "3", "4", "5"]
+  other = open_tab("/")
+  set(other, "Smoothing", "1")
+  expect tab.texts(css(".curves tbody tr > :last-child"))
+    == ["12.000", "34.000", "22.000", "56.000", "42.000"]
+  set(other, "Smoothing", "5")
+  expect tab.texts(css(".curves tbody tr > :last-child")) == List.filled(5, Text("32.000"))
 }

@@ -7,6 +7,7 @@ import ../formats/export
 import ../project
 import ../rules/parts { Part }
 import ./correlation_panel { CorrelationPanel }
+import ./smoothing
 import ./warnings { MadeUpWarning, OrbitWarnings }
 
 fn curves() -> Text { export.curves_csv(project.sensors, project.plan) }
@@ -16,7 +17,7 @@ fn download_samples() {
 }
 
 fn download_modes(by_mode: [Part], period: Int) {
-  text = export.mode_curves_csv(by_mode, project.plan.slices, period)
+  text = export.mode_curves_csv(by_mode, project.plan, period)
   Files.download(File([text], "mode_curves.csv"))
 }
 
@@ -57,7 +58,8 @@ view CurvesPanel(on.download_modes) {
     column("low_c", "Low (°C)", numeric: true),
     column("median_c", "Median (°C)", numeric: true),
     column("high_c", "High (°C)", numeric: true),
-  ]
+    column("smoothed_c", "Smoothed (°C)", numeric: true),
+  ].filter(one => smoothing.is_on or one.field != "smoothed_c")
   live rows = export.curve_rows(project.sensors, project.plan)
   live table = data_table.table(@rows, row => "{row.sensor} {row.slice}", @columns)
 
