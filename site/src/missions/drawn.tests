@@ -4,6 +4,7 @@
 import random { Rng }
 import ../rules/analysis { Choice, Settings }
 import ../rules/comparison { Tolerance }
+import ../rules/fold { Smoothing }
 import ../rules/orbits { PeriodMinutes }
 
 pub data Sent { sensor: Text, time: Int, counts: Int }
@@ -73,6 +74,14 @@ pub fn add_modes(edit rng: Rng, edit mission: Mission) {
       mission.predictions.push(Prediction { sensor, mode, knots })
     }
   }
+}
+
+const smoothings: [Smoothing; 8] = [3, 3, 5, 7, 9, 11, 13, 15]
+
+// There may be fewer slices than the smoothing takes, just as many, or more.
+pub fn add_smoothing(edit rng: Rng, edit mission: Mission) {
+  mission.settings.smoothing = one_of(edit rng, smoothings)
+  mission.settings.slices = rng.between(1, mission.settings.smoothing + 5)
 }
 
 pub fn one_of<T: Copy>(edit rng: Rng, items: [T]) -> T { items[rng.below(items.size)] }

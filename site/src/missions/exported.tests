@@ -1,6 +1,6 @@
 // Takes drawn missions all the way from pasted text to the exports.
 import csv
-import random
+import random { Rng }
 import time
 import ../formats/correlation
 import ../formats/dumps
@@ -12,7 +12,7 @@ import ../rules/analysis { Settings }
 import ../rules/comparison { Verdict }
 import ../rules/parts
 import ../rules/pipeline { Plan, Reason, Sensor }
-import ./drawn
+import ./drawn { Mission }
 import ./model
 import ./written { Pasted }
 
@@ -87,11 +87,7 @@ test "the drawn missions meet every fate often" {
   for reason in Reason.all { expect rows.count(row => row.contains(reason.label)) >= 20 }
 }
 
-test "the modes' curves and the correlation agree with a slow model" (seed: Int) {
-  set_time_limit(120s)
-  var rng = random.new(seed)
-  var mission = drawn.draw(edit rng)
-  drawn.add_modes(edit rng, edit mission)
+fn check_modes(edit rng: Rng, mission: Mission) {
   (sensors, plan) = processed(written.plainly(mission), mission.settings)
   log = mode_log.read(written.mode_log(edit rng, mission)).log
   models = tables.read_model(written.predictions(edit rng, mission))
@@ -103,6 +99,31 @@ test "the modes' curves and the correlation agree with a slow model" (seed: Int)
   rows = correlation.rows(all, models, period, mission.settings.tolerance)
   expect curves_in(export.mode_curves_csv(by_mode, plan, period)) == model.mode_curves(mission)
   expect curves_in(correlation.to_csv(rows)) == model.correlation(mission)
+}
+
+test "the modes' curves and the correlation agree with a slow model" (seed: Int) {
+  set_time_limit(120s)
+  var rng = random.new(seed)
+  var mission = drawn.draw(edit rng)
+  drawn.add_modes(edit rng, edit mission)
+  check_modes(edit rng, mission)
+}
+
+test "smoothed curves agree with a slow model, and keep their older columns and fates" (seed: Int) {
+  set_time_limit(120s)
+  var rng = random.new(seed)
+  var mission = drawn.draw(edit rng)
+  drawn.add_modes(edit rng, edit mission)
+  drawn.add_smoothing(edit rng, edit mission)
+  check_modes(edit rng, mission)
+
+  smoothed = exports_of(written.plainly(mission), mission.settings)
+  expect curves_in(smoothed.curves) == model.curves(mission)
+  plain = exports_of(written.plainly(mission), Settings { ..mission.settings, smoothing: 1 })
+  expect smoothed.samples == plain.samples
+
+  // A minus sign in the new cell puts its whole row in quotes, so it's the cells that are compared.
+  expect curves_in(smoothed.curves).map(row => Text(row.cut_last(',').0)) == curves_in(plain.curves)
 }
 
 test "the drawn missions meet every verdict often" {

@@ -20,7 +20,12 @@ fn curves_in(mission: Mission, mode: Str) -> List<Text> {
       edges = [slice - 1, slice]
       degrees = edges.map(edge => decimal(nearest(36_000 * edge, count), 2))
       minutes = edges.map(edge => decimal(nearest(period(mission) * edge, count * 600), 2))
-      rows.push("{sensor},{slice},{(degrees + minutes).join(",")},{figures(outcomes, slice)}")
+      var row = "{sensor},{slice},{(degrees + minutes).join(",")},{figures(outcomes, slice)}"
+      if mission.settings.smoothing != 1 {
+        row.add(",{smoothed(mission, outcomes, slice).map(one => decimal(one, 3)) else ""}")
+      }
+
+      rows.push(row)
     }
   }
 
@@ -85,9 +90,8 @@ fn judgment(mission: Mission, sensor: Str, mode: Str) -> Text {
   for slice in 1..=count {
     ms = (2 * slice - 1) * period(mission) / (2 * count)
     predicted = convert(prediction.knots, ms) else continue
-    found = temperatures_in(outcomes, slice)
-    if found.is_empty() { continue }
-    gap = median_of(found) - predicted
+    measured = smoothed(mission, outcomes, slice) else continue
+    gap = measured - predicted
     if gaps.all(other => other.abs() < gap.abs()) { (worst, worst_ms) = (gap, ms) }
     gaps.push(gap)
   }
@@ -213,6 +217,21 @@ fn temperatures_in(outcomes: [Outcome], slice: Int) -> List<Int> {
 }
 
 fn median_of(found: [Int]) -> Int { nearest(middle(found).sum(), middle(found).size) }
+
+// It spreads out from the slice a step at a time, both ways round. An empty slice has none.
+fn smoothed(mission: Mission, outcomes: [Outcome], slice: Int) -> Int? {
+  if temperatures_in(outcomes, slice).is_empty() { return none }
+  count = mission.settings.slices
+  var taken = Set.of([slice]), left = slice, right = slice
+  for _ in 1..mission.settings.smoothing by 2 {
+    left = if left == 1 { count } else { left - 1 }
+    right = if right == count { 1 } else { right + 1 }
+    taken.add(left)
+    taken.add(right)
+  }
+
+  median_of(taken.keys().flat_map(one => temperatures_in(outcomes, one)))
+}
 
 fn figures(outcomes: [Outcome], slice: Int) -> Text {
   found = temperatures_in(outcomes, slice)
