@@ -44,9 +44,10 @@ svg:has(.picked) .trace:not(.picked) { opacity: 0.15 }
 .readout input { width: 100% }
 .readout dl { display: grid; grid-template-columns: repeat(3, 1fr); gap: 0; margin: 0 }
 .readout dl > div { display: block }
-.readout dl > :nth-child(4) { grid-column: 1 / -1; margin-top: 0.5rem }
 .readout p, .readout dt { color: var(--muted-foreground); font-size: 0.8rem }
 .readout dd { margin: 0; font-size: 1.05rem; font-weight: 600 }
+.readout dl.with-smoothed { grid-template-columns: repeat(4, 1fr) }
+.readout .with-smoothed dd { font-size: 0.85rem }
 
 .orbits tbody :is(td, th) { height: auto; padding-block: 0.2rem }
 .orbits .heat-cell { width: 100%; min-width: 12rem }

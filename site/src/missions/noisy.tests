@@ -51,7 +51,7 @@ fn figures(tab: BrowserTab, name: Str) -> Text {
     .join(" ")
 }
 
-fn smoothed(tab: BrowserTab) -> Text { figures(tab, "Smoothed median") }
+fn smoothed(tab: BrowserTab) -> Text { figures(tab, "Smoothed") }
 
 test "the chart draws the smoothed median, and the readout gives it beside the median" {
   set_time_limit(120s)
@@ -62,7 +62,7 @@ test "the chart draws the smoothed median, and the readout gives it beside the m
   unsmoothed = [".area .band", ".tile .median"].map(path => tab.attribute(css(path), "d"))
 
   set(tab, "Smoothing", "3")
-  expect tab.texts(css(".readout dt")) == ["Low", "Median", "High", "Smoothed median"]
+  expect tab.texts(css(".readout dt")) == ["Low", "Median", "High", "Smoothed"]
   expect tab.texts(css(".readout dd")) == ["10.0 °C", "11.0 °C", "12.0 °C", "32.0 °C"]
   expect tab.texts(css(".key-median")) == ["Smoothed median"]
   expect [".area .band", ".tile .median"].map(path => tab.attribute(css(path), "d")) == unsmoothed

@@ -27,12 +27,12 @@ pub view Readout(summary: Summary?, period: Int) {
       on.input={move_to((F64(value) - 0.5) / F64(count))}
     />
     <p>"{from} to {to} min, {(summary?.samples else 0).with_noun("sample", "samples")}"</p>
-    <dl>
+    <dl class.with-smoothed={smoothing.is_on}>
       <Figure name="Low" temperature={summary?.low}/>
       <Figure name="Median" temperature={summary?.median}/>
       <Figure name="High" temperature={summary?.high}/>
       if smoothing.is_on {
-        <Figure name="Smoothed median" temperature={summary?.smoothed}/>
+        <Figure name="Smoothed" temperature={summary?.smoothed}/>
       }
     </dl>
   </div>

@@ -46,8 +46,7 @@ view CurvePanel(sensor: Sensor, period: Int) {
         "{sensor.name}{@in_mode}"
         if curve_chart.is_unfolded { ", orbit after orbit" } else { " through one orbit" }
       </h2>
-      <SlicesField/>
-      <SmoothingField/>
+      <div class="row"><SlicesField/><SmoothingField/></div>
     </header>
     <CurveChart sensor={sensor} period={period}/>
     <ModelGap sensor={sensor} period={period}/>
@@ -90,8 +89,7 @@ view NothingKept(sensor: Sensor) {
   <section class="panel">
     <header>
       <h2>{sensor.name}</h2>
-      <SlicesField/>
-      <SmoothingField/>
+      <div class="row"><SlicesField/><SmoothingField/></div>
     </header>
     <p class="alert warning">
       "{sensor.name} has no curve{@in_mode}, since "
