@@ -25,6 +25,25 @@ pub fn fold(kept: [Placed], count: SliceCount, smoothing: Smoothing) -> List<Sum
   // A slice is made from all of its own samples, and from nothing else.
   claim every slice in 0..count { describes(result[slice], temperatures_in(kept, slice)) }
 
+  // Its smoothed median is that of all the samples in the slices around it, each taken once.
+  claim every slice in 0..count {
+    if result[slice] is some(found) {
+      is_median(found.smoothed, temperatures_near(kept, slice, count, smoothing).sorted())
+    }
+  }
+
+  claim every slice in 0..count {
+    if smoothing == 1 { result[slice]?.smoothed == result[slice]?.median }
+  }
+
+  // Smoothing makes up no temperature that's beyond those that were measured.
+  claim every slice in 0..count {
+    if result[slice] is some(found) {
+      kept.any(one => one.temperature <= found.smoothed)
+        and kept.any(one => one.temperature >= found.smoothed)
+    }
+  }
+
   // No gap is filled in, and no sample is lost or counted twice.
   claim every slice in 0..count {
     (result[slice] is none) == kept.all(one => one.slice != slice)
@@ -41,18 +60,73 @@ pub fn fold(kept: [Placed], count: SliceCount, smoothing: Smoothing) -> List<Sum
     slices[placed.slice].push(placed.temperature)
   }
 
-  List.filled_by(count, slice => {
-    own = try summarize(slices[slice])
-    if smoothing == 1 { return own }
-    Summary { ..own, smoothed: median_of(pool(slices, slice, smoothing).sorted()) }
-  })
+  prove every slice in 0..count {
+    around(slices, slice, smoothing).size <= kept.size
+      and identical(
+        around(slices, slice, smoothing).sorted(),
+        temperatures_near(kept, slice, count, smoothing).sorted(),
+      )
+  } by {
+    pools_near(kept, slices, slice, smoothing)
+  }
+
+  curve = List.filled_by(count, slice => summarize_at(slices, slice, smoothing))
+  prove curve.map(summary => summary?.samples else 0)
+    == slices.map(temperatures => temperatures.size)
+  prove every slice in 0..count {
+    if curve[slice] is some(found) {
+      kept.any(one => one.temperature <= found.smoothed)
+        and kept.any(one => one.temperature >= found.smoothed)
+    }
+  } by {
+    if curve[slice] is some(found) {
+      median_is_within(kept, slice, count, smoothing, found.smoothed)
+    }
+  }
+
+  curve
+}
+
+// Smoothing changes none of a slice's other figures.
+pub proof fn smoothing_keeps_figures(kept: [Placed], count: SliceCount, smoothing: Smoothing) {
+  require kept.all(one => one.slice < count)
+  claim every slice in 0..count {
+    (smooth, plain) = (fold(kept, count, smoothing)[slice], fold(kept, count, 1)[slice])
+    smooth?.samples == plain?.samples
+      and smooth?.low == plain?.low
+      and smooth?.median == plain?.median
+      and smooth?.high == plain?.high
+  }
+}
+
+fn summarize_at(slices: [List<Millidegrees>], slice: Int, smoothing: Smoothing) -> Summary? {
+  proved require 0 <= slice < slices.size
+  claim describes(result, slices[slice])
+  claim if result is some(found) {
+    is_median(found.smoothed, around(slices, slice, smoothing).sorted())
+  }
+
+  claim if smoothing == 1 { result?.smoothed == result?.median }
+
+  prove around(slices, slice, 1) == slices[slice]
+  own = try summarize(slices[slice])
+  if smoothing == 1 { return own }
+  prove around(slices, slice, smoothing).size > 0
+  Summary { ..own, smoothed: median_of(pool(slices, slice, smoothing).sorted()) }
 }
 
 // The samples of the slices that are centered on this one, going round the orbit at most once.
 fn pool(slices: [List<Millidegrees>], center: Int, smoothing: Smoothing) -> List<Millidegrees> {
+  proved require 0 <= center < slices.size
+  claim result == around(slices, center, smoothing)
+
+  width = min(smoothing, slices.size)
+  first = center - width / 2
   var pooled = List<Millidegrees>()
-  for step in 0..min(smoothing, slices.size) {
-    pooled.extend(slices[(center - smoothing / 2 + step).floor_mod(slices.size)])
+  for step in 0..width {
+    invariant pooled == gathered(slices, first, step)
+
+    pooled.extend(slices[(first + step).floor_mod(slices.size)])
   }
 
   pooled
@@ -61,6 +135,18 @@ fn pool(slices: [List<Millidegrees>], center: Int, smoothing: Smoothing) -> List
 spec fn temperatures_in(kept: [Placed], slice: Int) -> [Millidegrees] {
   kept.filter(one => one.slice == slice).map(one => one.temperature)
 }
+
+spec fn temperatures_near(
+  kept: [Placed],
+  slice: Int,
+  count: Int,
+  smoothing: Int,
+) -> [Millidegrees] {
+  kept.filter(one => 2 * distance(one.slice, slice, count) < smoothing).map(one => one.temperature)
+}
+
+// It's the shorter way round the orbit.
+spec fn distance(a: Int, b: Int, count: Int) -> Int { min((a - b).abs(), count - (a - b).abs()) }
 
 spec fn describes(summary: Summary?, temperatures: [Millidegrees]) -> Bool {
   found = summary else return temperatures.size == 0
@@ -81,7 +167,7 @@ spec fn is_median(median: Int, rising: [Millidegrees]) -> Bool {
 }
 
 fn summarize(temperatures: [Millidegrees]) -> Summary? {
-  claim describes(result, temperatures)
+  claim describes(result, temperatures) and result?.smoothed == result?.median
 
   if temperatures.is_empty() { return none }
   sorted = temperatures.sorted()
@@ -91,5 +177,109 @@ fn summarize(temperatures: [Millidegrees]) -> Summary? {
 }
 
 fn median_of(rising: [Millidegrees]) -> Millidegrees {
+  require rising.size > 0
+  claim is_median(result, rising)
+
   (rising[(rising.size - 1) / 2] + rising[rising.size / 2] + 1).floor_div(2)
+}
+
+// The rest is proof. `pool` joins whole slices, and the claim picks out single samples, so the two
+// have the same temperatures in different orders.
+
+spec fn around(slices: [List<Millidegrees>], center: Int, smoothing: Int) -> [Millidegrees] {
+  width = min(smoothing, slices.size)
+  gathered(slices, center - width / 2, width)
+}
+
+// The samples of `steps` slices in a row, from `first`, which may be before the orbit's start.
+spec fn gathered(slices: [List<Millidegrees>], first: Int, steps: Int) -> [Millidegrees] {
+  claim every step in 0..steps {
+    slices.is_empty() or result.size >= slices[(first + step).floor_mod(slices.size)].size
+  }
+
+  if steps <= 0 or slices.is_empty() { return [] }
+  gathered(slices, first, steps - 1) + slices[(first + steps - 1).floor_mod(slices.size)]
+}
+
+spec fn is_among(slice: Int, first: Int, steps: Int, count: Int) -> Bool {
+  first <= slice < first + steps
+    or first <= slice - count < first + steps
+    or first <= slice + count < first + steps
+}
+
+proof fn gathers(
+  kept: [Placed],
+  slices: [List<Millidegrees>],
+  first: Int,
+  steps: Int,
+  wanted: Millidegrees,
+) {
+  require kept.all(one => one.slice < slices.size)
+  require every slice in 0..slices.size { slices[slice] == temperatures_in(kept, slice) }
+  require 0 <= steps <= slices.size and -slices.size <= first < slices.size
+  claim gathered(slices, first, steps).count_of(wanted) == kept.count(
+    one => is_among(one.slice, first, steps, slices.size) and one.temperature == wanted
+  )
+
+  if steps > 0 {
+    gathers(kept, slices, first, steps - 1, wanted)
+    at = first + steps - 1
+    last = at.floor_mod(slices.size)
+    prove last
+      == if at < 0 { at + slices.size } else if at < slices.size { at } else { at - slices.size }
+    prove temperatures_in(kept, last).count_of(wanted)
+      == kept.count(one => one.slice == last and one.temperature == wanted)
+    prove kept.count(
+      one => is_among(one.slice, first, steps, slices.size) and one.temperature == wanted
+    )
+      == kept.count(
+        one => is_among(one.slice, first, steps - 1, slices.size) and one.temperature == wanted
+      ) + kept.count(one => one.slice == last and one.temperature == wanted)
+  }
+}
+
+proof fn pools_near(
+  kept: [Placed],
+  slices: [List<Millidegrees>],
+  center: Int,
+  smoothing: Smoothing,
+) {
+  require kept.all(one => one.slice < slices.size) and 0 <= center < slices.size
+  require every slice in 0..slices.size { slices[slice] == temperatures_in(kept, slice) }
+  claim around(slices, center, smoothing).size <= kept.size
+  claim identical(
+    around(slices, center, smoothing).sorted(),
+    temperatures_near(kept, center, slices.size, smoothing).sorted(),
+  )
+
+  width = min(smoothing, slices.size)
+  first = center - width / 2
+  pooled = around(slices, center, smoothing)
+  near = temperatures_near(kept, center, slices.size, smoothing)
+  prove every slice in 0..slices.size {
+    is_among(slice, first, width, slices.size)
+      == (2 * distance(slice, center, slices.size) < smoothing)
+  }
+
+  prove every wanted: Millidegrees { pooled.count_of(wanted) == near.count_of(wanted) } by {
+    gathers(kept, slices, first, width, wanted)
+    prove near.count_of(wanted) == kept.count(
+      one => is_among(one.slice, first, width, slices.size) and one.temperature == wanted
+    )
+  }
+
+  prove is_permutation(pooled, near)
+  prove is_permutation(pooled.sorted(), near.sorted())
+  permutation_sorted(pooled.sorted(), near.sorted(), (a, b) => a < b)
+}
+
+proof fn median_is_within(kept: [Placed], slice: Int, count: Int, smoothing: Int, median: Int) {
+  require is_median(median, temperatures_near(kept, slice, count, smoothing).sorted())
+  claim kept.any(one => one.temperature <= median) and kept.any(one => one.temperature >= median)
+
+  near = temperatures_near(kept, slice, count, smoothing)
+  rising = near.sorted()
+  (below, above) = (rising[(rising.size - 1) / 2], rising[rising.size / 2])
+  prove below <= median <= above
+  prove near.has(below) and near.has(above)
 }

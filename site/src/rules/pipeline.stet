@@ -134,6 +134,18 @@ pub fn process(
   Sensor { name, calibration, judged, stretches, curve }
 }
 
+// Smoothing changes no sample's fate.
+pub proof fn smoothing_keeps_fates(
+  sample: Sample,
+  calibration: Table?,
+  is_stuck: Bool,
+  plan: Plan,
+  smoothing: Smoothing,
+) {
+  claim judge(sample, calibration, is_stuck, Plan { ..plan, smoothing })
+    == judge(sample, calibration, is_stuck, plan)
+}
+
 // Each copy belongs to exactly one sample. That's flagged just when two of its copies differ,
 // whatever else is wrong with it.
 pub spec fn accounts_for(judged: [Judged], received: [Received]) -> Bool {
