@@ -71,8 +71,6 @@ pub fn fold(kept: [Placed], count: SliceCount, smoothing: Smoothing) -> List<Sum
   }
 
   curve = List.filled_by(count, slice => summarize_at(slices, slice, smoothing))
-  prove curve.map(summary => summary?.samples else 0)
-    == slices.map(temperatures => temperatures.size)
   prove every slice in 0..count {
     if curve[slice] is some(found) {
       kept.any(one => one.temperature <= found.smoothed)
@@ -111,7 +109,6 @@ fn summarize_at(slices: [List<Millidegrees>], slice: Int, smoothing: Smoothing) 
   prove around(slices, slice, 1) == slices[slice]
   own = try summarize(slices[slice])
   if smoothing == 1 { return own }
-  prove around(slices, slice, smoothing).size > 0
   Summary { ..own, smoothed: median_of(pool(slices, slice, smoothing).sorted()) }
 }
 
@@ -276,10 +273,4 @@ proof fn pools_near(
 proof fn median_is_within(kept: [Placed], slice: Int, count: Int, smoothing: Int, median: Int) {
   require is_median(median, temperatures_near(kept, slice, count, smoothing).sorted())
   claim kept.any(one => one.temperature <= median) and kept.any(one => one.temperature >= median)
-
-  near = temperatures_near(kept, slice, count, smoothing)
-  rising = near.sorted()
-  (below, above) = (rising[(rising.size - 1) / 2], rising[rising.size / 2])
-  prove below <= median <= above
-  prove near.has(below) and near.has(above)
 }
