@@ -22,9 +22,9 @@ says how many samples it dropped and why. Press **Use my own data**, and paste t
 | A mode log | `2027-01-05T11:00:00Z, PAYLOAD_ON` | When each operating mode began, in any order. It's optional. |
 
 Under **Fold**, point at the curve to read a slice, pick out one orbit, unfold the orbits onto a
-timeline, leave some out, or look at one mode. **Export** judges the model against each curve, and gives
-four CSV files: that correlation, the overall curves, every mode's curves, and what became of every
-sample with the lines that it came from.
+timeline, leave some out, look at one mode, or smooth a noisy median. **Export** judges the model against
+each curve, and gives four CSV files: that correlation, the overall curves, every mode's curves, and what
+became of every sample with the lines that it came from.
 
 ## The rules, and their limits
 
@@ -98,8 +98,9 @@ sample with the lines that it came from.
   sentence and the Correlation use it in place of the median, and say over how many slices, which is
   never more than there are. Both files of curves, Copy curves and Export's table of curves gain a last
   column, `smoothed_c`. The dial, the sensors' small charts and the orbit table aren't smoothed.
-  - Smoothing flattens a real peak as it does noise, so it can turn a `fail` into a `pass`. The
-    correlation's file keeps its columns, and doesn't say that it was smoothed.
+  - Smoothing flattens a real peak as it does noise, and the model isn't smoothed. So it can turn a
+    `fail` into a `pass`, or at a sharp corner a `pass` into a `fail`.
+  - The correlation's file keeps its columns, and doesn't say that it was smoothed.
 - **Smoothing changes no sample's fate,** and no slice's count, low, median or high.
 
 ### Correlation
@@ -178,7 +179,12 @@ about how the text is read, or how anything is drawn or written as CSV.
   passed over just when it's less than 20 minutes after one that's used.
 - **Empty slices stay empty.** A slice has figures just when a kept sample is in it. Its low and high
   are its own coldest and hottest. Its median is the middle sample, or halfway between the middle two,
-  with half a thousandth rounded up. Its row in the export has just those figures.
+  with half a thousandth rounded up. Its row in the export has just those figures, and its smoothed
+  median while smoothing is on.
+- **A smoothed median is the median of the curve's kept samples in the slices centered on its own,**
+  round the orbit, each taken once. An empty slice has none. It's never beyond the curve's coldest or
+  hottest sample, and with a smoothing of 1 it's the median.
+- **Smoothing changes no sample's fate,** and no slice's count, low, median or high.
 - Every sensor in the dumps appears once, with its own samples, its own table and its own stuck rule.
 - A sample is dropped for the first of these reasons that applies, and kept if none does: conflicting
   copies, no table, off the table, stuck, in no orbit, orbit left out. The totals received, kept and
@@ -196,10 +202,10 @@ about how the text is read, or how anything is drawn or written as CSV.
   in none, is exact.
 - **A mode's curve holds exactly the kept samples of its own folded orbits,** with their fates
   unchanged, and no sample is in two modes. It's folded as the overall curve is, so its empty slices
-  stay empty.
-- **A curve passes just when every slice has samples, lies within its model, and is within the
-  tolerance.** Otherwise it gets the first verdict that applies. No difference is larger in size than
-  the one that's called the worst. Handing each curve its own model is only tested.
+  stay empty, and its smoothed medians come from those samples alone.
+- **A curve passes just when every slice has samples, lies within its model, and has a smoothed median
+  within the tolerance.** Otherwise it gets the first verdict that applies. No difference is larger in
+  size than the one that's called the worst. Handing each curve its own model is only tested.
 - A source counts as made up just when its text is the example's, and the mode log never does. Removing
   the made-up sources leaves none of them, and changes none of yours.
 
@@ -213,6 +219,8 @@ These are only tested:
 - The correlation's rows: each one's model, its mean and root mean square, the earliest winning a tie,
   `off_table`, and the overall row's `orbits`. Generated missions with logs and models are compared with
   the slow model, for this file and for every mode's curves.
+- That the files and the table of curves have `smoothed_c` just while smoothing is on. Generated
+  missions are smoothed and compared with the slow model, for both files of curves and the correlation.
 - That each entry which is passed over loses its exit and is reported, with the right two lines.
   Generated lists of entries are compared with a slow model for the reports.
 - That the top of the page and Export name the made-up sources, and that adding a dump removes them.
@@ -220,9 +228,10 @@ These are only tested:
 - That the page hands the pipeline the dumps that are switched on, and your tables, entries, model,
   log and settings. Four generated missions are pasted in, and the downloads compared with the slow model.
 - All that's drawn: the tabs, warnings, charts and tables, a stuck stretch's counts and number of
-  samples, the choice of a mode, its shading, and Fold's sentence on the model. Page tests read these
-  back for small missions that were worked out by hand.
-- Reading the orbit period, settling time and tolerance that you type, saving, Undo, and two tabs at once.
+  samples, the choice of a mode, its shading, the smoothed line, and Fold's sentence on the model. Page
+  tests read these back for small missions that were worked out by hand.
+- Reading the orbit period, settling time, tolerance and smoothing that you type, saving, Undo, and two
+  tabs at once.
 - That the pipeline always finishes. The proofs are about calls that return, and any index or sum that
   the compiler couldn't show to be safe is checked as the page runs.
 
@@ -243,14 +252,14 @@ To check it all, run `stet prove --thorough` and then `stet test --thorough --sc
 - Dropping counts that are off the table can hide a real extreme, so Fold and Export warn of it.
 - If two tabs change what was pasted at the same moment, the later save wins, even for another source.
 - Two files can have one name. Rename one to tell their copies apart in a conflict.
-- Each change runs the pipeline again, which took about 0.3 seconds for 100,000 samples. A dump of
-  over a megabyte is read in full, but can't be edited on the page.
+- Each change runs the pipeline again, which took about 0.3 seconds for 100,000 samples, or 0.8
+  with a smoothing of 15. A dump of over a megabyte is read in full, but can't be edited on the page.
 
 ## The code
 
 In site/src, rules/ has the pipeline, formats/ reads and writes text, charts/ has the geometry, and
 example/ makes the sample data. None of those has any state. project.stet holds what was pasted, and
-views/ draws it. missions/ has only tests: missions with odd entries or with modes, and generated ones
+views/ draws it. missions/ has only tests: missions with odd entries, modes or noise, and generated ones
 with their slow model.
 
 The page uses Stet's look, tabs, toasts, uploads, icons, data_table and code_view. It leaves out
