@@ -162,8 +162,9 @@ became of every sample with the lines that it came from.
 
 ## What's proved, and what's tested
 
-These are proved for every input, in rules/, formats/export.stet and sources.stet. They cover nothing
-about how the text is read, or how anything is drawn or written as CSV.
+These rules are proved for every input, in rules/, formats/export.stet and sources.stet. The proofs start
+from the samples, tables, entries and log as they were read. Reading your text, drawing the page and
+writing the CSV are only tested.
 
 - **A sample received twice counts once,** in one dump or across several. Each instant at which a
   sensor was heard gives exactly one sample, which has all its copies.
@@ -191,34 +192,37 @@ about how the text is read, or how anything is drawn or written as CSV.
   dropped for each reason are exact.
 - A sample counts as stuck just when it's in a run that meets both limits and its sensor isn't exempt.
   The stuck stretches cover just those runs.
-- A table's points are accepted just when they have two different counts, and none has two temperatures.
+- A table is accepted just when it has at least two different counts, and gives no count two temperatures.
 - An orbit is left out just when you unticked it, or it's more than a tenth off the period and you
-  haven't ticked it. The period is the one that you gave, or else the median length. The number in the
-  warning is that of the orbits left out that you didn't untick. Ticking one changes no other, and with
-  no period and no ticks, at least one is folded. None of that makes the folded orbits the true ones.
+  haven't ticked it. The period is the one that you gave, or else the median length. The warning counts
+  the orbits that were left out without your unticking them. Ticking one changes no other. If you give
+  no period and change no tick, at least one is folded. Wrong entries can still fold the wrong orbits.
 - **An orbit is in at most one mode.** It's in one just when the log gives that mode at least the
-  settling time before the orbit begins, and no other from then until it ends. Lines that were read are
-  refused as a log just when one instant has two modes. The count of folded orbits in each mode, and
-  in none, is exact.
+  settling time before the orbit begins, and no other from then until it ends. The count of folded
+  orbits that are in no mode is exact. A log that's in use never has two modes at one instant, but
+  refusing and reporting one that does is only tested.
 - **A mode's curve holds exactly the kept samples of its own folded orbits,** with their fates
   unchanged, and no sample is in two modes. It's folded as the overall curve is, so its empty slices
   stay empty, and its smoothed medians come from those samples alone.
-- **A curve passes just when every slice has samples, lies within its model, and has a smoothed median
-  within the tolerance.** Otherwise it gets the first verdict that applies. No difference is larger in
-  size than the one that's called the worst. Handing each curve its own model is only tested.
+- **A curve passes only if every slice has samples, and is within the tolerance of the model** at the
+  slice's middle. What's compared is the median, or the smoothed median while smoothing is on.
+- Given the slices' differences from the model, the verdict is the first that applies, and the worst
+  is the largest in size. Working out those differences is only tested, so a `fail`, `partial` or
+  `no data` isn't proved to be deserved.
 - A source counts as made up just when its text is the example's, and the mode log never does. Removing
   the made-up sources leaves none of them, and changes none of yours.
 
 These are only tested:
 
 - Reading the pasted text, and writing the CSV files, with their angles, minutes and line numbers.
-  Generated missions of up to three sensors are compared with a slow model. They're also written as
-  overlapping, shuffled dumps in mixed layouts and spellings, and have to give the same exports.
+  Generated missions of up to three sensors are compared with a slow model, which is a second, simpler
+  version of the pipeline. They're also written as overlapping, shuffled dumps in mixed layouts and
+  spellings, and have to give the same exports.
   Files are also joined with bad headings and messages, and each line has to reach its own sensors or
   be reported. Other damage is tried only on chosen cases.
-- The correlation's rows: each one's model, its mean and root mean square, the earliest winning a tie,
-  `off_table`, and the overall row's `orbits`. Generated missions with logs and models are compared with
-  the slow model, for this file and for every mode's curves.
+- That each curve is compared with its own model, and the figures in the correlation's rows, including
+  `orbits` and `off_table`. Generated missions with logs and models are compared with the slow model,
+  for this file and for every mode's curves.
 - That the files and the table of curves have `smoothed_c` just while smoothing is on. Generated
   missions are smoothed and compared with the slow model, for both files of curves and the correlation.
 - That each entry which is passed over loses its exit and is reported, with the right two lines.
