@@ -1,5 +1,87 @@
 # Reviews
 
+## 2027-01-08, second review, at 817178a
+
+Three bugs, all outside the proved rules. Everything was tried on the released page, in Chromium, with
+real keys, pastes and drops. The code hasn't changed since the review below, so its bugs are still open.
+"The small mission" is as it says.
+
+### Bugs
+
+**1. Below a damaged heading whose sensors' names begin with digits, their counts go to other sensors.**
+
+Use the small mission's entries, and its table for each of A, B, 3V3_REG and 5V_REG. The dump is two
+files joined end to end, of which the first had no final line break:
+
+    time,A,B
+    600,100,200
+    1200,100,200time,3V3_REG,5V_REG
+    1800,700,800
+
+- **Right:** line 4 is reported and not read. README.md says so of the columns below a line that can't be
+  read and has words enough to name them. That's what happens if the names are `V33_REG` and `V5_REG`.
+- **Seen:** line 4 is kept, and exported as **A at 70.000 °C and B at 80.000 °C**, as any more lines of
+  that file would be. The two regulators appear nowhere. The only problem listed is "Line 3: The heading
+  has 3 columns, but this line has 5.", which reads as the loss of one line.
+- A heading with no name for its time, `,3V3_REG,5V_REG`, does the same on line 3.
+
+**2. Ctrl+Z after Clear everything and Undo, or after Load the example, joins two tables into one.**
+
+Use the small mission's entries and table, and the dump `600,A,50`. Select all of the table, and paste
+`A,100,20` and `A,900,100` over it, with a final line break. Press **Clear everything**, then **Undo**,
+and then Ctrl+Z, with the tables still on the screen.
+
+- **Right:** the field has one table or the other. So the sample is 5 °C by the old one, or is off the new one.
+- **Seen:** the field has all four lines, which are saved and accepted as one table. The sample is
+  exported as **10.000 °C**, which neither table gives, with no warning. The model's field does the same.
+- **It also lets the made-up tables pass as yours.** After that paste, press **Load the example** and then
+  Ctrl+Z, as one might to take it back. The old table is added at the end of the example's, which loses
+  its label. Add the dump `1799107900,BATTERY,1620`, and give the entries 1799107860 and 1799113536. The
+  sample is exported as **11.026 °C**, by the made-up table, and nothing on the page is called made up.
+
+**3. A paste of over a megabyte onto a dump loses that dump for good.**
+
+In the small mission, select all of Dump 1, and paste 100,000 lines such as `0,B,0` and `1,B,1` over it,
+as one might by mistake for a new dump. Press Ctrl+Z.
+
+- **Right:** A's ten samples come back, as they do after a paste of 50,000 such lines. Or else the page
+  offers Undo, as it does for Remove. README.md says only that so long a dump can't be edited.
+- **Seen:** the field is gone at once, Ctrl+Z does nothing, and there's no Undo. The new text is saved,
+  and A's samples are lost.
+
+### For the owner to decide
+
+Each of these was seen, and could mislead a user. README.md gives only the last three, in whole or in part.
+
+- **An unticked orbit comes back unannounced when either of its entries is corrected.** In the small
+  mission, with a tolerance of 21, untick orbit 2, and A fails. Change the last entry to 12000.5. Orbit 2
+  is folded again, and A passes. It looks deliberate, but pasting refined times would undo every untick.
+- **A dump that's cut short in its last number gives a believable sample.** `1800,A,500` cut to
+  `1800,A,50` is kept as 5 °C, unreported, unless another dump has that instant.
+- **What a heading says of units or order is ignored.** Below `time_ms,A`, times are read as seconds. A
+  model below `sensor,celsius,minutes` is accepted, though its columns are taken the other way round.
+- **Undo of Clear everything drops a setting that was changed meanwhile,** such as an orbit period, and
+  doesn't offer it back as it does for pasted text.
+- **One instant that's printed two ways can count twice, and hide a conflict.** Times are cut, so
+  `1799145000.122999907`, a float with nine places, is a millisecond before `2027-01-05T10:30:00.123Z`.
+  Counts of 200 and 100 at those times are both kept.
+- **Renaming a dump runs the pipeline for each letter.** With a million samples, typing a name of 25
+  characters took 48 seconds, where opening the file took 2.
+- **Names that look like numbers differ between the files.** The sensor `007` is `007` in the file of
+  every sample's fate, and `'007` in the correlation, so a program can't match them. So are `1.10` and `TRUE`.
+
+### What was tried, and held
+
+- A full disk, which is reported and keeps the last save; reloading straight after a change; fast typing;
+  double clicks on Clear everything and Load the example; and Undo of Remove after the example has gone.
+- Files that are empty, UTF-16 or Latin-1, or have zero bytes or a byte order mark; a file dropped on the
+  wrong field; and the page's own exports pasted back in. What couldn't be read was reported.
+- Settings that are typed and not entered before a download; odd numbers for the slices and the stuck
+  rule; ticks in a paged and sorted orbit table; and a search of the curves, which leaves their file whole.
+- German and Arabic browsers, in other time zones and across a change of clocks. The files were the same.
+- 20,000 sensors, 1,000 modes, a year of entries given twice, 40 tables of 4,096 points, and a paste of
+  300,000 lines. The last two took 14 seconds each, and no other step over 8. Nothing panicked.
+
 ## 2027-01-08, at bfa15b4
 
 Two bugs, both outside the proved rules. Everything was tried on the released page, in Chromium.
