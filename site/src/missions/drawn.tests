@@ -84,6 +84,19 @@ pub fn add_smoothing(edit rng: Rng, edit mission: Mission) {
   mission.settings.slices = rng.between(1, mission.settings.smoothing + 5)
 }
 
+// Each click was made while the entries were a little different, or just too different.
+pub fn add_earlier_clicks(edit rng: Rng, edit mission: Mission) {
+  moves = [0, 500, -500, 10 * minute - 1, 1 - 10 * minute, 10 * minute, -10 * minute]
+  for _ in 0..rng.between(1, 8) {
+    at = rng.between(1, mission.entries.size - 1)
+    mission.settings.choices.push(Choice {
+      start: mission.entries[at - 1] + one_of(edit rng, moves),
+      end: mission.entries[at] + one_of(edit rng, moves),
+      is_folded: rng.chance(0.5),
+    })
+  }
+}
+
 pub fn one_of<T: Copy>(edit rng: Rng, items: [T]) -> T { items[rng.below(items.size)] }
 
 // Beside orbits of 40 minutes, one of 36 or 44 is only just regular.

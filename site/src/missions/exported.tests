@@ -59,6 +59,15 @@ test "both exports agree with a slow model" (seed: Int) {
   expect curves_in(found.curves) == model.curves(mission)
 }
 
+test "clicks that were made before the entries were corrected agree with a slow model" (seed: Int) {
+  var rng = random.new(seed)
+  var mission = drawn.draw(edit rng)
+  drawn.add_earlier_clicks(edit rng, edit mission)
+  (sensors, plan) = processed(written.plainly(mission), mission.settings)
+  expect curves_in(export.curves_csv(sensors, plan)) == model.curves(mission)
+  expect analysis.left_out_unasked(plan, mission.settings) == model.left_out_unasked(mission)
+}
+
 test "however a mission is written out, the exports are the same" (seed: Int) {
   var rng = random.new(seed)
   mission = drawn.draw(edit rng)

@@ -55,8 +55,7 @@ pub fn left_out_unasked(mission: Mission) -> Int {
   var count = 0
   for at in 1..mission.entries.size {
     (start, end) = (mission.entries[at - 1], mission.entries[at])
-    is_chosen = mission.settings.choices.any(choice => choice.start == start)
-    if not is_chosen and not is_folded(mission, start, end) { count += 1 }
+    if clicked(mission, start, end) is none and not is_folded(mission, start, end) { count += 1 }
   }
 
   count
@@ -193,11 +192,19 @@ fn is_stuck(mission: Mission, sensor: Str, time: Int, counts: Int) -> Bool {
     and run[run.size - 1] - run[0] >= mission.settings.stuck_minutes * 60_000
 }
 
-fn is_folded(mission: Mission, start: Int, end: Int) -> Bool {
+// The clicks are played again, in the order that they were made.
+fn clicked(mission: Mission, start: Int, end: Int) -> Bool? {
+  var is_ticked: Bool? = none
   for choice in mission.settings.choices {
-    if choice.start == start and choice.end == end { return choice.is_folded }
+    moved = max((choice.start - start).abs(), (choice.end - end).abs())
+    if moved / 60_000 < 10 { is_ticked = choice.is_folded }
   }
 
+  is_ticked
+}
+
+fn is_folded(mission: Mission, start: Int, end: Int) -> Bool {
+  if clicked(mission, start, end) is some(is_ticked) { return is_ticked }
   9 * period(mission) <= 10 * (end - start) <= 11 * period(mission)
 }
 

@@ -30,15 +30,33 @@ pub data Settings {
 
 pub Settings is Json
 
-// Whether the engineer wants this orbit folded, if they've said.
+// Each of the orbit's ends is less than 10 minutes from where it was at the click.
+spec fn is_near(orbit: Orbit, start: Int, end: Int) -> Bool {
+  start - 600_000 < orbit.start < start + 600_000 and end - 600_000 < orbit.end < end + 600_000
+}
+
+// Whether the engineer wants this orbit folded, if they've said. The latest click wins.
 spec fn chosen(choices: [Choice], orbit: Orbit) -> Bool? {
-  choices.first_where(choice => choice.start == orbit.start and choice.end == orbit.end)?.is_folded
+  choices.last_where(choice => is_near(orbit, choice.start, choice.end))?.is_folded
+}
+
+// A click changes no other orbit, even after the entries have been corrected.
+pub proof fn click_reaches_one_orbit(orbits: Orbits, click: Choice) {
+  claim every a in orbits.all {
+    every b in orbits.all {
+      if is_near(a, click.start, click.end) and is_near(b, click.start, click.end) { a == b }
+    }
+  }
 }
 
 pub fn Settings.choose(edit self, orbit: Orbit, is_folded: Bool) {
   claim chosen(@choices, orbit) == is_folded
   claim every other: Orbit {
-    other == orbit or chosen(@choices, other) == chosen(old @choices, other)
+    if is_near(other, orbit.start, orbit.end) {
+      chosen(@choices, other) == is_folded
+    } else {
+      chosen(@choices, other) == chosen(old @choices, other)
+    }
   }
 
   claim identical(self, Settings { ..old self, choices: @choices })
@@ -82,6 +100,17 @@ pub fn plan_for(entries: [Instant], settings: Settings) -> Plan {
   claim every at, orbit in result.orbits.all {
     result.period() is some(period)
       and result.left_out.has(at) != (chosen(settings.choices, orbit) else orbit.is_regular(period))
+  }
+
+  // An orbit that was unticked never comes back by itself: it takes a later tick.
+  claim every at, orbit in result.orbits.all {
+    every first, click in settings.choices {
+      if not click.is_folded and is_near(orbit, click.start, click.end) {
+        result.left_out.has(at) or any later, tick in settings.choices {
+          later > first and tick.is_folded and is_near(orbit, tick.start, tick.end)
+        }
+      }
+    }
   }
 
   // Whatever the other orbits are like, one that's far from a given period isn't folded unasked.
