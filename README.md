@@ -61,6 +61,11 @@ became of every sample with the lines that it came from.
   - The median assumes that most entries are right. If most orbits lack an entry, the double ones are
     folded and the true ones are left out, until you give the period.
   - A period that you give may leave every orbit out.
+- **A tick or untick outlasts a correction to the entries.** It applies to an orbit whose start and end
+  are each less than 10 minutes from those that it had when you clicked. If several clicks apply, the
+  latest wins.
+  - If either has moved by 10 minutes or more, it's another orbit, which is folded or not by its length
+    alone. So an orbit that you unticked can then come back, and the page doesn't say so.
 
 ### Modes
 
@@ -197,6 +202,8 @@ writing the CSV are only tested.
   haven't ticked it. The period is the one that you gave, or else the median length. The warning counts
   the orbits that were left out without your unticking them. Ticking one changes no other. If you give
   no period and change no tick, at least one is folded. Wrong entries can still fold the wrong orbits.
+- **An orbit that you've unticked stays out until you tick it,** while its start and end are each less
+  than 10 minutes from where they were. The latest click within that limit decides.
 - **An orbit is in at most one mode.** It's in one just when the log gives that mode at least the
   settling time before the orbit begins, and no other from then until it ends. The count of folded
   orbits that are in no mode is exact. A log that's in use never has two modes at one instant, but

@@ -8,14 +8,17 @@ import ./orbits { Orbit, Orbits, PeriodMinutes, SliceCount }
 import ./pipeline { Judged, Plan, Reason, Sensor }
 import ./repeats { Received }
 import ./stuck
-import ./units { Instant }
+import ./units { Instant, ms_per_minute }
 
-// The engineer's own decision about one orbit. It names both ends, so it lapses if a change to the
-// shadow entries makes that a different orbit.
+// It's half the shortest orbit, so that one choice can't apply to two.
+const choice_reach = 10 * ms_per_minute
+
+// The engineer's own decision about one orbit. It names both ends, so it outlasts a correction to
+// the shadow entries, but lapses if a change to them makes that a different orbit.
 pub data Choice { start: Instant, end: Instant, is_folded: Bool }
 pub Choice is Json
 
-// `trusted` names the sensors that are never masked.
+// `trusted` names the sensors that are never masked. `choices` has the latest last.
 pub data Settings {
   slices: SliceCount = 72,
   stuck_samples: stuck.RunSamples = 8,
@@ -61,7 +64,8 @@ pub fn Settings.choose(edit self, orbit: Orbit, is_folded: Bool) {
 
   claim identical(self, Settings { ..old self, choices: @choices })
 
-  @choices.retain(choice => not choice.is_about(orbit))
+  // A choice whose ends differ at all has to stay, since it reaches orbits that this one doesn't.
+  @choices.retain(choice => choice.start != orbit.start or choice.end != orbit.end)
   @choices.push(Choice { start: orbit.start, end: orbit.end, is_folded })
 }
 
@@ -77,10 +81,12 @@ pub fn Settings.trust(edit self, sensor: Str, is_trusted: Bool) {
   if is_trusted { @trusted.push(sensor) }
 }
 
-fn Choice.is_about(self, orbit: Orbit) -> Bool { @start == orbit.start and @end == orbit.end }
+fn Choice.is_about(self, orbit: Orbit) -> Bool {
+  (@start - orbit.start).abs() < choice_reach and (@end - orbit.end).abs() < choice_reach
+}
 
 fn Settings.folds(self, orbit: Orbit, period: Int) -> Bool {
-  @choices.first_where(choice => choice.is_about(orbit))?.is_folded else orbit.is_regular(period)
+  @choices.last_where(choice => choice.is_about(orbit))?.is_folded else orbit.is_regular(period)
 }
 
 fn Settings.leaves_out_unasked(self, orbit: Orbit, period: Int) -> Bool {

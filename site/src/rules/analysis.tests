@@ -15,6 +15,15 @@ test "a choice lapses when a new entry splits its orbit" {
   expect plan_for([0, hour, 2 * hour, 3 * hour], settings).left_out.size == 0
 }
 
+test "a choice outlasts a later one that's near it, for the orbits that only it reaches" {
+  minute = 60_000
+  var settings = Settings {}
+  settings.choose(Orbit { start: 0, end: hour }, false)
+  settings.choose(Orbit { start: 0, end: hour + 9 * minute }, true)
+  expect plan_for([0, hour], settings).left_out.size == 0
+  expect plan_for([0, hour - minute], settings).left_out.keys() == [0]
+}
+
 // The values are few, so that copies overlap, conflict and stick.
 type Hour = Int where 0 <= it <= 13
 type Raw = Int where 0 <= it <= 3
