@@ -1,4 +1,5 @@
 // A mission of two orbits in five slices, which page tests start from and change one source of.
+import csv
 import json
 import test_tabs { BrowserTab, css, open_tab, role }
 import ../helpers { go_to }
@@ -67,6 +68,17 @@ fn download(tab: BrowserTab, button: Str) -> Text {
 
 pub fn correlation(tab: BrowserTab) -> List<Text> {
   exported.curves_in(download(tab, "Download correlation"))
+}
+
+// Each sample's sensor, fate and temperature.
+pub fn fates(tab: BrowserTab) -> List<Text> {
+  rows = csv.rows(download(tab, "Download every sample's fate"), ',')[1..]
+  rows.map(row => Text("{row[0]} {row[3]} {row[6]}".trim()))
+}
+
+pub fn problems(tab: BrowserTab, field: Field) -> List<Text> {
+  open_field(tab, field)
+  tab.texts(css(".problems li"))
 }
 
 // Fold and Export have to give the same ones.
