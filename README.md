@@ -135,6 +135,18 @@ became of every sample with the lines that it came from.
 - The log, the settling time and the tolerance are saved, cleared and restored with the rest. A bad
   setting, or a blank, is refused with a message and changes nothing.
 
+### Slips in tables and models
+
+- **A line whose name is blank, or is on no other line, costs every sensor that has lines both above
+  and below it.** Each loses its table, or all its models, and the line's report names them. If over 20
+  of them were named in earlier reports, it only counts those.
+  - A line with no digits, such as a repeated heading, is reported too. It costs a sensor only if the
+    nearest lines above and below it, slips aside, are both that sensor's.
+  - A sensor whose lines are all on one side of the slip keeps its table. If the lost point was its own,
+    the table is shorter, or has a hole if its points weren't in order.
+  - This rule can't see a slip that gives another sensor's name, or the same slip on two lines. Nor can
+    it see a line that has become a comment, or is run into another sensor's line above it.
+
 ### The example
 
 - **A source is made up while its text is exactly the example's,** even if it's renamed or switched off.
@@ -227,6 +239,8 @@ These are only tested:
   spellings, and have to give the same exports.
   Files are also joined with bad headings and messages, and each line has to reach its own sensors or
   be reported. Other damage is tried only on chosen cases.
+- That a damaged name costs the sensors around it their tables or models, and no others. Generated
+  tables and models are mixed line by line, and none that's used may have a hole.
 - That each curve is compared with its own model, and the figures in the correlation's rows, including
   `orbits` and `off_table`. Generated missions with logs and models are compared with the slow model,
   for this file and for every mode's curves.
@@ -257,8 +271,7 @@ To check it all, run `stet prove --thorough` and then `stet test --thorough --sc
 - Counts are whole numbers of up to 32 bits, in decimal or as `0x7FF`. In a sensor's own column, a
   blank or `NaN` means no sample.
 - A line that can't be read is reported, and none of it is used. In a calibration table or a model,
-  it costs the sensor that it names its whole table, or all its models. So does a line in the middle of that table whose
-  name is blank, or is on no other line. A slip that gives another sensor's name can't be seen.
+  it costs the sensor that it names its whole table, or all its models.
 - In tables, models, shadow entries and the mode log, a first line that has no digits is passed over as a heading.
 - Dropping counts that are off the table can hide a real extreme, so Fold and Export warn of it.
 - If two tabs change what was pasted at the same moment, the later save wins, even for another source.

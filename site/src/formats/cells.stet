@@ -12,6 +12,8 @@ type Celsius = Decimal(3)
 // Lines count from 1. A row is spaced if it has no comma, tab or semicolon.
 pub data Row { line: Int, cells: List<Text>, is_spaced: Bool } where cells.size > 0
 
+pub fn Row.has_digits(self) -> Bool { @cells.any(cell => cell.bytes.any(byte => byte.is_digit())) }
+
 pub data Problem { line: Int, message: Text }
 
 pub data Unreadable { message: Text }
@@ -38,10 +40,7 @@ pub fn rows(text: Str) -> List<Row> {
 // The same, without a first row that has no digits, which can only be a heading.
 pub fn rows_below_heading(text: Str) -> List<Row> {
   var found = rows(text)
-  if found.first() is some(top) and not top.cells.join("").bytes.any(byte => byte.is_digit()) {
-    _ = found.remove(0)
-  }
-
+  if found.first() is some(top) and not top.has_digits() { _ = found.remove(0) }
   found
 }
 

@@ -46,9 +46,9 @@ pub fn iso_time(instant: Instant) -> Text {
 pub fn utc(instant: Instant) -> Text { iso_time(instant).replace("T", " ").replace("Z", "") }
 
 // Such as "a, b and c".
-pub fn list(items: [Text]) -> Text {
+pub fn list(items: [Text], last: Str = "and") -> Text {
   if items.size < 2 { return items.join("") }
-  "{items[..items.size - 1].join(", ")} and {items[items.size - 1]}"
+  "{items[..items.size - 1].join(", ")} {last} {items[items.size - 1]}"
 }
 
 expect "{slice_start(1, 8, 9 * ms_per_minute)}" == "1.13"

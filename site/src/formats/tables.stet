@@ -1,8 +1,10 @@
 // Reads calibration tables and thermal models, which have a line for each point.
 import ../rules/lookup { Point, Table }
 import ./cells { Problem, Unreadable }
+import ./show
 
 const punctuation = ascii_set(",;\t \"")
+const most_named_again = 20
 
 pub data Tables { by_sensor: Map<Text, Table> = Map(), problems: List<Problem> = [] }
 
@@ -31,54 +33,115 @@ pub fn read_model(text: Str) -> Models { read(text, :minutes) }
 // One bad line costs a sensor all its tables. To skip just that point would draw a straight line
 // across the hole, and give wrong temperatures that look right.
 fn read(text: Str, column: Column) -> Models {
-  var tables = Models {}
-  for name, rows in group_by_sensor(cells.rows_below_heading(text), column) {
-    found = read_tables(name, rows, column) catch problem {
-      outcome = match column {
-        _ if name.is_empty() => ""
-        :counts => " The table for {name} isn't used."
-        :minutes => " No model for {name} is used."
-      }
-
+  lines = lines_of(cells.rows_below_heading(text), column)
+  (reports, lost) = blame_strays(lines, column)
+  var tables = Models { problems: reports.values() }
+  for name, rows in group_by_sensor(lines) {
+    unreported = rows.filter(row => not reports.has(row.line))
+    if unreported.is_empty() { continue }
+    found = read_tables(unreported, column) catch problem {
+      outcome = if name.is_empty() { "" } else { loss_of([name], column) }
       tables.problems.push(Problem { ..problem, message: problem.message + outcome })
       continue
     }
 
-    tables.by_sensor[name] = found
+    if not lost.has(name) { tables.by_sensor[name] = found }
   }
 
   tables.problems.sort_by(problem => problem.line)
   tables
 }
 
-fn group_by_sensor(rows: [cells.Row], column: Column) -> Map<Text, List<cells.Row>> {
-  names = Set.of(rows.filter(row => is_point(row.cells, column)).map(row => row.cells[0]))
-  longest = names.keys().map(name => name.size).max() else 0
-  sensors = adopt_strays(rows.map(row => sensor_of(row.cells, names, longest)))
-  var groups = Map<Text, List<cells.Row>>()
-  for at, row in rows { groups.get_or_insert(sensors[at], []).push(row) }
-  groups
+fn loss_of(sensors: [Text], column: Column) -> Text {
+  match column {
+    _ if sensors.is_empty() => ""
+    :counts if sensors is [only] => " The table for {only} isn't used."
+    :counts => " The tables for {show.list(sensors)} aren't used."
+    :minutes => " No model for {show.list(sensors, last: "or")} is used."
+  }
 }
 
-// A name that's blank, or on only one line, is probably damaged. In the middle of one sensor's
-// lines, it's taken for that sensor's.
-fn adopt_strays(names: [Text]) -> List<Text> {
+// A stray's name is blank or on no other line, and so is probably damaged.
+data Line { row: cells.Row, name: Text, is_stray: Bool }
+
+fn lines_of(rows: [cells.Row], column: Column) -> List<Line> {
+  known = Set.of(rows.filter(row => is_point(row.cells, column)).map(row => row.cells[0]))
+  longest = known.keys().map(name => name.size).max() else 0
+  names = rows.map(row => {
+    if lacks_only_name(row.cells, column) { "" } else { sensor_of(row.cells, known, longest) }
+  })
+
   var uses = Map<Text, Int>()
   for name in names { uses.get_or_insert(name, 0) += 1 }
+  List.filled_by(rows.size, at => Line {
+    row: rows[at],
+    name: names[at],
+    is_stray: names[at].is_empty() or uses.get(names[at]) == 1,
+  })
+}
 
-  var sensors = List<Text>(), strays = List<Text>()
-  for name in names {
-    if name.is_empty() or uses.get(name) == 1 {
-      strays.push(name)
+// A stray may be a point of any sensor that has lines both above and below it. Returns a report by
+// line number for each stray that has such sensors, and all those sensors.
+fn blame_strays(lines: [Line], column: Column) -> (Map<Int, Problem>, Set<Text>) {
+  with_digits = lines.filter(line => line.row.has_digits())
+  last_lines = Map.of(with_digits, line => (line.name, line.row.line))
+  var reports = Map<Int, Problem>(), lost = Set<Text>()
+
+  // These have lines above and below the one in hand, and `unnamed` has those that aren't lost yet.
+  var around = Set<Text>(), unnamed = Set<Text>()
+  for line in with_digits {
+    if line.is_stray {
+      if around.size == 0 { continue }
+      message = fault_of_stray(line.row.cells, column) + cost_of(around, unnamed, column)
+      reports[line.row.line] = Problem { line: line.row.line, message }
+      for name in replace(edit unnamed, Set()) { lost.add(name) }
+    } else if last_lines.get(line.name) == line.row.line {
+      _ = around.swap_remove(line.name)
+      _ = unnamed.swap_remove(line.name)
+    } else {
+      around.add(line.name)
+      if not lost.has(line.name) { unnamed.add(line.name) }
+    }
+  }
+
+  (reports, lost)
+}
+
+// A dump that's pasted here by mistake can have thousands of strays with thousands of names around
+// each, so a long list leaves out those that an earlier report has given.
+fn cost_of(around: Set<Text>, unnamed: Set<Text>, column: Column) -> Text {
+  named = around.size - unnamed.size
+  if named <= most_named_again { return loss_of(around.keys().sorted(), column) }
+  loss_of(unnamed.keys().sorted(), column)
+    + " It also lies among the lines of {named.with_commas()} sensors that are named above."
+}
+
+fn fault_of_stray(row: [Text], column: Column) -> Text {
+  _ = read_point(row, column) catch error { return error.message }
+  cells.unreadable(row[0], "on any other line").message
+}
+
+// A stray with no digits, such as a repeated heading, is taken for a sensor's line only in the
+// middle of that one sensor's lines.
+fn group_by_sensor(lines: [Line]) -> Map<Text, List<cells.Row>> {
+  var sensors = lines.map(line => line.name), waiting = List<Size>(), above: Text? = none
+  for at, line in lines {
+    if line.is_stray {
+      if not line.row.has_digits() { waiting.push(at) }
       continue
     }
 
-    if sensors.last() == name { strays.fill(name) }
-    sensors.append(replace(edit strays, []))
-    sensors.push(name)
+    if above == line.name {
+      for stray in waiting { sensors[stray] = line.name }
+    }
+
+    waiting.clear()
+    above = line.name
   }
 
-  sensors + strays
+  var groups = Map<Text, List<cells.Row>>()
+  for at, line in lines { groups.get_or_insert(sensors[at], []).push(line.row) }
+  groups
 }
 
 // A damaged line may have been split in the wrong places, so that its first cell isn't a name. It
@@ -99,15 +162,14 @@ fn is_point(row: [Text], column: Column) -> Bool {
   true
 }
 
-fn read_tables(name: Str, rows: [cells.Row], column: Column) -> Map<Text?, Table> fails Problem {
+fn lacks_only_name(row: [Text], column: Column) -> Bool {
+  row[0].is_empty() and is_point([Text("name")] + row[1..], column)
+}
+
+fn read_tables(rows: [cells.Row], column: Column) -> Map<Text?, Table> fails Problem {
   var by_mode = Map<Text?, List<(cells.Row, Point)>>()
   for row in rows {
     (mode, point) = read_point(row.cells, column) catch error {
-      fail Problem { line: row.line, message: error.message }
-    }
-
-    if row.cells[0] != name {
-      error = cells.unreadable(row.cells[0], "the sensor on the lines above and below")
       fail Problem { line: row.line, message: error.message }
     }
 

@@ -85,6 +85,32 @@ test "a long dump that's pasted here by mistake is refused in good time" {
   expect tables.by_sensor.size == 0 and tables.problems.size == 40_000
 }
 
+test "so is one whose times come again far below, and each name that's lost is given once" {
+  repeated = List.filled_by(10_000, at => "{at},1,2")
+  lines = repeated + List.filled_by(20_000, at => "{10_000 + at},1,2") + repeated
+  problems = read_calibration(lines.join("\n")).problems
+  expect problems.first_where(problem => problem.line == 10_001)?.message.split(',').list().size
+    == 9999
+  expect problems.last()?.message
+    == "“29999” isn't on any other line. It also lies among the lines of 10,000 sensors that are named above."
+}
+
+test "a line with no digits costs a table only in the middle of that one sensor's lines" {
+  heading = each("sensor,counts,degC", ",counts,degC")
+  alternating = read_calibration("A,0,0\nB,0,0\n{heading}\nA,1,1\nB,1,1")
+  expect alternating.by_sensor.keys() == ["A", "B"]
+  expect alternating.problems.map(problem => problem.line) == [3]
+  grouped = read_calibration("A,0,0\n{heading}\nA,1,1\nB,0,0\nB,1,1")
+  expect grouped.by_sensor.keys() == ["B"]
+  expect grouped.problems is [only] and only.message.ends_with("The table for A isn't used.")
+}
+
+test "a heading that's repeated around a slip isn't named as a sensor" {
+  text = "B,0,0\nB,1,1\nsensor,counts\nA,0,0\na,1,1\nA,2,2\nsensor,counts"
+  expect read_calibration(text).problems.last()?.message
+    == "“a” isn't on any other line. The table for A isn't used."
+}
+
 test "a model's fourth cell names its mode, and a blank is for the overall curve" {
   models = read_model("A,0,1\nA,0,2,HOT\nA,1,1,\nA 1 2 HOT\nA;0;3;hot\nA;1;3;hot")
   expect models.problems == []
