@@ -1,11 +1,20 @@
 // Slips in the names in tables and models.
-import test_tabs
-import ./small { correlation, fates, problems, write }
+import test_tabs { css, open_tab }
+import ../helpers { go_to }
+import ./small { correlation, fates, problems, warnings, write }
 
 with test_tabs
 
 fn alternating(name: Str) -> Text {
   "A,0,0 B,0,0 {name},500,80 B,500,80 A,1000,100 B,1000,100 C,0,0 C,1000,100"
+}
+
+fn no_samples(names: Str) -> Text {
+  "There's a table or a model, but no samples in the dumps in use, for {names}. A slip in a name can leave a hole in another table or model."
+}
+
+fn not_logged(names: Str) -> Text {
+  "There's a model for {names}, which no log in use has. A slip in a mode, or a decimal comma, can leave a hole in another model."
 }
 
 test "a slip among alternating lines costs the sensors on both sides of it their tables" {
@@ -34,4 +43,47 @@ test "and their models, but a repeated heading doesn't" {
   write(tab, :model, "A,0,32 A,100,32 B,0,5 B,100,5 {heading} A,0,32,HOT A,100,32,HOT")
   expect correlation(tab) == [small.passing]
   expect problems(tab, :model) is [only] and only.starts_with("Line 5: ")
+  expect warnings(tab) == [no_samples("the sensor B"), not_logged("the mode HOT")]
+}
+
+test "the same slip on two lines is named, as are two decimal commas, and no figure changes" {
+  set_time_limit(120s)
+  tab = small.open()
+  expect warnings(tab) == []
+  usual = fates(tab)
+  write(tab, :calibration, "A,0,0 a,400,70 a,500,80 A,1000,100")
+  expect warnings(tab) == [no_samples("the sensor a")]
+  write(tab, :model, "A,0,32 A,30,80,5 A,70,90,5 A,100,32")
+  expect warnings(tab) == [no_samples("the sensor a"), not_logged("the mode 5")]
+  expect fates(tab) == usual and correlation(tab) == [small.passing]
+}
+
+test "a dump that's switched off and a log that's refused don't count" {
+  set_time_limit(120s)
+  tab = small.open(model: "A,0,32,HOT A,100,32,HOT")
+  write(tab, :log, "0,HOT")
+  expect warnings(tab) == []
+  write(tab, :log, "0,HOT 0,COLD")
+  small.open_field(tab, :dump)
+  tab.click("Use this dump")
+  expect warnings(tab) == [no_samples("the sensor A"), not_logged("the mode HOT")]
+}
+
+test "a long list ends with a count, and long names fit on a phone" {
+  set_time_limit(120s)
+  names = List.filled_by(23, at => "{"S".repeat(80)}{at}")
+  tab = small.open(model: names.map(name => "{name},0,0 {name},1,1").join(" "))
+  expect warnings(tab) == [no_samples("the sensors {names[..20].join(", ")} and 3 more")]
+  tab.resize(390, 800)
+  for stage in ["Fold", "Export"] {
+    go_to(tab, stage)
+    expect not tab.overflows_horizontally(css("html"))
+  }
+}
+
+test "the example has no such notice" {
+  set_time_limit(120s)
+  tab = open_tab("/")
+  go_to(tab, "Export")
+  expect tab.texts(css(".caveat")) is [only] and only.starts_with("1 of 14 orbits was left out")
 }
