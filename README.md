@@ -112,9 +112,7 @@ became of every sample with the lines that it came from.
 
 - **Each curve is compared only with its own model.** A model line's fourth cell names its mode. Without
   one, or with a blank, it's for the overall curve. A model for a mode that isn't in the log goes unused,
-  and isn't reported, so a misspelled mode shows only as `no model`.
-  - So two or more lines with the same slip in a fourth cell leave a hole in their model, unreported.
-    Decimal commas can do that: `A,10,18,5` and `A,20,19,5` are a model for the mode `5`.
+  and Fold and Export name that mode.
 - **A bad line or a refused table costs that sensor all its models,** even if its mode isn't in the log.
 - **Every sensor has a row for the overall curve, and one for each mode in the log.** They're in order
   of mode, blank first, and then of sensor, with capitals before small letters. `orbits` counts the row's
@@ -146,6 +144,13 @@ became of every sample with the lines that it came from.
     the table is shorter, or has a hole if its points weren't in order.
   - This rule can't see a slip that gives another sensor's name, or the same slip on two lines. Nor can
     it see a line that has become a comment, or is run into another sensor's line above it.
+- **Fold and Export name each sensor that has a table or a model, but no samples in the dumps in use.**
+  They also name each model's mode that isn't in a log in use. Each list gives 20 names, and then a count.
+  - That's how the same slip on two lines shows, or two decimal commas: `A,10,18,5` and `A,20,19,5` are
+    a model for the mode `5`. It changes no figure or file, so the table or model with the hole is used
+    until you mend it.
+  - If the lines with the slip can't make a table, they're reported under Paste instead, and the one
+    with the hole is still used. A slip that gives a sensor with samples, or a logged mode, can't be seen.
 
 ### The example
 
@@ -228,6 +233,8 @@ writing the CSV are only tested.
 - Given the slices' differences from the model, the verdict is the first that applies, and the worst
   is the largest in size. Working out those differences is only tested, so a `fail`, `partial` or
   `no data` isn't proved to be deserved.
+- A sensor is listed as unmatched just when it has a table or a model and is in no dump that's in use,
+  and a mode just when it has a model and isn't in the log. Showing those lists is only tested.
 - A source counts as made up just when its text is the example's, and the mode log never does. Removing
   the made-up sources leaves none of them, and changes none of yours.
 

@@ -1,5 +1,6 @@
 .fold { --plot-height: 19rem; display: grid; grid-template-columns: minmax(0, 1fr) 19rem; gap: 1rem }
 .fold aside { grid-template-rows: 1fr; align-items: center; background: var(--night); color: var(--foreground) }
+.caveat { overflow-wrap: anywhere }
 .fold .caveat { font-size: 0.8rem }
 
 .mode-choice { margin-bottom: 1rem }

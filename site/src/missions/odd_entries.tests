@@ -83,7 +83,7 @@ test "every entry that's passed over is listed, however many lines can't be read
 }
 
 test "entries that were passed over are warned of even where there's no curve, or no orbit" {
-  tab = open_with("0 6000", "0,B,0")
+  tab = open_with("0 6000", "0,B,0 -1,A,0")
   expect warnings(tab) == [] and reports(tab) == []
   tab.type("Shadow times", each("0\n2\n6000", "0\n2"))
   expect warnings(tab) is [only] and only.starts_with("1 shadow entry was passed over")

@@ -8,7 +8,7 @@ import ../project
 import ../rules/parts { Part }
 import ./correlation_panel { CorrelationPanel }
 import ./smoothing
-import ./warnings { MadeUpWarning, OrbitWarnings }
+import ./warnings { MadeUpWarning, CurveWarnings }
 
 fn curves() -> Text { export.curves_csv(project.sensors, project.plan) }
 
@@ -40,7 +40,7 @@ pub view ExportStage(period: Int) {
     <div class="panel notices">
       <MadeUpWarning/>
       <Caveats/>
-      <OrbitWarnings/>
+      <CurveWarnings/>
     </div>
     <CorrelationPanel all={@overall + @by_mode} period={period}/>
     <CurvesPanel on.download_modes={download_modes(@by_mode, period)}/>

@@ -10,7 +10,7 @@ import ./mode_choice { ModeChoice }
 import ./orbit_table { OrbitTable }
 import ./sensor_list { BySensor }
 import ./smoothing { SmoothingField }
-import ./warnings { OrbitWarnings }
+import ./warnings { CurveWarnings }
 
 live in_mode = mode_choice.mode.map(name => " in {name}") else ""
 
@@ -55,7 +55,7 @@ view CurvePanel(sensor: Sensor, period: Int) {
         "{@off_table.with_noun("sample", "samples")} fell outside the calibration table, so the true extremes may lie beyond this curve."
       </p>
     }
-    <OrbitWarnings/>
+    <CurveWarnings/>
   </section>
 }
 
@@ -99,6 +99,6 @@ view NothingKept(sensor: Sensor) {
         "all its samples were dropped: {reasons.map(reason => Text(reason.label)).join(", ")}."
       }
     </p>
-    <OrbitWarnings/>
+    <CurveWarnings/>
   </section>
 }

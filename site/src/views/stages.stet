@@ -8,7 +8,7 @@ import ./fold_stage { FoldStage }
 import ./mask_stage { MaskStage }
 import ./paste_stage { PasteStage }
 import ./repeats_stage { RepeatsStage }
-import ./warnings { MadeUpWarning, OrbitWarnings }
+import ./warnings { MadeUpWarning, CurveWarnings }
 
 table Stage | title: Str {
   paste     | "Paste"
@@ -116,7 +116,7 @@ view Missing(children: view()) {
   <div class="empty">
     <p>children()</p>
     if @stage is :export { <MadeUpWarning/> }
-    if @stage is :fold | :export { <OrbitWarnings/> }
+    if @stage is :fold | :export { <CurveWarnings/> }
     <button class="primary" on.click={go_to_paste()}>"Paste your data"</button>
   </div>
 }

@@ -4,11 +4,15 @@ import ../project
 import ../rules/analysis
 import ../rules/modes
 import ../rules/spacing
+import ../rules/unmatched
 
-pub view OrbitWarnings() {
+const most_names_shown = 20
+
+pub view CurveWarnings() {
   <PassedOver/>
   <LeftOut/>
   <InNoMode/>
+  <Unmatched/>
 }
 
 view PassedOver() {
@@ -47,6 +51,31 @@ view InNoMode() {
       "An orbit that has a change in it, or begins before a mode has settled, counts only in the overall curves."
     </p>
   }
+}
+
+view Unmatched() {
+  live sensors =
+    unmatched.sensors(project.calibration.by_sensor, project.model.by_sensor, project.sensors)
+  live unlogged = unmatched.modes(project.model.by_sensor, project.mode_names)
+
+  if not @sensors.is_empty() {
+    <p class="warning caveat">
+      "There's a table or a model, but no samples in the dumps in use, for {named(@sensors, "sensor", "sensors")}. "
+      "A slip in a name can leave a hole in another table or model."
+    </p>
+  }
+  if not @unlogged.is_empty() {
+    <p class="warning caveat">
+      "There's a model for {named(@unlogged, "mode", "modes")}, which no log in use has. "
+      "A slip in a mode, or a decimal comma, can leave a hole in another model."
+    </p>
+  }
+}
+
+fn named(names: [Text], singular: Str, plural: Str) -> Text {
+  var shown: List<Text> = names.first_items(most_names_shown)
+  if names.size > shown.size { shown.push("{(names.size - shown.size).with_commas()} more") }
+  "the {if names.size == 1 { singular } else { plural }} {show.list(shown)}"
 }
 
 pub view MadeUpWarning() {
