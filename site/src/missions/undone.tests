@@ -1,6 +1,10 @@
 // Undo and redo in a field, after the page itself has replaced its text.
-import test_tabs { BrowserTab, css }
-import ./small
+import random { Rng }
+import test_tabs { BrowserTab, becomes_true, css, open_tab }
+import ../helpers { go_to }
+import ../rules/analysis { Settings }
+import ./drawn { one_of }
+import ./small { Field }
 
 with test_tabs
 
@@ -48,4 +52,95 @@ test "after Load the example, it leaves the tables made up" {
   tab.press_in("Calibration points", "ctrl+z")
   expect tab.value("Calibration points") == made_up
   expect tab.texts(css(".masthead .made-up")) == ["This is a made-up example."]
+}
+
+// Takes back a few drawn edits, and does them again. Every text on the way has to be one that the
+// field has held since the page replaced it, and the first and last have to be reached.
+fn check_own_edits(tab: BrowserTab, edit rng: Rng, label: Str) {
+  var held = [tab.value(label)] + List<Text>()
+  tab.focus(label)
+  for _ in 0..2 {
+    tab.press(one_of(edit rng, ["ctrl+a", "ctrl+end", "ctrl+home"]))
+    if rng.chance(0.5) { tab.paste(label, "{rng.between(10, 99)}") } else { tab.press("7") }
+    held.push(tab.value(label))
+  }
+
+  for (keys, end) in [("ctrl+z", held[0]), ("ctrl+shift+z", held[2])] {
+    for _ in 0..4 {
+      tab.press(keys)
+      expect held.has(tab.value(label))
+    }
+
+    expect tab.value(label) == end
+  }
+}
+
+test "in every source, undo and redo give just my own edits since the page replaced its text" {
+  set_time_limit(5m)
+  field = each(Field.dump, Field.calibration, Field.entries, Field.model, Field.log)
+  var rng = random.new(Int(field))
+
+  // The example's dump has to be edited, since any other goes with its field.
+  (tab, other) = (open_tab("/"), open_tab("/"))
+  for one in [tab, other] {
+    if field is :dump { go_to(one, "Paste") } else { small.open_field(one, field) }
+  }
+
+  paste_over(tab, field.label, "1,2,3\n4,5,6\n")
+  for button in ["Load the example", "Undo"] {
+    tab.click(button)
+    check_own_edits(tab, edit rng, field.label)
+  }
+
+  other.type(field.label, "8,9")
+  expect becomes_true(5s, () => tab.value(field.label) == "8,9")
+  check_own_edits(tab, edit rng, field.label)
+}
+
+// What each key leaves in the field, as all of its edits are undone and done again.
+fn undone_and_redone(tab: BrowserTab, label: Str) -> List<Text> {
+  tab.focus(label)
+  keys = ["ctrl+z", "ctrl+z", "ctrl+shift+z", "ctrl+shift+z"]
+  Set.of(keys.map(key => {
+    tab.press(key)
+    tab.value(label)
+  })).keys()
+}
+
+// Deleting the old text a key at a time makes the browser keep it as a step of its own.
+fn retype(tab: BrowserTab, label: Str, digit: Str) {
+  tab.press_in(label, "end")
+  for _ in 0..tab.value(label).size { tab.press("backspace") }
+  tab.press(digit)
+  tab.press("enter")
+}
+
+// Each has its stage, its source's button if it has one, and its label.
+const short_fields: [(Str, Str, Str); 8] = [
+  ("Paste", "Dump 1", "Dump name"),
+  ("Paste", "Shadow entries", "Orbit period"),
+  ("Paste", "Mode log", "Settling time"),
+  ("Mask stuck", "", "Least samples"),
+  ("Mask stuck", "", "Least minutes"),
+  ("Fold", "", "Slices"),
+  ("Fold", "", "Smoothing"),
+  ("Export", "", "Tolerance"),
+]
+
+test "nor do they join two settings, or two dumps' names" {
+  set_time_limit(5m)
+  (stage, button, label) = short_fields[each(0..8)]
+  tab = small.open(settings: Settings { slices: 5, tolerance: 21, period_minutes: 100 })
+  go_to(tab, stage)
+  if not button.is_empty() { tab.click(button) }
+  before = tab.value(label)
+  retype(tab, label, "7")
+  typed = tab.value(label)
+  expect tab.is_focused(label)
+
+  // An orbit period of 7 is refused, so the page puts the old one back.
+  expect undone_and_redone(tab, label).has(before)
+  expect tab.value(label) == typed
+  tab.click("Load the example")
+  expect undone_and_redone(tab, label).size == 1
 }
