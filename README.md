@@ -262,6 +262,8 @@ These are only tested:
 - All that's drawn: the tabs, warnings, charts and tables, a stuck stretch's counts and number of
   samples, the choice of a mode, its shading, the smoothed line, and Fold's sentence on the model. Page
   tests read these back for small missions that were worked out by hand.
+- That undo and redo in a field never join two texts once the page has replaced one. Every field is tried
+  in Chromium, and the sources with drawn edits.
 - Reading the orbit period, settling time, tolerance and smoothing that you type, saving, Undo, and two
   tabs at once.
 - That the pipeline always finishes. The proofs are about calls that return, and any index or sum that
@@ -281,6 +283,10 @@ To check it all, run `stet prove --thorough` and then `stet test --thorough --sc
   it costs the sensor that it names its whole table, or all its models.
 - In tables, models, shadow entries and the mode log, a first line that has no digits is passed over as a heading.
 - Dropping counts that are off the table can hide a real extreme, so Fold and Export warn of it.
+- Undo and redo in a field take back your own typing and pasting, as far as when the page last replaced
+  its text. It does that for Clear everything, Load the example, their Undo, a change in another tab, and
+  a setting that it refuses or tidies.
+  - After an invalid entry for the slices or the stuck rule has been put back, undo can join the two numbers.
 - If two tabs change what was pasted at the same moment, the later save wins, even for another source.
 - Two files can have one name. Rename one to tell their copies apart in a conflict.
 - Each change runs the pipeline again, which took about 0.3 seconds for 100,000 samples, or 0.8

@@ -144,3 +144,14 @@ test "nor do they join two settings, or two dumps' names" {
   tab.click("Load the example")
   expect undone_and_redone(tab, label).size == 1
 }
+
+test "a setting that's refused or tidied doesn't hold the focus against Tab" {
+  set_time_limit(120s)
+  tab = small.open()
+  go_to(tab, "Export")
+  for (typed, shown) in [("x", "21"), ("7.50", "7.5")] {
+    tab.type("Tolerance", typed)
+    tab.press("tab")
+    expect tab.value("Tolerance") == shown and tab.is_focused("Download correlation")
+  }
+}

@@ -7,6 +7,7 @@ import ../formats/correlation { Row }
 import ../project
 import ../rules/comparison { Verdict }
 import ../rules/parts { Part }
+import ./renewal { SettingField }
 import ./smoothing
 
 table badge_for(verdict: Verdict) -> Literal {
@@ -88,12 +89,12 @@ fn set_tolerance(typed: Str) {
 view ToleranceField() {
   <label class="sentence wide">
     "Tolerance"
-    <input
+    <SettingField
       inputmode="decimal"
       aria-label="Tolerance"
       aria-describedby="tolerance-unit"
-      value={project.settings.tolerance.text().without_trailing_zeros()}
-      on.change={set_tolerance(value.trim())}
+      text={project.settings.tolerance.text().without_trailing_zeros()}
+      on.change={set_tolerance(value)}
     />
     <span id="tolerance-unit">"°C"</span>
   </label>

@@ -8,6 +8,7 @@ import ./curve_chart { CurveChart }
 import ./dial { Dial }
 import ./mode_choice { ModeChoice }
 import ./orbit_table { OrbitTable }
+import ./renewal { renewal }
 import ./sensor_list { BySensor }
 import ./smoothing { SmoothingField }
 import ./warnings { CurveWarnings }
@@ -60,12 +61,18 @@ view CurvePanel(sensor: Sensor, period: Int) {
 }
 
 view SlicesField() {
+  live field = renewal(project.settings.slices)
+
   <label class="sentence">
     "Slices"
     <input
+      key={@field.key}
       inputmode="numeric"
       value={project.settings.slices}
-      on.change={project.adjust(it => it.slices = value)}
+      on.change={
+        @field.note(value)
+        project.adjust(it => it.slices = value)
+      }
     />
   </label>
 }

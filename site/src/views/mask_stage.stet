@@ -9,6 +9,7 @@ import ../rules/pipeline { Sensor, Stretch }
 import ../rules/stuck { Reading }
 import ../rules/units { ms_per_minute }
 import ./plot { Plot, Strip }
+import ./renewal { renewal }
 import ./sensor_list { BySensor }
 
 data Masked { from: Text, to: Text, minutes: Hundredths, samples: Int, counts: Int }
@@ -57,20 +58,31 @@ view TrustSwitch(name: Text) {
 }
 
 view RuleFields() {
+  live samples_field = renewal(project.settings.stuck_samples)
+  live minutes_field = renewal(project.settings.stuck_minutes)
+
   <p class="sentence">
     "A sensor is stuck if its counts stay the same for at least "
     <input
+      key={@samples_field.key}
       aria-label="Least samples"
       inputmode="numeric"
       value={project.settings.stuck_samples}
-      on.change={project.adjust(it => it.stuck_samples = value)}
+      on.change={
+        @samples_field.note(value)
+        project.adjust(it => it.stuck_samples = value)
+      }
     />
     " samples and "
     <input
+      key={@minutes_field.key}
       aria-label="Least minutes"
       inputmode="numeric"
       value={project.settings.stuck_minutes}
-      on.change={project.adjust(it => it.stuck_minutes = value)}
+      on.change={
+        @minutes_field.note(value)
+        project.adjust(it => it.stuck_minutes = value)
+      }
     />
     " minutes."
   </p>

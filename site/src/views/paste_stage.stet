@@ -7,6 +7,7 @@ import ../formats/mode_log
 import ../formats/shadows
 import ../project
 import ../sources { Dump, Source }
+import ./renewal { SettingField, renewal }
 import ./source_editor { SourceEditor }
 
 var chosen: Source? = none
@@ -64,7 +65,7 @@ pub view PasteStage() {
 view SourceHeader(source: Source) {
   match source {
     :dump(id) => if project.all_dumps.first_where(one => one.id == id) is some(dump) {
-      <DumpHeader dump={dump}/>
+      <DumpHeader key={id} dump={dump}/>
     }
     :calibration => <h2>"Calibration tables"</h2>
     :shadows => <ShadowsHeader/>
@@ -91,16 +92,16 @@ view ShadowsHeader() {
     <h2>"Shadow entries"</h2>
     <label class="sentence wide">
       "Orbit period"
-      <input
+      <SettingField
         inputmode="decimal"
         aria-label="Orbit period"
         aria-describedby="period-unit"
         placeholder="median"
-        value={
+        text={
           project.settings.period_minutes.map(given => given.text().without_trailing_zeros())
             else ""
         }
-        on.change={set_period(value.trim())}
+        on.change={set_period(value)}
       />
       <span id="period-unit">"minutes"</span>
     </label>
@@ -121,12 +122,12 @@ view ModeLogHeader() {
     <h2>"Mode log"</h2>
     <label class="sentence wide">
       "Settling time"
-      <input
+      <SettingField
         inputmode="numeric"
         aria-label="Settling time"
         aria-describedby="settling-unit"
-        value="{project.settings.settling_minutes}"
-        on.change={set_settling(value.trim())}
+        text="{project.settings.settling_minutes}"
+        on.change={set_settling(value)}
       />
       <span id="settling-unit">"minutes"</span>
     </label>
@@ -200,16 +201,22 @@ view SourceButton(source: Source, title: Str, summary: Str) {
 }
 
 view DumpHeader(dump: Dump) {
+  live name_field = renewal(dump.name)
+
   fn change(make_change: fn(edit Dump)) {
     project.change(it => it.change_dump(dump.id, make_change))
   }
 
   <header>
     <input
+      key={@name_field.key}
       class="dump-name"
       aria-label="Dump name"
       value={dump.name}
-      on.input={change(it => it.name = copy value)}
+      on.input={
+        @name_field.note(value)
+        change(it => it.name = copy value)
+      }
     />
     <label>
       <input

@@ -2,6 +2,7 @@
 import widgets/toasts
 import ../project
 import ../rules/fold { Smoothing }
+import ./renewal { SettingField }
 
 pub live is_on = project.settings.smoothing > 1
 
@@ -27,11 +28,11 @@ fn set_smoothing(typed: Str) {
 pub view SmoothingField() {
   <label class="sentence">
     "Smoothing"
-    <input
+    <SettingField
       inputmode="numeric"
       title="An odd number of slices from 1 to 15, where 1 is off"
-      value="{project.settings.smoothing}"
-      on.change={set_smoothing(value.trim())}
+      text="{project.settings.smoothing}"
+      on.change={set_smoothing(value)}
     />
   </label>
 }

@@ -4,6 +4,7 @@ import ../formats/cells { Problem }
 import ../project
 import ../sources { Source }
 import ./guides
+import ./renewal { renewal }
 
 const most_unread_shown = 8
 
@@ -17,13 +18,16 @@ pub view SourceEditor(source: Source) {
     project.passed_over_in(source) + @unread.first_items(most_unread_shown)
   ).sorted_by(problem => problem.line)
   var draft = @saved
+  live field = renewal(@saved)
 
   // The field can only edit a var, so these two keep that var and the saved text alike.
   task save {
     restart on @draft
 
     text = copy @draft
-    if text != @saved { project.change(it => it.set_text(source, text)) }
+    if text == @saved { return }
+    @field.note(text)
+    project.change(it => it.set_text(source, text))
   }
 
   task follow {
@@ -40,6 +44,7 @@ pub view SourceEditor(source: Source) {
     <code_view.Code text={@saved}/>
   } else {
     <code_view.CodeField
+      key={@field.key}
       aria-label={guide.label}
       placeholder={guide.sample}
       value={edit @draft}
