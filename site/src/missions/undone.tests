@@ -54,6 +54,17 @@ test "after Load the example, it leaves the tables made up" {
   expect tab.texts(css(".masthead .made-up")) == ["This is a made-up example."]
 }
 
+test "redo gives back all of a paste that replaced a final line break" {
+  set_time_limit(120s)
+  tab = open_with_new_table()
+  paste_over(tab, "Calibration points", old_table)
+  tab.press("ctrl+z")
+  expect tab.value("Calibration points") == new_table
+  tab.press("ctrl+shift+z")
+  expect tab.value("Calibration points") == old_table and tab.is_focused("Calibration points")
+  expect small.fates(tab) == ["A kept 5.000"]
+}
+
 // Takes back a few drawn edits, and does them again. Every text on the way has to be one that the
 // field has held since the page replaced it, and the first and last have to be reached.
 fn check_own_edits(tab: BrowserTab, edit rng: Rng, label: Str) {
