@@ -286,6 +286,8 @@ To check it all, run `stet prove --thorough` and then `stet test --thorough --sc
 - Undo and redo in a field take back your own typing and pasting, as far as when the page last replaced
   its text. It does that for Clear everything, Load the example, their Undo, a change in another tab, and
   a setting that it refuses or tidies.
+  - Chromium can't redo an edit that replaced a final line break. The page then redoes all that was undone
+    by itself, which also counts as replacing the text.
   - After an invalid entry for the slices or the stuck rule has been put back, undo can join the two numbers.
 - If two tabs change what was pasted at the same moment, the later save wins, even for another source.
 - Two files can have one name. Rename one to tell their copies apart in a conflict.

@@ -19,6 +19,8 @@ pub view SourceEditor(source: Source) {
   ).sorted_by(problem => problem.line)
   var draft = @saved
   live field = renewal(@saved)
+  var undone: List<Text> = []
+  var needs_focus = false
 
   // The field can only edit a var, so these two keep that var and the saved text alike.
   task save {
@@ -36,6 +38,26 @@ pub view SourceEditor(source: Source) {
     @draft = @saved
   }
 
+  // Chromium loses some or all of the text when it redoes an edit that replaced a final line break.
+  // So the page keeps what each undo took away, and checks that a redo gives it back.
+  fn check_redo(input_type: Str) {
+    match input_type {
+      "historyUndo" => @undone.push(@saved)
+      "historyRedo" if @undone.last() == @draft => { _ = @undone.pop() }
+      "historyRedo" => redo_all()
+      else => @undone.clear()
+    }
+  }
+
+  // The field that replaces this one has no steps, so any that weren't redone now would be lost.
+  fn redo_all() {
+    latest = copy @undone.first() else return
+    @field.note(@draft)
+    @draft = latest
+    @needs_focus = true
+    project.change(it => it.set_text(source, latest))
+  }
+
   guide = guides.for_source(source)
 
   <p class="muted">{guide.help}</p>
@@ -49,6 +71,9 @@ pub view SourceEditor(source: Source) {
       placeholder={guide.sample}
       value={edit @draft}
       marks={marks_for(@problems, @saved)}
+      autofocus={@needs_focus}
+      on.input={check_redo(event.input_type)}
+      on.blur={@needs_focus = false}
     />
   }
   if not @problems.is_empty() {
