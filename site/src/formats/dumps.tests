@@ -59,6 +59,14 @@ test "nor do they below one that's damaged, joined to the line above, or names o
   expect contents.problems.map(problem => problem.line) == [3, 4]
 }
 
+test "it makes no difference that the damaged heading's names begin with digits" {
+  heading = each("1200,100,200time,3V3_REG,5V_REG", ",3V3_REG,5V_REG")
+  contents = read("time,A,B\n600,100,200\n{heading}\n1800,700,800", 0)
+  expect samples_of(contents, "A") == [(600_000, 100, 2)]
+  expect samples_of(contents, "B") == [(600_000, 200, 2)] and contents.sample_count() == 2
+  expect contents.problems.map(problem => problem.line) == [3, 4]
+}
+
 test "nor are counts taken for a channel's number below one" {
   contents = read("time,id,raw\n1,21,20\nmet,C,D\n2,21,11", 0)
   expect samples_of(contents, "21") == [(1000, 20, 2)]
@@ -88,6 +96,14 @@ test "so does a line of samples that's cut short, or run into the next" {
   contents = read("time,A,B\n{damaged}\n4,10,20".replace(",", between), 0)
   expect samples_of(contents, "A") == [(4000, 10, 3)]
   expect contents.problems.map(problem => problem.line) == [2]
+}
+
+test "the columns are still read below two lines that ran together, or a damaged time" {
+  damaged = each("1200,100,2001500,300,400", "12x0,100,200", "2027/01/05 10:30:00,100,200")
+  contents = read("time,A,B\n600,100,200\n{damaged}\n1800,700,800", 0)
+  expect samples_of(contents, "A") == [(600_000, 100, 2), (1_800_000, 700, 4)]
+  expect samples_of(contents, "B") == [(600_000, 200, 2), (1_800_000, 800, 4)]
+  expect contents.problems.map(problem => problem.line) == [3]
 }
 
 test "any text can be read" (text: Text) {
