@@ -8,6 +8,11 @@ import ./spelled
 type Line { text: Text, sent: List<Sent> = [], is_clear: Bool = false }
 
 const names: List<Text> = ["A", "B", "BATT", "RADIO", "+X", "3V3", "TC:12", "Tür"]
+
+const digit_names: List<Text> = [
+  "3V3_REG", "5V", "1.8V", "1T1", "2Z", "01:TEMP", "1E5", "7FF", "4_2",
+]
+
 const other_words_for_time: List<Text> = ["met", "t", "GPS time", "SCET", "tme"]
 const messages: List<Text> = ["lost lock", "lost lock on A", "no carrier, retrying", "EOF"]
 const messages_like_headings: List<Text> = ["time sync lost", "UTC offset", "Date: not set yet"]
@@ -16,7 +21,16 @@ const messages_like_headings: List<Text> = ["time sync lost", "UTC offset", "Dat
 fn draw(edit rng: Rng) -> List<Line> {
   var lines = List<Line>()
   width = rng.between(2, 4)
-  for _ in 0..rng.between(2, 4) { add_file(edit rng, edit lines, rng.sample(names, width)) }
+  for _ in 0..rng.between(2, 4) {
+    sensors = if rng.chance(0.5) {
+      rng.sample(names, width)
+    } else {
+      rng.sample(digit_names, width)
+    }
+
+    add_file(edit rng, edit lines, sensors)
+  }
+
   lines
 }
 
@@ -45,10 +59,11 @@ fn add_file(edit rng: Rng, edit lines: List<Line>, sensors: [Text]) {
 fn add_bad_heading(edit rng: Rng, edit lines: List<Line>, between: Str, columns: Str) {
   strays: List<Text> = ["\"", ",", ";", "\t", " ", "x"]
   at = rng.below(4)
-  start = match rng.below(4) {
+  start = match rng.below(5) {
     0 => one_of(edit rng, other_words_for_time) + between
     1 => "{"time"[..at]}{one_of(edit rng, strays)}{"time"[at..]}{between}"
     2 => Text("time")
+    3 => Text(between)
     else => "{lines.pop()?.text else ""}time{between}"
   }
 
@@ -88,4 +103,29 @@ test "each line of counts goes to its own sensors, or else is reported" (seed: I
       expect found.sorted_by(one => one.sensor[..]) == line.sent.sorted_by(one => one.sensor[..])
     }
   }
+}
+
+fn line_of_samples(edit rng: Rng, between: Str, width: Int) -> Text {
+  counts = List.filled_by(width, _ => {
+    if rng.chance(0.2) { "NaN" } else { spelled.counts(edit rng, rng.between(-999, 4095)) }
+  })
+
+  "{spelled.instant(edit rng, rng.below(2_000_000_000_000))}{between}{counts.join(between)}"
+}
+
+test "a line of samples that's cut short, or run into the next, costs only itself" (seed: Int) {
+  var rng = random.new(seed)
+  (between, width) = (spelled.separator(edit rng), rng.between(1, 4))
+  sensors = rng.sample(names + digit_names, width)
+  whole = line_of_samples(edit rng, between, width)
+  damaged = if rng.chance(0.5) {
+    Text(whole[..rng.below(whole.size)])
+  } else {
+    whole + one_of(edit rng, ["", "\u{feff}"]) + line_of_samples(edit rng, between, width)
+  }
+
+  below = "5{"{between}7".repeat(width)}"
+  contents = dumps.read("time{between}{sensors.join(between)}\n{damaged}\n{below}", 0)
+  expect contents.problems.all(problem => problem.line == 2)
+  expect read_from(contents, 3).map(one => one.sensor).sorted() == sensors.sorted()
 }
