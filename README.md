@@ -172,6 +172,11 @@ became of every sample with the lines that it came from.
   enough to name the columns, such as `met,C,D`, or one such as `time sync lost` among lines with
   commas, tabs or semicolons. Among such lines, a message such as `lost lock` costs only itself, unless
   it seems to move a sensor's column.
+  - It makes no difference that a name begins with a digit, as `3V3_REG` does. A line of samples that's
+    cut short, or run into the next, costs only itself.
+  - Names that look just like counts or times can't be told from such a line: `7`, `0x1F`, `1E5`, `3.3`,
+    `1-2` or `10:30`. If a damaged heading has only those, it's reported, but the columns below it may be
+    read under the heading before.
   - Some lines can't be told from a heading, and their words become sensors with no table: a row of
     units such as `UTC,DN,DN`, or `time sync lost` at the top or among lines that have only spaces.
   - Some headings can't be told from a remark, and the columns below them are read under the heading
@@ -245,7 +250,8 @@ These are only tested:
   version of the pipeline. They're also written as overlapping, shuffled dumps in mixed layouts and
   spellings, and have to give the same exports.
   Files are also joined with bad headings and messages, and each line has to reach its own sensors or
-  be reported. Other damage is tried only on chosen cases.
+  be reported. Lines of samples are cut short and run together, and have to cost only themselves.
+  Other damage is tried only on chosen cases.
 - That a damaged name costs the sensors around it their tables or models, and no others. Generated
   tables and models are mixed line by line, and none that's used may have a hole.
 - That each curve is compared with its own model, and the figures in the correlation's rows, including

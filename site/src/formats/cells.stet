@@ -75,8 +75,7 @@ fn sole_quoted_cell(line: Str) -> Str? {
 fn split_at_spaces(line: Str) -> List<Text> {
   var cells = List<Text>()
   for word in line.words() {
-    is_time_of_day = word.find(':') == 2 and word[0].is_digit() and word[1].is_digit()
-    if is_time_of_day and edit cells.last() is some(date) {
+    if is_time_of_day(word) and edit cells.last() is some(date) {
       date.add(" {word}")
     } else {
       cells.push(word)
@@ -84,6 +83,11 @@ fn split_at_spaces(line: Str) -> List<Text> {
   }
 
   cells
+}
+
+// It may be cut short in its minutes, but 01:TEMP is a name.
+fn is_time_of_day(word: Str) -> Bool {
+  word.find(':') == 2 and word.bytes.first_items(5).all(byte => byte == ':' or byte.is_digit())
 }
 
 // Reads an ISO 8601 time, which is in UTC unless it says otherwise, or a number of seconds.

@@ -14,7 +14,8 @@ test "a cell that's alone on its line may be quoted" {
 }
 
 test "a name with a colon isn't taken for a time of day" {
-  expect split("2027-01-05 10:30 TC:12 7") == ["2027-01-05 10:30", "TC:12", "7"]
+  name = each("TC:12", "01:TEMP", "01:3V3")
+  expect split("2027-01-05 10:30 {name} 7") == ["2027-01-05 10:30", name, "7"]
 }
 
 test "rows keep their line numbers past comments, blanks and a stray quote" {

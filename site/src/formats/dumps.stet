@@ -4,6 +4,10 @@ import ../rules/units { Counts, Instant }
 import ./cells { Problem, Row, Unreadable }
 
 const letters = ascii_set_where(c => c is 'a'..='z')
+const hex_digits = ascii_set("0123456789abcdefABCDEF")
+const time_marks = ascii_set("0123456789+-:. ")
+const time_letters = ascii_set("ETWZetz")
+const least_digits_in_date = 7
 const no_sample = "NaN"
 const time_headings: List<Text> = ["time", "timestamp", "datetime", "date", "utc", "epoch"]
 const sensor_headings: List<Text> = ["sensor", "channel", "mnemonic", "parameter", "name", "id"]
@@ -80,12 +84,31 @@ fn may_hide_heading(row: [Text], layout: Layout) -> Bool {
   has_time = cells.is_time(row[0])
   words = cells.words_in(if has_time { row[1..] } else { row })
   has_room = if has_time { words.size > names.size } else { words.size >= names.size }
-  has_room and row[1..] != names and words.any(word => names.has(word) or looks_like_name(word))
+  if not has_room or row[1..] == names { return false }
+
+  // However a time is damaged, it's no sensor's name.
+  has_bad_time = not has_time and words.size > 1 and starts_with_digit(row[0])
+  words.any(word => names.has(word))
+    or words[if has_bad_time { 1 } else { 0 }..].any(word => not looks_like_samples(word))
 }
 
-fn looks_like_name(word: Str) -> Bool {
-  not word[0].is_digit() and word != no_sample and not cells.is_number(word)
+// That's counts or a time, or part of one, or one line's last counts joined to the next line's
+// time. Any other word could be a name, whatever it begins with.
+fn looks_like_samples(word: Str) -> Bool {
+  plain = word.replace("\u{feff}", "").replace(no_sample, "0")
+  unsigned = plain.strip_prefix("-") else plain.strip_prefix("+") else plain
+  if not starts_with_digit(unsigned) { return false }
+
+  hex_size = if unsigned.starts_with("0x") { unsigned.bytes.skip(2, hex_digits) } else { 0 }
+  rest = unsigned[hex_size..]
+  if rest.to_float() is not none or rest.bytes.all(byte => time_marks.has(byte)) { return true }
+
+  // Only a time that has a date has letters, or a zone's name in brackets. So 1T1 is a name.
+  unsigned.bytes.count(byte => byte.is_digit()) >= least_digits_in_date
+    and rest.cut('[').0.bytes.all(byte => time_marks.has(byte) or time_letters.has(byte))
 }
+
+fn starts_with_digit(text: Str) -> Bool { not text.is_empty() and text[0].is_digit() }
 
 fn seems_to_move_a_column(row: [Text], layout: Layout) -> Bool {
   :column_per_sensor(names) = layout else return false

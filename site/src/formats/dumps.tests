@@ -106,6 +106,12 @@ test "the columns are still read below two lines that ran together, or a damaged
   expect contents.problems.map(problem => problem.line) == [3]
 }
 
+test "so they are where the times are spelled in rarer ways" {
+  time = each("1.8e9", "1.799145E+09", "2027-W01-2T10:30Z", "2027-01-05T10:30+01:00[Europe/Paris]")
+  contents = read("time,A,B\n{time},100,{each("200", "-2", "0xFF")}{time},300,400\n1800,700,800", 0)
+  expect contents.problems.map(problem => problem.line) == [2] and contents.sample_count() == 2
+}
+
 test "any text can be read" (text: Text) {
   expect read(text, 0).problems.size <= cells.with_line_feeds(text).lines().size
 }

@@ -10,7 +10,7 @@ type Line { text: Text, sent: List<Sent> = [], is_clear: Bool = false }
 const names: List<Text> = ["A", "B", "BATT", "RADIO", "+X", "3V3", "TC:12", "Tür"]
 
 const digit_names: List<Text> = [
-  "3V3_REG", "5V", "1.8V", "1T1", "2Z", "01:TEMP", "1E5", "7FF", "4_2",
+  "3V3_REG", "5V", "1.8V", "1T1", "2Z", "01:TEMP", "1E", "7FF", "4_2", "12[V]",
 ]
 
 const other_words_for_time: List<Text> = ["met", "t", "GPS time", "SCET", "tme"]
