@@ -2,7 +2,9 @@
 import csv
 import test_tabs { BrowserTab, css, open_tab, role }
 import ../helpers { add_dump, go_to, open_empty }
+import ../rules/analysis { Settings }
 import ./exported
+import ./small
 
 with test_tabs
 
@@ -132,6 +134,26 @@ test "an empty slice has no smoothed median, and the line stops at it" {
   expect smoothed(tab) == "32.0 21.0 – 46.0 41.0"
   expect tab.attribute(css(".area .median"), "d")
     == "M0 519L100 519L300 724L400 724M600 258L700 258L900 351L1000 351"
+}
+
+test "a model that's right doesn't fail beside a gap" {
+  set_time_limit(120s)
+  tab = small.open(
+    dump: "300,A,50 900,A,150 1500,A,250 2700,A,450 3300,A,450 3900,A,350 4500,A,250 5100,A,150 5700,A,50",
+    entries: "0 6000",
+    model: "A,0,0 A,50,50 A,100,0",
+    settings: Settings { slices: 10, tolerance: 2, smoothing: 3 },
+  )
+  expect correlation(tab) == [",A,1,0,9,0.000,0.000,0.000,5.00,2.000,partial"]
+  for (smoothing, wanted) in [
+    ("3", "5 15 25  45 45 35 25 15 5"),
+    ("5", "15 15 25  35 45 35 25 15 15"),
+    ("15", "20 25 25  20 20 25 25 25 20"),
+  ] {
+    set(tab, "Smoothing", smoothing)
+    cells = lines_of(tab, "Download curves")[1..].map(line => Text(line.cut_last(',').1 else ""))
+    expect cells.join(" ").replace(".000", "") == wanted
+  }
 }
 
 test "a smoothing that's refused gets a message, and changes nothing" {
