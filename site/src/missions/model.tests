@@ -233,6 +233,7 @@ fn smoothed(mission: Mission, outcomes: [Outcome], slice: Int) -> Int? {
   for _ in 1..mission.settings.smoothing by 2 {
     left = if left == 1 { count } else { left - 1 }
     right = if right == count { 1 } else { right + 1 }
+    if [left, right].any(one => temperatures_in(outcomes, one).is_empty()) { continue }
     taken.add(left)
     taken.add(right)
   }

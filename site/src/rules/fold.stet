@@ -25,7 +25,8 @@ pub fn fold(kept: [Placed], count: SliceCount, smoothing: Smoothing) -> List<Sum
   // A slice is made from all of its own samples, and from nothing else.
   claim every slice in 0..count { describes(result[slice], temperatures_in(kept, slice)) }
 
-  // Its smoothed median is that of all the samples in the slices around it, each taken once.
+  // Its smoothed median is that of all the samples in the slices around it, each taken once, but
+  // for those that are opposite an empty one.
   claim every slice in 0..count {
     if result[slice] is some(found) {
       is_median(found.smoothed, temperatures_near(kept, slice, count, smoothing).sorted())
@@ -34,6 +35,13 @@ pub fn fold(kept: [Placed], count: SliceCount, smoothing: Smoothing) -> List<Sum
 
   claim every slice in 0..count {
     if smoothing == 1 { result[slice]?.smoothed == result[slice]?.median }
+  }
+
+  // A gap doesn't drag its neighbor toward the slice on the other side.
+  claim every slice in 0..count {
+    is_beside_gap =
+      result[(slice + 1) % count] is none or result[(slice + count - 1) % count] is none
+    if smoothing == 3 and is_beside_gap { result[slice]?.smoothed == result[slice]?.median }
   }
 
   // Smoothing makes up no temperature that's beyond those that were measured.
@@ -139,7 +147,16 @@ spec fn temperatures_near(
   count: Int,
   smoothing: Int,
 ) -> [Millidegrees] {
-  kept.filter(one => 2 * distance(one.slice, slice, count) < smoothing).map(one => one.temperature)
+  kept
+    .filter(one => {
+      2 * distance(one.slice, slice, count) < smoothing and is_paired(kept, one.slice, slice, count)
+    })
+    .map(one => one.temperature)
+}
+
+// There are samples in the slice that's as far from the center on its other side.
+spec fn is_paired(kept: [Placed], slice: Int, center: Int, count: Int) -> Bool {
+  kept.any(one => one.slice == (2 * center - slice).floor_mod(count))
 }
 
 // It's the shorter way round the orbit.

@@ -1,3 +1,5 @@
+import random
+
 test "one wild sample moves the high, but not the median" {
   expect summarize([90_000, 1000, 2000])
     == Summary { samples: 3, low: 1000, median: 2000, high: 90_000, smoothed: 2000 }
@@ -47,4 +49,18 @@ test "a smoothed median's half is rounded up, even below zero" {
 test "smoothing fills no empty slice, and reaches no further because of one" {
   expect smoothed([[10], [], [50], [70], []], 3) == [some(10), none, some(60), some(60), none]
   expect smoothed([[], []], 15) == [none, none]
+}
+
+// Every slice that has samples has as many. The slope ends where the orbit does.
+test "on a steady slope, smoothing moves no median, wherever the gaps are" (seed: Int) {
+  var rng = random.new(seed)
+  (count, reach, orbits) = (rng.between(3, 30), rng.between(1, 7), rng.between(1, 3))
+  step = rng.between(-900, 900)
+  slices = List.filled_by(count, slice => {
+    List.filled(if rng.chance(0.3) { 0 } else { orbits }, Millidegrees(slice * step))
+  })
+
+  for slice, found in smoothed(slices, 2 * reach + 1) {
+    if reach <= slice < count - reach { expect found == slices[slice].first() }
+  }
 }
