@@ -94,6 +94,8 @@ became of every sample with the lines that it came from.
 - **A slice's smoothed median** is the median of all its curve's kept samples in that many slices,
   centered on it. The last slice is next to the first, and none is taken twice. A mode's curve uses
   only that mode's samples.
+  - The neighbors are taken in pairs, one on each side at the same distance. If either is empty, both
+    are left out, so that a gap doesn't pull the median to one side.
   - It pools samples and not medians, so a fuller slice weighs more. It may lie outside the slice's own
     low and high.
 - **An empty slice has no smoothed median,** even if its neighbors have samples, since empty slices stay
@@ -210,8 +212,9 @@ writing the CSV are only tested.
   with half a thousandth rounded up. Its row in the export has just those figures, and its smoothed
   median while smoothing is on.
 - **A smoothed median is the median of the curve's kept samples in the slices centered on its own,**
-  round the orbit, each taken once. An empty slice has none. It's never beyond the curve's coldest or
-  hottest sample, and with a smoothing of 1 it's the median.
+  round the orbit, each taken once, but for those that are opposite an empty one. An empty slice has
+  none. It's never beyond the curve's coldest or hottest sample. It's just the median with a smoothing
+  of 1, or of 3 beside an empty slice.
 - **Smoothing changes no sample's fate,** and no slice's count, low, median or high.
 - Every sensor in the dumps appears once, with its own samples, its own table and its own stuck rule.
 - A sample is dropped for the first of these reasons that applies, and kept if none does: conflicting
@@ -259,6 +262,7 @@ These are only tested:
   for this file and for every mode's curves.
 - That the files and the table of curves have `smoothed_c` just while smoothing is on. Generated
   missions are smoothed and compared with the slow model, for both files of curves and the correlation.
+  Generated slopes with gaps have to keep their medians.
 - That each entry which is passed over loses its exit and is reported, with the right two lines.
   Generated lists of entries are compared with a slow model for the reports.
 - That the top of the page and Export name the made-up sources, and that adding a dump removes them.

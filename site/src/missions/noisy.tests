@@ -131,9 +131,9 @@ fn open_with_gap() -> BrowserTab {
 test "an empty slice has no smoothed median, and the line stops at it" {
   set_time_limit(120s)
   tab = open_with_gap()
-  expect smoothed(tab) == "32.0 21.0 – 46.0 41.0"
+  expect smoothed(tab) == "32.0 32.0 – 53.0 41.0"
   expect tab.attribute(css(".area .median"), "d")
-    == "M0 519L100 519L300 724L400 724M600 258L700 258L900 351L1000 351"
+    == "M0 519L100 519L300 519L400 519M600 127L700 127L900 351L1000 351"
 }
 
 test "a model that's right doesn't fail beside a gap" {
@@ -242,8 +242,8 @@ test "a mode's model is judged against that mode's smoothed median" {
 test "smoothing doesn't let a curve with an empty slice pass, or fill that slice's row" {
   set_time_limit(120s)
   tab = open_with_gap()
-  set(tab, "Tolerance", "14")
-  expect correlation(tab) == [",A,2,2,4,3.000,9.975,14.000,70.00,14.000,partial"]
+  set(tab, "Tolerance", "21")
+  expect correlation(tab) == [",A,2,2,4,7.500,11.424,21.000,70.00,21.000,partial"]
   expect lines_of(tab, "Download curves")[3] == "A,3,144.00,216.00,40.00,60.00,0,,,,"
 }
 

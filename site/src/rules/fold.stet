@@ -39,9 +39,8 @@ pub fn fold(kept: [Placed], count: SliceCount, smoothing: Smoothing) -> List<Sum
 
   // A gap doesn't drag its neighbor toward the slice on the other side.
   claim every slice in 0..count {
-    is_beside_gap =
-      result[(slice + 1) % count] is none or result[(slice + count - 1) % count] is none
-    if smoothing == 3 and is_beside_gap { result[slice]?.smoothed == result[slice]?.median }
+    has_gap = result[(slice + 1) % count] is none or result[(slice + count - 1) % count] is none
+    if smoothing == 3 and has_gap { result[slice]?.smoothed == result[slice]?.median }
   }
 
   // Smoothing makes up no temperature that's beyond those that were measured.
@@ -113,14 +112,17 @@ fn summarize_at(slices: [List<Millidegrees>], slice: Int, smoothing: Smoothing) 
   }
 
   claim if smoothing == 1 { result?.smoothed == result?.median }
+  claim if smoothing == 3 and is_beside_gap(slices, slice) { result?.smoothed == result?.median }
 
   prove around(slices, slice, 1) == slices[slice]
+  proof gap_leaves_alone(slices, slice)
   own = try summarize(slices[slice])
   if smoothing == 1 { return own }
   Summary { ..own, smoothed: median_of(pool(slices, slice, smoothing).sorted()) }
 }
 
 // The samples of the slices that are centered on this one, going round the orbit at most once.
+// One that's opposite an empty slice is left out, or it would pull the median to its own side.
 fn pool(slices: [List<Millidegrees>], center: Int, smoothing: Smoothing) -> List<Millidegrees> {
   proved require 0 <= center < slices.size
   claim result == around(slices, center, smoothing)
@@ -129,9 +131,11 @@ fn pool(slices: [List<Millidegrees>], center: Int, smoothing: Smoothing) -> List
   first = center - width / 2
   var pooled = List<Millidegrees>()
   for step in 0..width {
-    invariant pooled == gathered(slices, first, step)
+    invariant pooled == gathered(slices, center, first, step)
 
-    pooled.extend(slices[(first + step).floor_mod(slices.size)])
+    at = (first + step).floor_mod(slices.size)
+    opposite = (2 * center - at).floor_mod(slices.size)
+    if not slices[opposite].is_empty() { pooled.extend(slices[at]) }
   }
 
   pooled
@@ -156,7 +160,8 @@ spec fn temperatures_near(
 
 // There are samples in the slice that's as far from the center on its other side.
 spec fn is_paired(kept: [Placed], slice: Int, center: Int, count: Int) -> Bool {
-  kept.any(one => one.slice == (2 * center - slice).floor_mod(count))
+  opposite = 2 * center - slice
+  kept.any(one => one.slice == opposite or (one.slice - opposite).abs() == count)
 }
 
 // It's the shorter way round the orbit.
@@ -202,17 +207,26 @@ fn median_of(rising: [Millidegrees]) -> Millidegrees {
 
 spec fn around(slices: [List<Millidegrees>], center: Int, smoothing: Int) -> [Millidegrees] {
   width = min(smoothing, slices.size)
-  gathered(slices, center - width / 2, width)
+  gathered(slices, center, center - width / 2, width)
 }
 
-// The samples of `steps` slices in a row, from `first`, which may be before the orbit's start.
-spec fn gathered(slices: [List<Millidegrees>], first: Int, steps: Int) -> [Millidegrees] {
-  claim every step in 0..steps {
-    slices.is_empty() or result.size >= slices[(first + step).floor_mod(slices.size)].size
+// The paired samples of `steps` slices in a row, from `first`, which may be before the orbit's
+// start.
+spec fn gathered(
+  slices: [List<Millidegrees>],
+  center: Int,
+  first: Int,
+  steps: Int,
+) -> [Millidegrees] {
+  claim if 0 <= center < slices.size and first <= center < first + steps {
+    result.size >= slices[center].size
   }
 
   if steps <= 0 or slices.is_empty() { return [] }
-  gathered(slices, first, steps - 1) + slices[(first + steps - 1).floor_mod(slices.size)]
+  before = gathered(slices, center, first, steps - 1)
+  last = (first + steps - 1).floor_mod(slices.size)
+  if slices[(2 * center - last).floor_mod(slices.size)].is_empty() { return before }
+  before + slices[last]
 }
 
 spec fn is_among(slice: Int, first: Int, steps: Int, count: Int) -> Bool {
@@ -221,34 +235,57 @@ spec fn is_among(slice: Int, first: Int, steps: Int, count: Int) -> Bool {
     or first <= slice + count < first + steps
 }
 
+spec fn count_gathered(
+  kept: [Placed],
+  center: Int,
+  first: Int,
+  steps: Int,
+  count: Int,
+  wanted: Int,
+) -> Int {
+  kept.count(one => {
+    is_among(one.slice, first, steps, count)
+      and is_paired(kept, one.slice, center, count)
+      and one.temperature == wanted
+  })
+}
+
 proof fn gathers(
   kept: [Placed],
   slices: [List<Millidegrees>],
+  center: Int,
   first: Int,
   steps: Int,
   wanted: Millidegrees,
 ) {
   require kept.all(one => one.slice < slices.size)
   require every slice in 0..slices.size { slices[slice] == temperatures_in(kept, slice) }
+  require 0 <= center < slices.size
   require 0 <= steps <= slices.size and -slices.size <= first < slices.size
-  claim gathered(slices, first, steps).count_of(wanted) == kept.count(
-    one => is_among(one.slice, first, steps, slices.size) and one.temperature == wanted
-  )
+  claim gathered(slices, center, first, steps).count_of(wanted)
+    == count_gathered(kept, center, first, steps, slices.size, wanted)
 
   if steps > 0 {
-    gathers(kept, slices, first, steps - 1, wanted)
+    gathers(kept, slices, center, first, steps - 1, wanted)
     at = first + steps - 1
     last = at.floor_mod(slices.size)
     prove last
       == if at < 0 { at + slices.size } else if at < slices.size { at } else { at - slices.size }
     prove temperatures_in(kept, last).count_of(wanted)
       == kept.count(one => one.slice == last and one.temperature == wanted)
-    prove kept.count(
-      one => is_among(one.slice, first, steps, slices.size) and one.temperature == wanted
-    )
-      == kept.count(
-        one => is_among(one.slice, first, steps - 1, slices.size) and one.temperature == wanted
-      ) + kept.count(one => one.slice == last and one.temperature == wanted)
+    has_pair = is_paired(kept, last, center, slices.size)
+    across = 2 * center - last
+    opposite = across.floor_mod(slices.size)
+    prove opposite == across or (opposite - across).abs() == slices.size
+    prove has_pair == kept.any(one => one.slice == opposite)
+    prove has_pair != slices[opposite].is_empty()
+    before = count_gathered(kept, center, first, steps - 1, slices.size, wanted)
+    if has_pair {
+      prove count_gathered(kept, center, first, steps, slices.size, wanted)
+        == before + kept.count(one => one.slice == last and one.temperature == wanted)
+    } else {
+      prove count_gathered(kept, center, first, steps, slices.size, wanted) == before
+    }
   }
 }
 
@@ -276,15 +313,39 @@ proof fn pools_near(
   }
 
   prove every wanted: Millidegrees { pooled.count_of(wanted) == near.count_of(wanted) } by {
-    gathers(kept, slices, first, width, wanted)
-    prove near.count_of(wanted) == kept.count(
-      one => is_among(one.slice, first, width, slices.size) and one.temperature == wanted
-    )
+    gathers(kept, slices, center, first, width, wanted)
+    prove near.count_of(wanted) == count_gathered(kept, center, first, width, slices.size, wanted)
   }
 
   prove is_permutation(pooled, near)
   prove is_permutation(pooled.sorted(), near.sorted())
   permutation_sorted(pooled.sorted(), near.sorted(), (a, b) => a < b)
+}
+
+spec fn is_beside_gap(slices: [List<Millidegrees>], slice: Int) -> Bool {
+  0 <= slice < slices.size
+    and (slices[(slice + 1) % slices.size].is_empty()
+      or slices[(slice + slices.size - 1) % slices.size].is_empty())
+}
+
+proof fn gap_leaves_alone(slices: [List<Millidegrees>], slice: Int) {
+  require 0 <= slice < slices.size
+  claim if is_beside_gap(slices, slice) { around(slices, slice, 3) == slices[slice] }
+
+  count = slices.size
+  (before, after) =
+    (if slice == 0 { count - 1 } else { slice - 1 }, if slice == count - 1 { 0 } else { slice + 1 })
+  prove (slice + 1) % count == after and (slice + count - 1) % count == before
+  prove (slice - 1).floor_mod(count) == before and (slice + 1).floor_mod(count) == after
+  prove slice.floor_mod(count) == slice
+  prove (2 * slice - before).floor_mod(count) == after
+  prove (2 * slice - after).floor_mod(count) == before
+  if is_beside_gap(slices, slice) and count > 1 {
+    prove gathered(slices, slice, slice - 1, 0) == []
+    prove gathered(slices, slice, slice - 1, 1) == []
+    prove gathered(slices, slice, slice - 1, 2) == slices[slice]
+    prove gathered(slices, slice, slice - 1, 3) == slices[slice]
+  }
 }
 
 proof fn median_is_within(kept: [Placed], slice: Int, count: Int, smoothing: Int, median: Int) {

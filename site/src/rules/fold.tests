@@ -47,8 +47,13 @@ test "a smoothed median's half is rounded up, even below zero" {
 }
 
 test "smoothing fills no empty slice, and reaches no further because of one" {
-  expect smoothed([[10], [], [50], [70], []], 3) == [some(10), none, some(60), some(60), none]
+  expect smoothed([[10], [], [50], [70], []], 3) == [some(10), none, some(50), some(70), none]
   expect smoothed([[], []], 15) == [none, none]
+}
+
+test "a pair beyond a gap still counts, and so does the one slice that's opposite both ways" {
+  expect smoothed([[10], [], [50], [70], [90]], 5)[0] == 50
+  expect smoothed([[10], [], [30], [90]], 5)[0] == 20
 }
 
 // Every slice that has samples has as many. The slope ends where the orbit does.
