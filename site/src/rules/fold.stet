@@ -114,7 +114,6 @@ fn summarize_at(slices: [List<Millidegrees>], slice: Int, smoothing: Smoothing) 
   claim if smoothing == 1 { result?.smoothed == result?.median }
   claim if smoothing == 3 and is_beside_gap(slices, slice) { result?.smoothed == result?.median }
 
-  prove around(slices, slice, 1) == slices[slice]
   proof gap_leaves_alone(slices, slice)
   own = try summarize(slices[slice])
   if smoothing == 1 { return own }
@@ -338,14 +337,6 @@ proof fn gap_leaves_alone(slices: [List<Millidegrees>], slice: Int) {
   prove (slice + 1) % count == after and (slice + count - 1) % count == before
   prove (slice - 1).floor_mod(count) == before and (slice + 1).floor_mod(count) == after
   prove slice.floor_mod(count) == slice
-  prove (2 * slice - before).floor_mod(count) == after
-  prove (2 * slice - after).floor_mod(count) == before
-  if is_beside_gap(slices, slice) and count > 1 {
-    prove gathered(slices, slice, slice - 1, 0) == []
-    prove gathered(slices, slice, slice - 1, 1) == []
-    prove gathered(slices, slice, slice - 1, 2) == slices[slice]
-    prove gathered(slices, slice, slice - 1, 3) == slices[slice]
-  }
 }
 
 proof fn median_is_within(kept: [Placed], slice: Int, count: Int, smoothing: Int, median: Int) {
