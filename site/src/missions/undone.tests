@@ -65,6 +65,24 @@ test "redo gives back all of a paste that replaced a final line break" {
   expect small.fates(tab) == ["A kept 5.000"]
 }
 
+test "undo takes back, one by one, edits that each replaced a final line break" {
+  set_time_limit(120s)
+  label = "Calibration points"
+  tab = small.open(tables: new_table)
+  small.open_field(tab, :calibration)
+  for (size, text) in [(6, "7\n"), (11, "55")] {
+    tab.press_in(label, "ctrl+end")
+    for _ in 0..size { tab.press("shift+left") }
+    tab.paste(label, text)
+  }
+
+  expect tab.value(label) == "A,1055"
+  for earlier in ["A,100,20\nA,907\n", new_table] {
+    tab.press("ctrl+z")
+    expect tab.value(label) == earlier
+  }
+}
+
 // Takes back a few drawn edits, and does them again. Every text on the way has to be one that the
 // field has held since the page replaced it, and the first and last have to be reached.
 fn check_own_edits(tab: BrowserTab, edit rng: Rng, label: Str) {
