@@ -296,8 +296,7 @@ To check it all, run `stet prove --thorough` and then `stet test --thorough --sc
 - Undo and redo in a field take back your own typing and pasting, as far as when the page last replaced
   its text. It does that for Clear everything, Load the example, their Undo, a change in another tab, and
   a setting that it refuses or tidies.
-  - Chromium can't redo an edit that replaced a final line break. The page then redoes all that was undone
-    by itself, which also counts as replacing the text.
+  - A source's field keeps its last 1,000 steps, as whole texts, until you leave it for another source or tab.
   - After an invalid entry for the slices or the stuck rule has been put back, undo can join the two numbers.
 - If two tabs change what was pasted at the same moment, the later save wins, even for another source.
 - Two files can have one name. Rename one to tell their copies apart in a conflict.
@@ -311,7 +310,7 @@ example/ makes the sample data. None of those has any state. project.stet holds 
 views/ draws it. missions/ has only tests: missions with odd entries, modes or noise, and generated ones
 with their slow model.
 
-The page uses Stet's look, tabs, toasts, uploads, icons, data_table and code_view. It leaves out
-extra/zoomable, which would magnify a chart without relabeling its axes; extra/panes, since the page
+The page uses Stet's look, tabs, toasts, uploads, icons, shortcuts, undo, data_table and code_view.
+It leaves out extra/zoomable, which would magnify a chart without relabeling its axes; extra/panes, since the page
 scrolls as one; and tooltips, since a slice's figures are always in view beside the chart. The mode is
 chosen in a plain select, as the orbit is.

@@ -32,6 +32,13 @@ test "Ctrl+Z takes back a paste" {
   expect small.fates(tab) == ["A kept 5.000"]
 }
 
+test "it takes back a run of typing as one step, and leaves the caret there" {
+  set_time_limit(120s)
+  tab = open_with_new_table()
+  for key in ["ctrl+home", "B", "enter", "C", "ctrl+z", "7"] { tab.press(key) }
+  expect tab.value("Calibration points") == "7{new_table}"
+}
+
 test "after Clear everything and Undo, it doesn't join the old table to the new" {
   set_time_limit(120s)
   tab = open_with_new_table()

@@ -1,12 +1,15 @@
 // The field in which one source is pasted, with its format and the lines that can't be read.
+import page { Window }
 import extra/code_view
+import widgets/shortcuts
 import ../formats/cells { Problem }
 import ../project
 import ../sources { Source }
+import ./edits { Direction, Edits }
 import ./guides
-import ./renewal { renewal }
 
 const most_unread_shown = 8
+const field_id = "source-text"
 
 // A browser takes seconds to lay out a field that holds more than this.
 const most_bytes_to_edit = 1_000_000
@@ -18,44 +21,46 @@ pub view SourceEditor(source: Source) {
     project.passed_over_in(source) + @unread.first_items(most_unread_shown)
   ).sorted_by(problem => problem.line)
   var draft = @saved
-  live field = renewal(@saved)
-  var undone: List<Text> = []
-  var needs_focus = false
+  var steps = Edits(@saved)
 
   // The field can only edit a var, so these two keep that var and the saved text alike.
   task save {
     restart on @draft
 
     text = copy @draft
-    if text == @saved { return }
-    @field.note(text)
-    project.change(it => it.set_text(source, text))
+    if text != @saved { project.change(it => it.set_text(source, text)) }
   }
 
   task follow {
     restart on @saved
 
     @draft = @saved
+    if @steps.text != @saved { @steps = Edits(@saved) }
   }
 
-  // Chromium loses some or all of the text when it redoes an edit that replaced a final line break.
-  // So the page keeps what each undo took away, and checks that a redo gives it back.
-  fn check_redo(input_type: Str) {
-    match input_type {
-      "historyUndo" => @undone.push(@saved)
-      "historyRedo" if @undone.last() == @draft => { _ = @undone.pop() }
-      "historyRedo" => redo_all()
-      else => @undone.clear()
+  fn step(direction: Direction) {
+    before_caret = @steps.step(direction)
+    @draft = @steps.text
+    if before_caret is some(text) { Window.place_caret(field_id, text) }
+  }
+
+  fn hear_key(key: KeyEvent) {
+    match shortcuts.keys_of(key) else "" {
+      "mod+z" => step(:undo)
+      "mod+shift+z" | "mod+y" => step(:redo)
+      else => return
     }
+
+    key.prevent_default()
   }
 
-  // The field that replaces this one has no steps, so any that weren't redone now would be lost.
-  fn redo_all() {
-    latest = copy @undone.first() else return
-    @field.note(@draft)
-    @draft = latest
-    @needs_focus = true
-    project.change(it => it.set_text(source, latest))
+  // The browser still runs its own steps from a menu, or for keys that are pressed elsewhere.
+  fn hear_input(input: TextEvent) {
+    match input.input_type {
+      "historyUndo" => step(:undo)
+      "historyRedo" => step(:redo)
+      else => @steps.add(@draft, input.input_type, input.selection.map(range => range.1))
+    }
   }
 
   guide = guides.for_source(source)
@@ -66,14 +71,13 @@ pub view SourceEditor(source: Source) {
     <code_view.Code text={@saved}/>
   } else {
     <code_view.CodeField
-      key={@field.key}
+      id={field_id}
       aria-label={guide.label}
       placeholder={guide.sample}
       value={edit @draft}
       marks={marks_for(@problems, @saved)}
-      autofocus={@needs_focus}
-      on.input={check_redo(event.input_type)}
-      on.blur={@needs_focus = false}
+      on.keydown={hear_key(event)}
+      on.input={hear_input(event)}
     />
   }
   if not @problems.is_empty() {
