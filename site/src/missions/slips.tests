@@ -43,7 +43,7 @@ test "and their models, but a repeated heading doesn't" {
   write(tab, :model, "A,0,32 A,100,32 B,0,5 B,100,5 {heading} A,0,32,HOT A,100,32,HOT")
   expect correlation(tab) == [small.passing]
   expect problems(tab, :model) is [only] and only.starts_with("Line 5: ")
-  expect warnings(tab) == [no_samples("the sensor B"), not_logged("the mode HOT")]
+  expect warnings(tab) == [no_samples("the sensor “B”"), not_logged("the mode “HOT”")]
 }
 
 test "the same slip on two lines is named, as are two decimal commas, and no figure changes" {
@@ -52,9 +52,9 @@ test "the same slip on two lines is named, as are two decimal commas, and no fig
   expect warnings(tab) == []
   usual = fates(tab)
   write(tab, :calibration, "A,0,0 a,400,70 a,500,80 A,1000,100")
-  expect warnings(tab) == [no_samples("the sensor a")]
+  expect warnings(tab) == [no_samples("the sensor “a”")]
   write(tab, :model, "A,0,32 A,30,80,5 A,70,90,5 A,100,32")
-  expect warnings(tab) == [no_samples("the sensor a"), not_logged("the mode 5")]
+  expect warnings(tab) == [no_samples("the sensor “a”"), not_logged("the mode “5”")]
   expect fates(tab) == usual and correlation(tab) == [small.passing]
 }
 
@@ -66,14 +66,14 @@ test "a dump that's switched off and a log that's refused don't count" {
   write(tab, :log, "0,HOT 0,COLD")
   small.open_field(tab, :dump)
   tab.click("Use this dump")
-  expect warnings(tab) == [no_samples("the sensor A"), not_logged("the mode HOT")]
+  expect warnings(tab) == [no_samples("the sensor “A”"), not_logged("the mode “HOT”")]
 }
 
 test "a long list ends with a count, and long names fit on a phone" {
   set_time_limit(120s)
   names = List.filled_by(23, at => "{"S".repeat(80)}{at}")
   tab = small.open(model: names.map(name => "{name},0,0 {name},1,1").join(" "))
-  expect warnings(tab) == [no_samples("the sensors {names[..20].join(", ")} and 3 more")]
+  expect warnings(tab) == [no_samples("the sensors “{names[..20].join("”, “")}” and 3 more")]
   tab.resize(390, 800)
   for stage in ["Fold", "Export"] {
     go_to(tab, stage)

@@ -73,7 +73,7 @@ view Unmatched() {
 }
 
 fn named(names: [Text], singular: Str, plural: Str) -> Text {
-  var shown: List<Text> = names.first_items(most_names_shown)
+  var shown = names.first_items(most_names_shown).map(name => "“{name}”")
   if names.size > shown.size { shown.push("{(names.size - shown.size).with_commas()} more") }
   "the {if names.size == 1 { singular } else { plural }} {show.list(shown)}"
 }
