@@ -241,8 +241,9 @@ writing the CSV are only tested.
 - Given the slices' differences from the model, the verdict is the first that applies, and the worst
   is the largest in size. Working out those differences is only tested, so a `fail`, `partial` or
   `no data` isn't proved to be deserved.
-- A sensor is listed as unmatched just when it has a table or a model and is in no dump that's in use,
-  and a mode just when it has a model and isn't in the log. Showing those lists is only tested.
+- The list of sensors without samples has just those that have a usable table or model and weren't heard.
+  The list of modes has just those that have a usable model and aren't in the log. Showing them on Fold
+  and Export is only tested.
 - A source counts as made up just when its text is the example's, and the mode log never does. Removing
   the made-up sources leaves none of them, and changes none of yours.
 
@@ -272,8 +273,8 @@ These are only tested:
 - All that's drawn: the tabs, warnings, charts and tables, a stuck stretch's counts and number of
   samples, the choice of a mode, its shading, the smoothed line, and Fold's sentence on the model. Page
   tests read these back for small missions that were worked out by hand.
-- That undo and redo in a field never join two texts once the page has replaced one. Every field is tried
-  in Chromium, and the sources with drawn edits.
+- That undo and redo in a field never join two texts once the page has replaced one. The sources, a dump's
+  name and the settings are tried in Chromium, and the sources with drawn edits.
 - Reading the orbit period, settling time, tolerance and smoothing that you type, saving, Undo, and two
   tabs at once.
 - That the pipeline always finishes. The proofs are about calls that return, and any index or sum that
@@ -296,7 +297,7 @@ To check it all, run `stet prove --thorough` and then `stet test --thorough --sc
 - Undo and redo in a field take back your own typing and pasting, as far as when the page last replaced
   its text. It does that for Clear everything, Load the example, their Undo, a change in another tab, and
   a setting that it refuses or tidies.
-  - A source's field keeps its last 1,000 steps, as whole texts, until you leave it for another source or tab.
+  - A source's field keeps its last 1,000 steps, as whole texts, until you open another source or stage.
   - After an invalid entry for the slices or the stuck rule has been put back, undo can join the two numbers.
 - If two tabs change what was pasted at the same moment, the later save wins, even for another source.
 - Two files can have one name. Rename one to tell their copies apart in a conflict.
@@ -307,10 +308,10 @@ To check it all, run `stet prove --thorough` and then `stet test --thorough --sc
 
 In site/src, rules/ has the pipeline, formats/ reads and writes text, charts/ has the geometry, and
 example/ makes the sample data. None of those has any state. project.stet holds what was pasted, and
-views/ draws it. missions/ has only tests: missions with odd entries, modes or noise, and generated ones
-with their slow model.
+views/ draws it. missions/ has only tests: missions with odd entries, modes, noise or slips, and
+generated ones with their slow model.
 
 The page uses Stet's look, tabs, toasts, uploads, icons, shortcuts, undo, data_table and code_view.
-It leaves out extra/zoomable, which would magnify a chart without relabeling its axes; extra/panes, since the page
-scrolls as one; and tooltips, since a slice's figures are always in view beside the chart. The mode is
-chosen in a plain select, as the orbit is.
+It leaves out extra/zoomable, which would magnify a chart without relabeling its axes; extra/panes,
+since the page scrolls as one; and tooltips, since a slice's figures are always in view beside the chart.
+The mode is chosen in a plain select, as the orbit is.
