@@ -145,7 +145,8 @@ test "a bad line or two modes at one instant is reported, and the whole log goes
   set_time_limit(120s)
   tab = open_with_log("{log} {each("15000,SAFE", "soon,HOT")}")
   expect orbit_modes(tab) == []
-  expect warnings(tab) == ["There's a model for the modes “COLD” and “HOT”, which no log in use has"]
+  expect warnings(tab)
+    == ["There's a model for the modes “COLD” and “HOT”, which no log in use has"]
   expect correlation(tab) == usual_rows[..1] and mode_curves(tab) == []
   open_field(tab, :log)
   expect tab.texts(css(".problems li")) is [only] and only.starts_with("Line 3: ")
