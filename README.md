@@ -44,7 +44,8 @@ became of every sample with the lines that it came from.
 - **No orbit is shorter than 20 minutes.** The entries are taken in order of time, and the first is
   used. One that's less than 20 minutes after the last one used is passed over, with its exit. Each
   such line is reported, naming the line that was used, and Fold and Export say how many there are. An
-  entry at the very same instant as a used one counts once, unreported.
+  entry at the very same instant as a used one counts once, unreported. But if it has an exit, it
+  counts twice in the shading.
   - The times alone can't say which entry is true. A false one just before a true one is used in its
     place, and shifts the orbit until you delete it.
   - A false entry that's 20 minutes or more from both its neighbors is used, and splits its orbit.
@@ -300,6 +301,14 @@ To check it all, run `stet prove --thorough` and then `stet test --thorough --sc
   - A source's field keeps its last 1,000 steps, as whole texts, until you open another source or stage.
   - After an invalid entry for the slices or the stuck rule has been put back, undo can join the two numbers.
 - If two tabs change what was pasted at the same moment, the later save wins, even for another source.
+- A paste of over a megabyte onto a dump can't be undone.
+- A dump that's cut short in its last number gives a believable sample.
+- What a heading says of units or order is ignored.
+- Undo of Clear everything drops a setting that was changed meanwhile. There's no Undo if only settings
+  were cleared.
+- A float time just under a millisecond is cut to the one before, and can hide a conflict.
+- Renaming a dump is slow with a million samples.
+- The sensor `007` is `'007` in the correlation, but `007` in the file of fates.
 - Two files can have one name. Rename one to tell their copies apart in a conflict.
 - Each change runs the pipeline again, which took about 0.3 seconds for 100,000 samples, or 0.8
   with a smoothing of 15. A dump of over a megabyte is read in full, but can't be edited on the page.
