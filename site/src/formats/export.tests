@@ -1,3 +1,4 @@
+import ../helpers { read_csv }
 import ../rules/analysis { Settings }
 import ./dumps
 import ./tables
@@ -11,13 +12,12 @@ fn processed(dump: Str) -> (List<Sensor>, Plan) {
   (analysis.process_all([dumps.read(dump, 0).by_sensor], calibration, plan, settings), plan)
 }
 
-// The writer quotes every cell, and this takes the quotes off again.
-fn read_back(file: Str) -> List<Text> { csv.rows(file, ',').map(row => row.join(",")) }
-
 test "the curves have a row for each slice, and an empty one is blank" {
   (sensors, plan) = processed("0,A,1\n600,A,90\n5700,A,22\n10799,A,20")
-  expect read_back(curves_csv(sensors, plan)) == [
-    "sensor,slice,from_deg,to_deg,from_min,to_min,samples,low_c,median_c,high_c",
+  file = read_csv(curves_csv(sensors, plan))
+  expect file.heading
+    == "sensor,slice,from_deg,to_deg,from_min,to_min,samples,low_c,median_c,high_c"
+  expect file.rows == [
     "A,1,0.00,120.00,0.00,30.00,3,-9.500,1.000,35.000",
     "A,2,120.00,240.00,30.00,60.00,0,,,",
     "A,3,240.00,360.00,60.00,90.00,1,0.000,0.000,0.000",
@@ -26,7 +26,7 @@ test "the curves have a row for each slice, and an empty one is blank" {
 
 test "each sample is accounted for once, with the lines that it came from" {
   (sensors, _) = processed("7500,A,22\n7500,A,22\n5,A,1\n5,A,2\n6,A,101")
-  expect read_back(samples_csv(sensors, ["Pass"]))[1..] == [
+  expect read_csv(samples_csv(sensors, ["Pass"])).rows == [
     "A,1970-01-01T00:00:05Z,,conflicting copies,,,,Pass line 3: 1 | Pass line 4: 2",
     "A,1970-01-01T00:00:06Z,101,outside the calibration table,,,,Pass line 5: 101",
     "A,1970-01-01T02:05:00Z,22,kept,2,2,1.000,Pass line 1: 22 | Pass line 2: 22",
@@ -41,6 +41,6 @@ test "a spreadsheet won't run a sensor's name as a formula" {
 test "nor a mode's, and a temperature below zero stays a number" {
   (sensors, plan) = processed("0,A,1")
   by_mode = parts.of_modes(sensors, ["=ON"], ["=ON", none], plan)
-  expect read_back(mode_curves_csv(by_mode, plan, 5_400_000))[1]
+  expect read_csv(mode_curves_csv(by_mode, plan, 5_400_000)).rows[0]
     == "'=ON,A,1,0.00,120.00,0.00,30.00,1,-9.500,-9.500,-9.500"
 }

@@ -1,7 +1,7 @@
 // Ticks and unticks, after the shadow entries have been corrected.
 import test_tabs { BrowserTab }
-import ../helpers { go_to }
-import ./small { correlation, warnings, write }
+import ../helpers { correlation, go_to, warnings, write }
+import ./small
 
 with test_tabs
 

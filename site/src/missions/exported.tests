@@ -8,6 +8,7 @@ import ../formats/export
 import ../formats/mode_log
 import ../formats/shadows
 import ../formats/tables
+import ../helpers { read_csv }
 import ../rules/analysis { Settings }
 import ../rules/comparison { Verdict }
 import ../rules/parts
@@ -41,8 +42,7 @@ fn exports_of(pasted: Pasted, settings: Settings) -> Exports {
   Exports { curves: export.curves_csv(sensors, plan), samples: export.samples_csv(sensors, names) }
 }
 
-pub fn curves_in(file: Str) -> List<Text> { csv.rows(file, ',')[1..].map(row => row.join(",")) }
-
+// The rows as the slow model gives them, with times in milliseconds and without the copies.
 pub fn fates_in(file: Str) -> List<Text> {
   csv.rows(file, ',')[1..].map(row => "{row[0]},{ms_of(row[1])},{row[2..7].join(",")}")
 }
@@ -56,7 +56,7 @@ test "both exports agree with a slow model" (seed: Int) {
   mission = drawn.draw(edit rng)
   found = exports_of(written.plainly(mission), mission.settings)
   expect fates_in(found.samples) == model.fates(mission)
-  expect curves_in(found.curves) == model.curves(mission)
+  expect read_csv(found.curves).rows == model.curves(mission)
 }
 
 test "clicks that were made before the entries were corrected agree with a slow model" (seed: Int) {
@@ -64,7 +64,7 @@ test "clicks that were made before the entries were corrected agree with a slow 
   var mission = drawn.draw(edit rng)
   drawn.add_earlier_clicks(edit rng, edit mission)
   (sensors, plan) = processed(written.plainly(mission), mission.settings)
-  expect curves_in(export.curves_csv(sensors, plan)) == model.curves(mission)
+  expect read_csv(export.curves_csv(sensors, plan)).rows == model.curves(mission)
   expect analysis.left_out_unasked(plan, mission.settings) == model.left_out_unasked(mission)
 }
 
@@ -106,8 +106,8 @@ fn check_modes(edit rng: Rng, mission: Mission) {
   by_mode = parts.of_modes(sensors, log.names(), orbit_modes, plan)
   all = parts.overall(sensors, plan) + by_mode
   rows = correlation.rows(all, models, period, mission.settings.tolerance)
-  expect curves_in(export.mode_curves_csv(by_mode, plan, period)) == model.mode_curves(mission)
-  expect curves_in(correlation.to_csv(rows)) == model.correlation(mission)
+  expect read_csv(export.mode_curves_csv(by_mode, plan, period)).rows == model.mode_curves(mission)
+  expect read_csv(correlation.to_csv(rows)).rows == model.correlation(mission)
 }
 
 test "the modes' curves and the correlation agree with a slow model" (seed: Int) {
@@ -127,12 +127,13 @@ test "smoothed curves agree with a slow model, and keep their older columns and 
   check_modes(edit rng, mission)
 
   smoothed = exports_of(written.plainly(mission), mission.settings)
-  expect curves_in(smoothed.curves) == model.curves(mission)
+  expect read_csv(smoothed.curves).rows == model.curves(mission)
   plain = exports_of(written.plainly(mission), Settings { ..mission.settings, smoothing: 1 })
   expect smoothed.samples == plain.samples
 
   // A minus sign in the new cell puts its whole row in quotes, so it's the cells that are compared.
-  expect curves_in(smoothed.curves).map(row => Text(row.cut_last(',').0)) == curves_in(plain.curves)
+  expect read_csv(smoothed.curves).rows.map(row => Text(row.cut_last(',').0))
+    == read_csv(plain.curves).rows
 }
 
 test "the drawn missions meet every verdict often" {

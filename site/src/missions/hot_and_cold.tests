@@ -1,7 +1,10 @@
 // A mission of five orbits whose payload comes on in the third, which was worked out by hand.
-import test_tabs { BrowserTab, css, open_tab, role }
-import ../helpers { add_dump, go_to, open_empty }
-import ./exported
+import test_tabs { BrowserTab, css, open_tab }
+import ../helpers {
+  add_dump, correlation, download, downloaded_rows, go_to, lines, open_empty, open_field, set,
+  warnings, write,
+}
+import ./small
 
 with test_tabs
 
@@ -9,47 +12,20 @@ const counts = [100, 200, 120, 220, 200, 300, 280, 380, 320, 440]
 const log = "15000,HOT 0,COLD"
 const model = "A,0,5,COLD A,100,25,COLD A,0,32,HOT A,100,36,HOT"
 
-table Field   | button: Str          | label: Str {
-  dump        | "Dump 1"             | "Telemetry"
-  calibration | "Calibration tables" | "Calibration points"
-  entries     | "Shadow entries"     | "Shadow times"
-  model       | "Thermal model"      | "Predicted temperatures"
-  log         | "Mode log"           | "Mode changes"
-}
-
-fn open_field(tab: BrowserTab, field: Field) {
-  go_to(tab, "Paste")
-  tab.click(role(:button, field.button))
-}
-
-// A space stands for the end of a line.
-fn write(tab: BrowserTab, field: Field, lines: Str) {
-  open_field(tab, field)
-  tab.type(field.label, lines.replace(" ", "\n"))
-}
-
 fn dump_of(all: [Int]) -> Text {
   List.filled_by(all.size, at => "{1500 + 3000 * at},A,{all[at]}").join(" ")
 }
 
 // A count of A is a tenth of a degree. The two slices' middles are at 25 and 75 minutes.
-fn open_with_log(lines: Str) -> BrowserTab {
+fn open_with_log(changes: Str) -> BrowserTab {
   tab = open_empty()
-  add_dump(tab, dump_of(counts).replace(" ", "\n"))
-  write(tab, :calibration, "A,0,0 A,1000,100")
+  add_dump(tab, lines(dump_of(counts)))
+  write(tab, :calibration, small.calibration)
   write(tab, :entries, "0 6000 12000 18000 24000 30000")
   write(tab, :model, model)
-  write(tab, :log, lines)
-  go_to(tab, "Fold")
-  tab.type("Slices", "2")
-  tab.press("enter")
+  write(tab, :log, changes)
+  set(tab, :slices, "2")
   tab
-}
-
-fn set_settling(tab: BrowserTab, minutes: Str) {
-  open_field(tab, :log)
-  tab.type("Settling time", minutes)
-  tab.press("tab")
 }
 
 fn orbit_modes(tab: BrowserTab) -> List<Text> {
@@ -58,33 +34,8 @@ fn orbit_modes(tab: BrowserTab) -> List<Text> {
   tab.texts(css(".orbits tbody tr > :nth-child(5)"))
 }
 
-// The first sentence of each. Fold and Export have to give the same ones.
-fn warnings(tab: BrowserTab) -> List<Text> {
-  go_to(tab, "Export")
-  found = tab.texts(css(".caveat"))
-  go_to(tab, "Fold")
-  expect tab.texts(css(".caveat")) == found
-  found.map(text => Text(text.cut('.').0))
-}
-
-fn download(tab: BrowserTab, button: Str) -> Text {
-  go_to(tab, "Export")
-  tab.click(button)
-  tab.downloads().last()?.text() else panic("nothing was downloaded")
-}
-
-fn correlation(tab: BrowserTab) -> List<Text> {
-  exported.curves_in(download(tab, "Download correlation"))
-}
-
-fn mode_curves(tab: BrowserTab) -> List<Text> {
-  exported.curves_in(download(tab, "Download every mode's curves"))
-}
-
-fn set_tolerance(tab: BrowserTab, degrees: Str) {
-  go_to(tab, "Export")
-  tab.type("Tolerance", degrees)
-  tab.press("tab")
+fn in_no_mode(how_many: Str) -> Text {
+  "{how_many} in no mode. An orbit that has a change in it, or begins before a mode has settled, counts only in the overall curves."
 }
 
 const usual_rows: List<Text> = [
@@ -97,7 +48,7 @@ test "each orbit's mode is named, and a folded orbit that's in none is warned of
   set_time_limit(120s)
   tab = open_with_log(log)
   expect orbit_modes(tab) == ["COLD", "COLD", "no mode", "HOT", "HOT"]
-  expect warnings(tab) == ["1 folded orbit is in no mode"]
+  expect warnings(tab) == [in_no_mode("1 folded orbit is")]
   tab.click("Fold orbit 3")
   tab.click("Fold orbit 4")
   expect warnings(tab) == [] and orbit_modes(tab)[3] == "HOT"
@@ -108,11 +59,11 @@ test "a mode settles from when it began, and not from when it was repeated" {
   tab = open_with_log("{log} 20000,HOT")
   expect orbit_modes(tab) == ["COLD", "COLD", "no mode", "HOT", "HOT"]
   expect correlation(tab) == usual_rows
-  set_settling(tab, "50")
+  set(tab, :settling, "50")
   expect orbit_modes(tab) == ["no mode", "COLD", "no mode", "HOT", "HOT"]
-  set_settling(tab, "51")
+  set(tab, :settling, "51")
   expect orbit_modes(tab) == ["no mode", "COLD", "no mode", "no mode", "HOT"]
-  expect warnings(tab) == ["3 folded orbits are in no mode"]
+  expect warnings(tab) == [in_no_mode("3 folded orbits are")]
   expect correlation(tab)[1..] == [
     "COLD,A,1,0,2,2.000,2.000,2.000,25.00,5.000,pass",
     "HOT,A,1,0,2,4.000,6.403,9.000,75.00,5.000,fail",
@@ -122,8 +73,8 @@ test "a mode settles from when it began, and not from when it was repeated" {
 test "a settling time that's refused gets a message, and changes nothing" {
   set_time_limit(120s)
   tab = open_with_log(log)
-  set_settling(tab, "51")
-  set_settling(tab, "0.5")
+  set(tab, :settling, "51")
+  set(tab, :settling, "0.5")
   expect tab.has_text(css(".toast"), "whole minutes from 0 to 100,000")
   expect tab.value("Settling time") == "51" and orbit_modes(tab)[3] == "no mode"
 }
@@ -137,7 +88,7 @@ test "a mode may return, and a minute in another spoils an orbit" {
     "HOT,A,1,0,2,-17.000,17.464,-21.000,25.00,5.000,fail",
     "SAFE,A,0,0,0,,,,,5.000,no model",
   ]
-  expect mode_curves(tab)[4..]
+  expect downloaded_rows(tab, :mode_curves)[4..]
     == ["SAFE,A,1,0.00,180.00,0.00,50.00,0,,,", "SAFE,A,2,180.00,360.00,50.00,100.00,0,,,"]
 }
 
@@ -145,9 +96,11 @@ test "a bad line or two modes at one instant is reported, and the whole log goes
   set_time_limit(120s)
   tab = open_with_log("{log} {each("15000,SAFE", "soon,HOT")}")
   expect orbit_modes(tab) == []
-  expect warnings(tab)
-    == ["There's a model for the modes “COLD” and “HOT”, which no log in use has"]
-  expect correlation(tab) == usual_rows[..1] and mode_curves(tab) == []
+  expect warnings(tab) == [
+    helpers.unread_warning,
+    "There's a model for the modes “COLD” and “HOT”, which no log in use has. A slip in a mode, or a decimal comma, can leave a hole in another model.",
+  ]
+  expect correlation(tab) == usual_rows[..1] and downloaded_rows(tab, :mode_curves) == []
   open_field(tab, :log)
   expect tab.texts(css(".problems li")) is [only] and only.starts_with("Line 3: ")
   expect tab.texts(css(".sources .tile small")).last() == "Not used, 1 problem"
@@ -157,8 +110,8 @@ test "a bad line or two modes at one instant is reported, and the whole log goes
 test "the log and its settings are saved, cleared and restored" {
   set_time_limit(120s)
   tab = open_with_log("0,COLD")
-  set_settling(tab, "51")
-  set_tolerance(tab, "0.25")
+  set(tab, :settling, "51")
+  set(tab, :tolerance, "0.25")
   tab.reload()
   open_field(tab, :log)
   tab.click("Clear everything")
@@ -257,13 +210,13 @@ test "the correlation's table and file judge each mode, and a failure stands out
 test "a difference may equal the tolerance, and a short model gives only a partial verdict" {
   set_time_limit(120s)
   tab = open_with_log(log)
-  set_tolerance(tab, "5.999")
+  set(tab, :tolerance, "5.999")
   expect correlation(tab)[2].ends_with(",5.999,fail")
-  set_tolerance(tab, "6")
+  set(tab, :tolerance, "6")
   passing = correlation(tab)
   expect passing[2].ends_with(",6.000,pass")
   tab.reload()
-  set_tolerance(tab, "-1")
+  set(tab, :tolerance, "-1")
   expect tab.has_text(css(".toast"), "from 0 to 100 °C")
   expect tab.value("Tolerance") == "6" and correlation(tab) == passing
   write(tab, :model, "{model} A,0,15 A,50,35")
@@ -351,15 +304,15 @@ test "what was saved before there were modes opens with no log, and the usual se
 test "every mode's curves have a file of their own, and a log changes neither older file" {
   set_time_limit(120s)
   tab = open_with_log(log)
-  expect mode_curves(tab) == [
+  expect downloaded_rows(tab, :mode_curves) == [
     "COLD,A,1,0.00,180.00,0.00,50.00,2,10.000,11.000,12.000",
     "COLD,A,2,180.00,360.00,50.00,100.00,2,20.000,21.000,22.000",
     "HOT,A,1,0.00,180.00,0.00,50.00,2,28.000,30.000,32.000",
     "HOT,A,2,180.00,360.00,50.00,100.00,2,38.000,41.000,44.000",
   ]
-  buttons = ["Download curves", "Download every sample's fate"]
-  older = buttons.map(button => download(tab, button))
+  files: List<helpers.Export> = [:curves, :fates]
+  older = files.map(file => download(tab, file))
   expect tab.downloads()[0].text().lines()[0] == "mode,{older[0].lines()[0]}"
   write(tab, :log, "")
-  expect buttons.map(button => download(tab, button)) == older
+  expect files.map(file => download(tab, file)) == older
 }

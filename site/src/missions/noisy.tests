@@ -1,43 +1,15 @@
-// A mission of two orbits whose median zigzags, which was worked out by hand.
-import csv
-import test_tabs { BrowserTab, css, open_tab, role }
-import ../helpers { add_dump, go_to, open_empty }
+// Smoothing the small mission, whose median zigzags. The answers were worked out by hand.
+import test_tabs { BrowserTab, css, open_tab }
+import ../helpers {
+  CsvFile, add_dump, correlation, download, downloaded_rows, go_to, read_csv, set, write,
+}
 import ../rules/analysis { Settings }
-import ./exported
-import ./small
+import ./small { dump_of }
 
 with test_tabs
 
-const counts = [100, 300, 200, 500, 400, 120, 340, 220, 560, 420]
-const model = "A,0,32\nA,100,32"
-
-fn dump_of(all: [Int]) -> Text {
-  List.filled_by(all.size, at => "{600 + 1200 * at},A,{all[at]}").join("\n")
-}
-
-fn write(tab: BrowserTab, source: Str, field: Str, text: Str) {
-  go_to(tab, "Paste")
-  tab.click(role(:button, source))
-  tab.type(field, text)
-}
-
-fn set(tab: BrowserTab, field: Str, typed: Str) {
-  go_to(tab, if field == "Tolerance" { "Export" } else { "Fold" })
-  tab.type(field, typed)
-  tab.press("tab")
-}
-
-// A count of A is a tenth of a degree. The five slices' middles are at 10, 30, 50, 70 and 90
-// minutes.
-fn open_noisy(dump: Str = dump_of(counts)) -> BrowserTab {
-  tab = open_empty()
-  add_dump(tab, dump)
-  write(tab, "Calibration tables", "Calibration points", "A,0,0\nA,1000,100")
-  write(tab, "Shadow entries", "Shadow times", "0\n6000\n12000")
-  write(tab, "Thermal model", "Predicted temperatures", model)
-  set(tab, "Tolerance", "12")
-  set(tab, "Slices", "5")
-  tab
+fn open_noisy(dump: Str = dump_of(small.counts)) -> BrowserTab {
+  small.open(dump: dump, settings: Settings { slices: 5, tolerance: 12 })
 }
 
 // One of the readout's figures, for each slice.
@@ -63,7 +35,7 @@ test "the chart draws the smoothed median, and the readout gives it beside the m
   expect tab.texts(css(".key-median")) == ["Median"]
   unsmoothed = [".area .band", ".tile .median"].map(path => tab.attribute(css(path), "d"))
 
-  set(tab, "Smoothing", "3")
+  set(tab, :smoothing, "3")
   expect tab.texts(css(".readout dt")) == ["Low", "Median", "High", "Smoothed"]
   expect tab.texts(css(".readout dd")) == ["10.0 °C", "11.0 °C", "12.0 °C", "32.0 °C"]
   expect tab.texts(css(".key-median")) == ["Smoothed median"]
@@ -76,8 +48,8 @@ test "the chart draws the smoothed median, and the readout gives it beside the m
 
 test "a slice with more samples weighs more in its neighbors' smoothed medians" {
   set_time_limit(120s)
-  tab = open_noisy(dump: "{dump_of(counts)}\n700,A,101\n800,A,102\n900,A,103")
-  set(tab, "Smoothing", "3")
+  tab = open_noisy(dump: "{dump_of(small.counts)} 700,A,101 800,A,102 900,A,103")
+  set(tab, :smoothing, "3")
   expect smoothed(tab) == "12.0 12.0 32.0 41.0 12.0"
   expect figures(tab, "Median") == "10.2 32.0 21.0 53.0 41.0"
 }
@@ -86,12 +58,12 @@ test "a smoothing as wide as the orbit, or wider, takes each slice once" {
   set_time_limit(120s)
   tab = open_noisy()
   for slices in ["5", "15"] {
-    set(tab, "Smoothing", slices)
+    set(tab, :smoothing, slices)
     expect smoothed(tab) == "32.0 32.0 32.0 32.0 32.0"
   }
 
-  set(tab, "Slices", "2")
-  set(tab, "Smoothing", "3")
+  set(tab, :slices, "2")
+  set(tab, :smoothing, "3")
   expect figures(tab, "Median") == "21.0 41.0" and smoothed(tab) == "32.0 32.0"
 }
 
@@ -99,15 +71,15 @@ test "an orbit that's unticked takes no part in the smoothing" {
   set_time_limit(120s)
   tab = open_noisy()
   tab.click("Fold orbit 2")
-  set(tab, "Smoothing", "3")
+  set(tab, :smoothing, "3")
   expect smoothed(tab) == "30.0 20.0 30.0 40.0 40.0"
 }
 
 fn open_with_modes() -> BrowserTab {
   tab = open_noisy()
-  write(tab, "Mode log", "Mode changes", "0,COLD\n6000,HOT")
-  write(tab, "Thermal model", "Predicted temperatures", "{model}\nA,0,32,HOT\nA,100,32,HOT")
-  set(tab, "Smoothing", "3")
+  write(tab, :log, "0,COLD 6000,HOT")
+  write(tab, :model, "{small.flat_model} A,0,32,HOT A,100,32,HOT")
+  set(tab, :smoothing, "3")
   tab
 }
 
@@ -124,7 +96,7 @@ test "a mode is smoothed over its own samples alone" {
 // The third slice's counts are off the table.
 fn open_with_gap() -> BrowserTab {
   tab = open_noisy(dump: dump_of([100, 300, 1001, 500, 400, 120, 340, 1001, 560, 420]))
-  set(tab, "Smoothing", "3")
+  set(tab, :smoothing, "3")
   tab
 }
 
@@ -150,8 +122,8 @@ test "a model that's right doesn't fail beside a gap" {
     ("5", "15 15 25  35 45 35 25 15 15"),
     ("15", "20 25 25  20 20 25 25 25 20"),
   ] {
-    set(tab, "Smoothing", smoothing)
-    cells = lines_of(tab, "Download curves")[1..].map(line => Text(line.cut_last(',').1 else ""))
+    set(tab, :smoothing, smoothing)
+    cells = downloaded_rows(tab, :curves).map(line => Text(line.cut_last(',').1 else ""))
     expect cells.join(" ").replace(".000", "") == wanted
   }
 }
@@ -159,10 +131,10 @@ test "a model that's right doesn't fail beside a gap" {
 test "a smoothing that's refused gets a message, and changes nothing" {
   set_time_limit(120s)
   tab = open_noisy()
-  set(tab, "Smoothing", "3")
+  set(tab, :smoothing, "3")
   for typed in ["0", "2", "17", "1.5", "", "-1", "three"] {
     expect tab.count(css(".toast")) == 0
-    set(tab, "Smoothing", typed)
+    set(tab, :smoothing, typed)
     expect tab.has_text(css(".toast"), "an odd whole number of slices from 1 to 15")
     expect tab.value("Smoothing") == "3"
     tab.reload()
@@ -176,7 +148,7 @@ test "the smoothing starts at 1, and is cleared and restored with the rest" {
   set_time_limit(120s)
   tab = open_noisy()
   expect tab.value("Smoothing") == "1"
-  set(tab, "Smoothing", "3")
+  set(tab, :smoothing, "3")
   tab.click("Clear everything")
   tab.click("Undo")
   go_to(tab, "Fold")
@@ -184,7 +156,7 @@ test "the smoothing starts at 1, and is cleared and restored with the rest" {
 
   tab.click("Clear everything")
   add_dump(tab, "0,A,1")
-  write(tab, "Shadow entries", "Shadow times", "0\n6000")
+  write(tab, :entries, "0 6000")
   go_to(tab, "Fold")
   expect tab.has_text(css(".alert"), "A has no curve") and tab.value("Smoothing") == "1"
 }
@@ -200,23 +172,13 @@ test "settings that were saved before there was smoothing open with it off" {
   expect tab.count(css(".alert")) == 0
 }
 
-fn download(tab: BrowserTab, button: Str) -> Text {
-  go_to(tab, "Export")
-  tab.click(button)
-  tab.downloads().last()?.text() else panic("nothing was downloaded")
-}
-
-fn correlation(tab: BrowserTab) -> List<Text> {
-  exported.curves_in(download(tab, "Download correlation"))
-}
-
 test "the correlation and Fold's sentence judge the smoothed median, and say so" {
   set_time_limit(120s)
   tab = open_noisy()
   expect correlation(tab) == [",A,2,0,5,-0.400,14.724,-21.000,10.00,12.000,fail"]
   expect tab.has_text(css(".correlation > .muted"), "Median minus model, at the middle")
 
-  set(tab, "Smoothing", "3")
+  set(tab, :smoothing, "3")
   expect tab.texts(css(".comparison")) == [
     "Median (smoothed over 3 slices) minus model averages +1.400 °C over 5 slices, with a root mean square of 7.523 °C, and reaches −11.000 °C at 30.00 min.",
   ]
@@ -226,7 +188,7 @@ test "the correlation and Fold's sentence judge the smoothed median, and say so"
   expect tab.texts(css(".correlation tbody tr > *"))
     == ["overall", "A", "pass", "2", "0", "5", "1.400", "7.523", "-11.000", "30.00"]
 
-  set(tab, "Smoothing", "15")
+  set(tab, :smoothing, "15")
   expect tab.has_text(css(".comparison"), "(smoothed over 5 slices) minus model averages 0.000 °C")
 }
 
@@ -242,17 +204,14 @@ test "a mode's model is judged against that mode's smoothed median" {
 test "smoothing doesn't let a curve with an empty slice pass, or fill that slice's row" {
   set_time_limit(120s)
   tab = open_with_gap()
-  set(tab, "Tolerance", "21")
+  set(tab, :tolerance, "21")
   expect correlation(tab) == [",A,2,2,4,7.500,11.424,21.000,70.00,21.000,partial"]
-  expect lines_of(tab, "Download curves")[3] == "A,3,144.00,216.00,40.00,60.00,0,,,,"
+  expect downloaded_rows(tab, :curves)[2] == "A,3,144.00,216.00,40.00,60.00,0,,,,"
 }
 
-fn lines_of(tab: BrowserTab, button: Str) -> List<Text> {
-  csv.rows(download(tab, button), ',').map(row => row.join(","))
-}
+const plain_heading = "sensor,slice,from_deg,to_deg,from_min,to_min,samples,low_c,median_c,high_c"
 
-const smoothed_curves: List<Text> = [
-  "sensor,slice,from_deg,to_deg,from_min,to_min,samples,low_c,median_c,high_c,smoothed_c",
+const smoothed_rows: List<Text> = [
   "A,1,0.00,72.00,0.00,20.00,2,10.000,11.000,12.000,32.000",
   "A,2,72.00,144.00,20.00,40.00,2,30.000,32.000,34.000,21.000",
   "A,3,144.00,216.00,40.00,60.00,2,20.000,21.000,22.000,32.000",
@@ -260,20 +219,23 @@ const smoothed_curves: List<Text> = [
   "A,5,288.00,360.00,80.00,100.00,2,40.000,41.000,42.000,41.000",
 ]
 
+const smoothed_curves = CsvFile { heading: "{plain_heading},smoothed_c", rows: smoothed_rows }
+
 test "smoothing adds a last column to the curves, and changes nothing else in the files" {
   set_time_limit(120s)
   tab = open_noisy()
-  plain = lines_of(tab, "Download curves")
-  expect plain == smoothed_curves.map(line => Text(line.cut_last(',').0))
-  expect lines_of(tab, "Download every mode's curves") == ["mode,{plain[0]}"]
+  plain_rows = smoothed_rows.map(row => Text(row.cut_last(',').0))
+  expect read_csv(download(tab, :curves)) == CsvFile { heading: plain_heading, rows: plain_rows }
+  expect read_csv(download(tab, :mode_curves))
+    == CsvFile { heading: "mode,{plain_heading}", rows: [] }
   expect tab.count(css(".curves thead th")) == 9
-  fates = download(tab, "Download every sample's fate")
+  fates = download(tab, :fates)
 
-  set(tab, "Smoothing", "3")
-  expect download(tab, "Download every sample's fate") == fates
-  expect lines_of(tab, "Download curves") == smoothed_curves
+  set(tab, :smoothing, "3")
+  expect download(tab, :fates) == fates
+  expect read_csv(download(tab, :curves)) == smoothed_curves
   tab.click("Copy curves")
-  expect tab.copied() == download(tab, "Download curves")
+  expect tab.copied() == download(tab, :curves)
   expect tab.texts(css(".curves thead th"))[8..] == ["High (°C)", "Smoothed (°C)"]
   expect tab.texts(css(".curves tbody tr > :last-child"))
     == ["32.000", "21.000", "32.000", "41.000", "41.000"]
@@ -282,26 +244,26 @@ test "smoothing adds a last column to the curves, and changes nothing else in th
 test "the file of every mode's curves has each mode's own smoothed medians" {
   set_time_limit(120s)
   tab = open_with_modes()
-  lines = lines_of(tab, "Download every mode's curves")
-  expect lines[0] == "mode,{smoothed_curves[0]}"
-  expect lines[1..].map(line => "{line.cut(',').0} {line.cut_last(',').1 else ""}") == [
+  file = read_csv(download(tab, :mode_curves))
+  expect file.heading == "mode,{smoothed_curves.heading}"
+  expect file.rows.map(line => "{line.cut(',').0} {line.cut_last(',').1 else ""}") == [
     "COLD 30.000", "COLD 20.000", "COLD 30.000", "COLD 40.000", "COLD 40.000",
     "HOT 34.000", "HOT 22.000", "HOT 34.000", "HOT 42.000", "HOT 42.000",
   ]
-  expect lines_of(tab, "Download curves") == smoothed_curves
+  expect read_csv(download(tab, :curves)) == smoothed_curves
 }
 
 test "a table that's sorted by the smoothed median survives another tab's turning it off" {
   set_time_limit(120s)
   tab = open_noisy()
-  set(tab, "Smoothing", "3")
+  set(tab, :smoothing, "3")
   go_to(tab, "Export")
   tab.click(css(".curves thead th:last-child button"))
   expect tab.texts(css(".curves tbody tr > :nth-child(2)")) == ["2", "1", "3", "4", "5"]
   other = open_tab("/")
-  set(other, "Smoothing", "1")
+  set(other, :smoothing, "1")
   expect tab.texts(css(".curves tbody tr > :last-child"))
     == ["12.000", "34.000", "22.000", "56.000", "42.000"]
-  set(other, "Smoothing", "5")
+  set(other, :smoothing, "5")
   expect tab.texts(css(".curves tbody tr > :last-child")) == List.filled(5, Text("32.000"))
 }

@@ -1,7 +1,7 @@
 // Pastes drawn missions into the page, which covers how it joins the stages up.
 import random { Rng }
 import test_tabs { BrowserTab, css, role }
-import ../helpers { add_dump, go_to, open_empty }
+import ../helpers { add_dump, correlation, download, downloaded_rows, go_to, open_empty }
 import ./drawn { Mission }
 import ./exported
 import ./model
@@ -74,15 +74,11 @@ test "the page's conflicts, warnings and downloads agree with the slow model" {
   expect said.map(text => Text(text.cut_text(" orbit").0))
     == if unasked == 0 { none } else { some("{unasked} of {mission.entries.size - 1}") }
 
-  tab.click("Download curves")
-  tab.click("Download every sample's fate")
-  expect exported.curves_in(tab.downloads()[0].text()) == model.curves(mission)
-  expect exported.fates_in(tab.downloads()[1].text()) == fates
+  expect downloaded_rows(tab, :curves) == model.curves(mission)
+  expect exported.fates_in(download(tab, :fates)) == fates
 
   in_none = tab.texts(css("p.warning")).first_where(text => text.contains("in no mode"))
   expect (in_none?.cut(' ').0.to_int() else 0) == model.folded_in_no_mode(mission)
-  tab.click("Download every mode's curves")
-  tab.click("Download correlation")
-  expect exported.curves_in(tab.downloads()[2].text()) == model.mode_curves(mission)
-  expect exported.curves_in(tab.downloads()[3].text()) == model.correlation(mission)
+  expect downloaded_rows(tab, :mode_curves) == model.mode_curves(mission)
+  expect correlation(tab) == model.correlation(mission)
 }

@@ -1,7 +1,7 @@
 // Slips in the names in tables and models.
 import test_tabs { css, open_tab }
-import ../helpers { go_to }
-import ./small { correlation, fates, problems, warnings, write }
+import ../helpers { correlation, fates, go_to, open_field, problems, warnings, write }
+import ./small
 
 with test_tabs
 
@@ -43,7 +43,8 @@ test "and their models, but a repeated heading doesn't" {
   write(tab, :model, "A,0,32 A,100,32 B,0,5 B,100,5 {heading} A,0,32,HOT A,100,32,HOT")
   expect correlation(tab) == [small.passing]
   expect problems(tab, :model) is [only] and only.starts_with("Line 5: ")
-  expect warnings(tab) == [no_samples("the sensor “B”"), not_logged("the mode “HOT”")]
+  expect warnings(tab)
+    == [helpers.unread_warning, no_samples("the sensor “B”"), not_logged("the mode “HOT”")]
 }
 
 test "the same slip on two lines is named, as are two decimal commas, and no figure changes" {
@@ -64,7 +65,7 @@ test "a dump that's switched off and a log that's refused don't count" {
   write(tab, :log, "0,HOT")
   expect warnings(tab) == []
   write(tab, :log, "0,HOT 0,COLD")
-  small.open_field(tab, :dump)
+  open_field(tab, :dump)
   tab.click("Use this dump")
   expect warnings(tab) == [no_samples("the sensor “A”"), not_logged("the mode “HOT”")]
 }

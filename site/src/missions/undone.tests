@@ -1,10 +1,10 @@
 // Undo and redo in a field, after the page itself has replaced its text.
 import random { Rng }
 import test_tabs { BrowserTab, becomes_true, css, open_tab }
-import ../helpers { go_to }
+import ../helpers { Field, Setting, fates, go_to, open_field, open_setting }
 import ../rules/analysis { Settings }
 import ./drawn { one_of }
-import ./small { Field }
+import ./small
 
 with test_tabs
 
@@ -19,7 +19,7 @@ fn paste_over(tab: BrowserTab, label: Str, text: Str) {
 
 fn open_with_new_table() -> BrowserTab {
   tab = small.open(dump: "600,A,50")
-  small.open_field(tab, :calibration)
+  open_field(tab, :calibration)
   paste_over(tab, "Calibration points", new_table)
   tab
 }
@@ -29,7 +29,7 @@ test "Ctrl+Z takes back a paste" {
   tab = open_with_new_table()
   tab.press("ctrl+z")
   expect tab.value("Calibration points") == old_table
-  expect small.fates(tab) == ["A kept 5.000"]
+  expect fates(tab) == ["A kept 5.000"]
 }
 
 test "it takes back a run of typing as one step, and leaves the caret there" {
@@ -47,7 +47,7 @@ test "after Clear everything and Undo, it doesn't join the old table to the new"
   tab.press("ctrl+z")
   tab.press_in("Calibration points", "ctrl+z")
   expect tab.value("Calibration points") == new_table
-  expect small.fates(tab) == ["A outside the calibration table"]
+  expect fates(tab) == ["A outside the calibration table"]
 }
 
 test "after Load the example, it leaves the tables made up" {
@@ -69,14 +69,14 @@ test "redo gives back all of a paste that replaced a final line break" {
   expect tab.value("Calibration points") == new_table
   tab.press("ctrl+shift+z")
   expect tab.value("Calibration points") == old_table and tab.is_focused("Calibration points")
-  expect small.fates(tab) == ["A kept 5.000"]
+  expect fates(tab) == ["A kept 5.000"]
 }
 
 test "undo takes back, one by one, edits that each replaced a final line break" {
   set_time_limit(120s)
   label = "Calibration points"
   tab = small.open(tables: new_table)
-  small.open_field(tab, :calibration)
+  open_field(tab, :calibration)
   for (size, text) in [(6, "7\n"), (11, "55")] {
     tab.press_in(label, "ctrl+end")
     for _ in 0..size { tab.press("shift+left") }
@@ -119,7 +119,7 @@ test "in every source, undo and redo give just my own edits since the page repla
   // The example's dump has to be edited, since any other goes with its field.
   (tab, other) = (open_tab("/"), open_tab("/"))
   for one in [tab, other] {
-    if field is :dump { go_to(one, "Paste") } else { small.open_field(one, field) }
+    if field is :dump { go_to(one, "Paste") } else { open_field(one, field) }
   }
 
   paste_over(tab, field.label, "1,2,3\n4,5,6\n")
@@ -151,24 +151,20 @@ fn retype(tab: BrowserTab, label: Str, digit: Str) {
   tab.press("enter")
 }
 
-// Each has its stage, its source's button if it has one, and its label.
-const short_fields: [(Str, Str, Str); 8] = [
-  ("Paste", "Dump 1", "Dump name"),
-  ("Paste", "Shadow entries", "Orbit period"),
-  ("Paste", "Mode log", "Settling time"),
-  ("Mask stuck", "", "Least samples"),
-  ("Mask stuck", "", "Least minutes"),
-  ("Fold", "", "Slices"),
-  ("Fold", "", "Smoothing"),
-  ("Export", "", "Tolerance"),
-]
-
 test "nor do they join two settings, or two dumps' names" {
   set_time_limit(5m)
-  (stage, button, label) = short_fields[each(0..8)]
   tab = small.open(settings: Settings { slices: 5, tolerance: 21, period_minutes: 100 })
-  go_to(tab, stage)
-  if not button.is_empty() { tab.click(button) }
+  label = match Setting.all.get(each(0..=Setting.all.size)) {
+    some(setting) => {
+      open_setting(tab, setting)
+      setting.label
+    }
+    none => {
+      open_field(tab, :dump)
+      "Dump name"
+    }
+  }
+
   before = tab.value(label)
   retype(tab, label, "7")
   typed = tab.value(label)

@@ -1,6 +1,5 @@
-import csv
 import test_tabs { css }
-import ../helpers { add_dump, go_to, open_mission }
+import ../helpers { add_dump, download, downloaded_rows, go_to, open_mission, read_csv }
 
 with test_tabs
 
@@ -9,23 +8,19 @@ test "the table, the download and the clipboard have the same curves" {
   go_to(tab, "Export")
   expect tab.texts(css(".curves tbody tr:first-child > *"))
     == ["A", "1", "0.00", "0.00", "0.56", "2", "10.000", "20.000", "30.000"]
-  tab.click("Download curves")
-  file = tab.downloads()[0].text()
-  rows = csv.rows(file, ',').map(row => row.join(","))
-  expect rows.size == 1 + 2 * 72
-  expect rows[1] == "A,1,0.00,5.00,0.00,0.56,2,10.000,20.000,30.000"
-  expect rows[3] == "A,3,10.00,15.00,1.11,1.67,0,,,"
+  file = download(tab, :curves)
+  rows = read_csv(file).rows
+  expect rows.size == 2 * 72
+  expect rows[0] == "A,1,0.00,5.00,0.00,0.56,2,10.000,20.000,30.000"
+  expect rows[2] == "A,3,10.00,15.00,1.11,1.67,0,,,"
   tab.click("Copy curves")
   expect tab.copied() == file
 }
 
 test "the account of samples names the dump and line of each copy" {
-  tab = open_mission()
-  go_to(tab, "Export")
-  tab.click("Download every sample's fate")
-  rows = csv.rows(tab.downloads()[0].text(), ',').map(row => row.join(","))
-  expect rows.size == 1 + 11
-  expect rows[2]
+  rows = downloaded_rows(open_mission(), :fates)
+  expect rows.size == 11
+  expect rows[1]
     == "A,1970-01-01T00:01:00Z,220,kept,1,2,12.000,Dump 1 line 3: 220 | Dump 2 line 2: 220"
 }
 
