@@ -95,6 +95,23 @@ test "so is one whose times come again far below, and each name that's lost is g
     == "“29999” isn't on any other line. It also lies among the lines of 10,000 sensors that are named above."
 }
 
+fn reports_of_two_slips_among(sensors: [Text]) -> List<Text> {
+  lines =
+    sensors.map(name => "{name},0,0") + [Text("x,1,1\ny,2,2")] + sensors.map(name => "{name},9,9")
+  read_calibration(lines.join("\n")).problems.map(problem => "{problem.line}: {problem.message}")
+}
+
+test "a second slip's report names up to 20 sensors again, and counts any more" {
+  names = List.filled_by(21, at => "S{(at + 1).zero_pad(2)}")
+  twenty = "The tables for {names[..19].join(", ")} and S20 aren't used."
+  expect reports_of_two_slips_among(names[..20])
+    == ["21: “x” isn't on any other line. {twenty}", "22: “y” isn't on any other line. {twenty}"]
+  expect reports_of_two_slips_among(names) == [
+    "22: “x” isn't on any other line. The tables for {names[..20].join(", ")} and S21 aren't used.",
+    "23: “y” isn't on any other line. It also lies among the lines of 21 sensors that are named above.",
+  ]
+}
+
 test "a line with no digits costs a table only in the middle of that one sensor's lines" {
   heading = each("sensor,counts,degC", ",counts,degC")
   alternating = read_calibration("A,0,0\nB,0,0\n{heading}\nA,1,1\nB,1,1")

@@ -93,6 +93,18 @@ test "a mode is smoothed over its own samples alone" {
   expect smoothed(tab) == "34.0 22.0 34.0 42.0 42.0"
 }
 
+test "a gap in one mode leaves the other curves their pairs" {
+  set_time_limit(120s)
+  tab = open_noisy(dump: dump_of(small.counts).replace(" 9000,A,220", ""))
+  write(tab, :log, "0,COLD 6000,HOT")
+  set(tab, :smoothing, "3")
+  expect smoothed(tab) == "32.0 20.0 34.0 42.0 41.0"
+  tab.type(css(".mode-choice select"), "HOT")
+  expect smoothed(tab) == "34.0 34.0 – 56.0 42.0"
+  tab.type(css(".mode-choice select"), "COLD")
+  expect smoothed(tab) == "30.0 20.0 30.0 40.0 40.0"
+}
+
 // The third slice's counts are off the table.
 fn open_with_gap() -> BrowserTab {
   tab = open_noisy(dump: dump_of([100, 300, 1001, 500, 400, 120, 340, 1001, 560, 420]))

@@ -47,6 +47,18 @@ test "and their models, but a repeated heading doesn't" {
     == [helpers.unread_warning, no_samples("the sensor “B”"), not_logged("the mode “HOT”")]
 }
 
+test "a slip at either end of a table only shortens it" {
+  set_time_limit(120s)
+  tab = small.open(dump: "600,A,250 1800,A,750", tables: "a,0,0 A,500,80 A,1000,100")
+  report = "A table needs at least two points. The table for a isn't used."
+  expect problems(tab, :calibration) == ["Line 1: {report}"]
+  expect fates(tab) == ["A outside the calibration table", "A kept 90.000"]
+
+  write(tab, :calibration, "A,0,0 A,500,80 a,1000,100")
+  expect problems(tab, :calibration) == ["Line 3: {report}"]
+  expect fates(tab) == ["A kept 40.000", "A outside the calibration table"]
+}
+
 test "the same slip on two lines is named, as are two decimal commas, and no figure changes" {
   set_time_limit(120s)
   tab = small.open()

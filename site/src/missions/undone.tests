@@ -32,6 +32,24 @@ test "Ctrl+Z takes back a paste" {
   expect fates(tab) == ["A kept 5.000"]
 }
 
+test "Ctrl+Y gives the paste back, and the steps end when another source is opened" {
+  set_time_limit(120s)
+  (label, steeper) = (Field.calibration.label, "A,0,0\nA,1000,200")
+  tab = small.open()
+  open_field(tab, :calibration)
+  paste_over(tab, label, steeper)
+  tab.press("ctrl+z")
+  expect tab.value(label) == old_table
+  tab.press("ctrl+y")
+  expect tab.value(label) == steeper
+
+  open_field(tab, :entries)
+  open_field(tab, :calibration)
+  tab.press_in(label, "ctrl+z")
+  expect tab.value(label) == steeper
+  expect helpers.correlation(tab) == [",A,2,0,5,31.200,42.895,74.000,70.00,21.000,fail"]
+}
+
 test "it takes back a run of typing as one step, and leaves the caret there" {
   set_time_limit(120s)
   tab = open_with_new_table()
