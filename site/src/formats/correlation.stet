@@ -1,7 +1,7 @@
 // The table that judges each model against its curve, for the page and as a file.
 import csv
 import fields
-import ../rules/comparison { Degrees, Tolerance }
+import ../rules/comparison { Tolerance }
 import ../rules/parts { Part }
 import ./show { Celsius, Hundredths }
 import ./tables { Models }
@@ -55,5 +55,3 @@ pub fn to_csv(all: [Row]) -> Text {
 
   out.take_text()
 }
-
-pub fn read_tolerance(text: Str) -> Tolerance? { Tolerance.of(try Degrees.read(text)) }

@@ -1,5 +1,5 @@
 // Reads the times at which the operating modes began.
-import ../rules/modes { Line, ModeLog, SettlingMinutes }
+import ../rules/modes { Line, ModeLog }
 import ../rules/units { Instant }
 import ./cells { Problem, Unreadable }
 
@@ -34,11 +34,4 @@ fn read_row(row: [Text]) -> Line fails Unreadable {
   [time, mode] = row else fail Unreadable { message: "Expected a time and a mode's name." }
   if mode.is_empty() { fail cells.unreadable(mode, "a mode's name") }
   Line { time: cells.read_time(time), mode }
-}
-
-// A comma may only come between thousands, so 1,5 isn't taken for 15.
-pub fn read_settling(text: Str) -> SettlingMinutes? {
-  minutes = try text.replace(",", "").to_int()
-  if text.has(',') and text != minutes.with_commas() { return none }
-  SettlingMinutes.of(minutes)
 }

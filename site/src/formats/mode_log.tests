@@ -22,9 +22,3 @@ test "so do two modes at one instant, however it's spelled" {
     },
   ]
 }
-
-test "a settling time is whole minutes from 0 to 100,000" {
-  expect ["0", "51", "100000", "100,000"].filter_map(text => read_settling(text))
-    == [0, 51, 100_000, 100_000]
-  expect read_settling(each("", "-1", "100001", "1.5", "1,5", "0,050", "5 min")) is none
-}

@@ -1,5 +1,4 @@
 // Reads the times of entering shadow. A line may give the exit too, which only shades the charts.
-import ../rules/orbits { Minutes, PeriodMinutes }
 import ../rules/spacing
 import ../rules/units { Instant }
 import ./cells { Problem, Unreadable }
@@ -67,11 +66,4 @@ fn read_row(row: [Text]) -> (Instant, Int?) fails Unreadable {
   }
 
   (entry, length)
-}
-
-// A comma may only come between thousands, so 94,6 isn't taken for 946.
-pub fn read_period(text: Str) -> PeriodMinutes? {
-  plain = text.replace(",", "")
-  if text != plain and text != plain.with_commas() { return none }
-  PeriodMinutes.of(try Minutes.read(plain))
 }

@@ -1,3 +1,5 @@
+import ../rules/orbits
+
 test "an exit is optional" {
   shadows = read("entry,exit\n0,30\n2000\n4000,\n6000,6040\n8000,8090")
   expect shadows.entries == [0, 2_000_000, 4_000_000, 6_000_000, 8_000_000]
@@ -39,12 +41,4 @@ test "every line is used, or else reported beside the line that was" (steps: Lis
   expect shadows.passed_over == reports
   expect orbits.Orbits.between(shadows.entries).all.map(orbit => orbit.start / 300_000)
     == used.filter(step => step != used.last())
-}
-
-test "a period is from 20 to 100,000 minutes, with up to three decimals" {
-  expect ["20", "94.625", "1,436.07", "100000", "100,000"].filter_map(
-    text => read_period(text)?.units
-  ) == [20_000, 94_625, 1_436_070, 100_000_000, 100_000_000]
-  expect read_period(each("19.999", "100000.001", "94.6251", "94,6", "0", "-100", "NaN", "90 min"))
-    is none
 }

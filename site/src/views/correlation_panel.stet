@@ -2,12 +2,11 @@
 import browser
 import icons { Icon }
 import extra/data_table { DataTable, column }
-import widgets/toasts
 import ../formats/correlation { Row }
 import ../project
 import ../rules/comparison { Verdict }
 import ../rules/parts { Part }
-import ./renewal { SettingField }
+import ./setting_fields { ToleranceField }
 import ./smoothing
 
 table badge_for(verdict: Verdict) -> Literal {
@@ -72,30 +71,4 @@ view Totals(rows: List<Row>) {
       }
     }
   </p>
-}
-
-fn set_tolerance(typed: Str) {
-  tolerance = correlation.read_tolerance(typed) else {
-    toasts.show(
-      "The tolerance has to be from 0 to 100 °C, with up to three decimals.",
-      kind: :error,
-    )
-    return
-  }
-
-  project.adjust(it => it.tolerance = tolerance)
-}
-
-view ToleranceField() {
-  <label class="sentence wide">
-    "Tolerance"
-    <SettingField
-      inputmode="decimal"
-      aria-label="Tolerance"
-      aria-describedby="tolerance-unit"
-      text={project.settings.tolerance.text().without_trailing_zeros()}
-      on.change={set_tolerance(value)}
-    />
-    <span id="tolerance-unit">"°C"</span>
-  </label>
 }

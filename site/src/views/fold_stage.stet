@@ -8,9 +8,9 @@ import ./curve_chart { CurveChart }
 import ./dial { Dial }
 import ./mode_choice { ModeChoice }
 import ./orbit_table { OrbitTable }
-import ./renewal { renewal }
 import ./sensor_list { BySensor }
-import ./smoothing { SmoothingField }
+import ./setting_fields { SlicesField, SmoothingField }
+import ./smoothing
 import ./warnings { CurveWarnings }
 
 live in_mode = mode_choice.mode.map(name => " in {name}") else ""
@@ -58,23 +58,6 @@ view CurvePanel(sensor: Sensor, period: Int) {
     }
     <CurveWarnings/>
   </section>
-}
-
-view SlicesField() {
-  live field = renewal(project.settings.slices)
-
-  <label class="sentence">
-    "Slices"
-    <input
-      key={@field.key}
-      inputmode="numeric"
-      value={project.settings.slices}
-      on.change={
-        @field.note(value)
-        project.adjust(it => it.slices = value)
-      }
-    />
-  </label>
 }
 
 view ModelGap(sensor: Sensor, period: Int) {

@@ -9,8 +9,8 @@ import ../rules/pipeline { Sensor, Stretch }
 import ../rules/stuck { Reading }
 import ../rules/units { ms_per_minute }
 import ./plot { Plot, Strip }
-import ./renewal { renewal }
 import ./sensor_list { BySensor }
+import ./setting_fields { StuckRuleFields }
 
 data Masked { from: Text, to: Text, minutes: Hundredths, samples: Int, counts: Int }
 Masked is fields.Fields
@@ -37,7 +37,7 @@ pub view MaskStage() {
           <h2>"{sensor.name}, as it was received"</h2>
           <TrustSwitch name={sensor.name}/>
         </header>
-        <RuleFields/>
+        <StuckRuleFields/>
         <CountsChart sensor={sensor}/>
       </section>
       <MaskedPanel key={sensor.name} rows={sensor.stretches.map(stretch => masked(stretch))}/>
@@ -55,37 +55,6 @@ view TrustSwitch(name: Text) {
     />
     "Never mask this sensor"
   </label>
-}
-
-view RuleFields() {
-  live samples_field = renewal(project.settings.stuck_samples)
-  live minutes_field = renewal(project.settings.stuck_minutes)
-
-  <p class="sentence">
-    "A sensor is stuck if its counts stay the same for at least "
-    <input
-      key={@samples_field.key}
-      aria-label="Least samples"
-      inputmode="numeric"
-      value={project.settings.stuck_samples}
-      on.change={
-        @samples_field.note(value)
-        project.adjust(it => it.stuck_samples = value)
-      }
-    />
-    " samples and "
-    <input
-      key={@minutes_field.key}
-      aria-label="Least minutes"
-      inputmode="numeric"
-      value={project.settings.stuck_minutes}
-      on.change={
-        @minutes_field.note(value)
-        project.adjust(it => it.stuck_minutes = value)
-      }
-    />
-    " minutes."
-  </p>
 }
 
 view CountsChart(sensor: Sensor) {

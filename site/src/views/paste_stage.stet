@@ -3,11 +3,10 @@ import icons { Icon }
 import page
 import uploads
 import widgets/toasts
-import ../formats/mode_log
-import ../formats/shadows
 import ../project
 import ../sources { Dump, Source }
-import ./renewal { SettingField, renewal }
+import ./inputs { NameInput }
+import ./setting_fields { PeriodField, SettlingField }
 import ./source_editor { SourceEditor }
 
 var chosen: Source? = none
@@ -68,70 +67,10 @@ view SourceHeader(source: Source) {
       <DumpHeader key={id} dump={dump}/>
     }
     :calibration => <h2>"Calibration tables"</h2>
-    :shadows => <ShadowsHeader/>
+    :shadows => <header><h2>"Shadow entries"</h2><PeriodField/></header>
     :model => <h2>"Thermal model"</h2>
-    :mode_log => <ModeLogHeader/>
+    :mode_log => <header><h2>"Mode log"</h2><SettlingField/></header>
   }
-}
-
-fn set_period(typed: Str) {
-  minutes = shadows.read_period(typed)
-  if minutes is none and not typed.is_empty() {
-    toasts.show(
-      "The orbit period has to be blank, or from 20 to 100,000 minutes with up to three decimals.",
-      kind: :error,
-    )
-    return
-  }
-
-  project.adjust(it => it.period_minutes = minutes)
-}
-
-view ShadowsHeader() {
-  <header>
-    <h2>"Shadow entries"</h2>
-    <label class="sentence wide">
-      "Orbit period"
-      <SettingField
-        inputmode="decimal"
-        aria-label="Orbit period"
-        aria-describedby="period-unit"
-        placeholder="median"
-        text={
-          project.settings.period_minutes.map(given => given.text().without_trailing_zeros())
-            else ""
-        }
-        on.change={set_period(value)}
-      />
-      <span id="period-unit">"minutes"</span>
-    </label>
-  </header>
-}
-
-fn set_settling(typed: Str) {
-  minutes = mode_log.read_settling(typed) else {
-    toasts.show("The settling time has to be whole minutes from 0 to 100,000.", kind: :error)
-    return
-  }
-
-  project.adjust(it => it.settling_minutes = minutes)
-}
-
-view ModeLogHeader() {
-  <header>
-    <h2>"Mode log"</h2>
-    <label class="sentence wide">
-      "Settling time"
-      <SettingField
-        inputmode="numeric"
-        aria-label="Settling time"
-        aria-describedby="settling-unit"
-        text="{project.settings.settling_minutes}"
-        on.change={set_settling(value)}
-      />
-      <span id="settling-unit">"minutes"</span>
-    </label>
-  </header>
 }
 
 fn mode_log_summary() -> Text {
@@ -201,22 +140,16 @@ view SourceButton(source: Source, title: Str, summary: Str) {
 }
 
 view DumpHeader(dump: Dump) {
-  live name_field = renewal(dump.name)
-
   fn change(make_change: fn(edit Dump)) {
     project.change(it => it.change_dump(dump.id, make_change))
   }
 
   <header>
-    <input
-      key={@name_field.key}
+    <NameInput
       class="dump-name"
       aria-label="Dump name"
-      value={dump.name}
-      on.input={
-        @name_field.note(value)
-        change(it => it.name = copy value)
-      }
+      text={dump.name}
+      on.input={change(it => it.name = copy value)}
     />
     <label>
       <input
