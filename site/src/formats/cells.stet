@@ -6,6 +6,9 @@ import ../rules/units { Counts, Instant, Millidegrees, ms_per_minute }
 
 const separators: [csv.Separator; 3] = ['\t', ';', ',']
 
+// Like a blank, this stands in a sensor's own column for no sample.
+pub const no_sample = "NaN"
+
 type Seconds = Decimal(6)
 type Celsius = Decimal(3)
 
