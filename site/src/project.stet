@@ -7,7 +7,10 @@ import ./formats/dumps
 import ./formats/mode_log
 import ./formats/shadows
 import ./formats/tables
-import ./rules/analysis { Settings, Tally }
+import ./rules/analysis
+import ./rules/planning
+import ./rules/settings { Settings }
+import ./rules/tally { Tally }
 import ./sources { Dump, Source, Sources }
 
 const current = "current"
@@ -40,7 +43,7 @@ pub live shadow_times = shadows.read(@shadows_text)
 pub live model = tables.read_model(@model_text)
 pub live logged = mode_log.read(@mode_log_text)
 
-pub live plan = analysis.plan_for(@shadow_times.entries, @settings)
+pub live plan = planning.plan_for(@shadow_times.entries, @settings)
 pub live period = @plan.period()
 
 // There are no names unless a log is in use.

@@ -3,13 +3,16 @@ import sha256
 import ../formats/dumps
 import ../formats/shadows as shadow_times
 import ../formats/tables
-import ../rules/analysis { Settings, Tally }
+import ../rules/analysis
+import ../rules/planning
+import ../rules/settings { Settings }
+import ../rules/tally { Tally }
 
 test "the example gives every stage something to do" {
   example = sources()
   received = example.dumps.map(one => dumps.read(one.text, 0).by_sensor)
   known = tables.read_calibration(example.calibration).by_sensor
-  plan = analysis.plan_for(shadow_times.read(example.shadows).entries, Settings {})
+  plan = planning.plan_for(shadow_times.read(example.shadows).entries, Settings {})
   sensors = analysis.process_all(received, known, plan, Settings {})
   tally = Tally.of(sensors)
   expect tally.repeats > 0 and tally.dropped_as(:conflicting) == 4

@@ -1,15 +1,17 @@
 import ../helpers { read_csv }
-import ../rules/analysis { Settings }
+import ../rules/analysis
+import ../rules/planning
+import ../rules/settings { Settings }
 import ./dumps
 import ./tables
 
-const settings = Settings { slices: 3 }
+const three_slices = Settings { slices: 3 }
 
 // There are two orbits of 90 minutes, and a count is half a degree above -10 °C.
 fn processed(dump: Str) -> (List<Sensor>, Plan) {
-  plan = analysis.plan_for([0, 5_400_000, 10_800_000], settings)
+  plan = planning.plan_for([0, 5_400_000, 10_800_000], three_slices)
   calibration = tables.read_calibration("A,0,-10\nA,100,40").by_sensor
-  (analysis.process_all([dumps.read(dump, 0).by_sensor], calibration, plan, settings), plan)
+  (analysis.process_all([dumps.read(dump, 0).by_sensor], calibration, plan, three_slices), plan)
 }
 
 test "the curves have a row for each slice, and an empty one is blank" {

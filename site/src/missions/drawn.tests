@@ -2,10 +2,11 @@
 // orbits, slices and tables. Times are in milliseconds, and temperatures in thousandths of a
 // degree.
 import random { Rng }
-import ../rules/analysis { Choice, Settings }
 import ../rules/comparison { Tolerance }
 import ../rules/fold { Smoothing }
 import ../rules/orbits { PeriodMinutes }
+import ../rules/settings { Settings }
+import ../rules/ticks { Choice }
 
 pub data Sent { sensor: Text, time: Int, counts: Int }
 

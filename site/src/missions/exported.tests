@@ -9,10 +9,12 @@ import ../formats/mode_log
 import ../formats/shadows
 import ../formats/tables
 import ../helpers { read_csv }
-import ../rules/analysis { Settings }
+import ../rules/analysis
 import ../rules/comparison { Verdict }
 import ../rules/parts
 import ../rules/pipeline { Plan, Reason, Sensor }
+import ../rules/planning
+import ../rules/settings { Settings }
 import ./drawn { Mission }
 import ./model
 import ./written { Pasted }
@@ -26,7 +28,7 @@ fn processed(pasted: Pasted, settings: Settings) -> (List<Sensor>, Plan) {
   expect contents.flat_map(dump => dump.problems) + calibration.problems + shadow_times.problems
     == []
 
-  plan = analysis.plan_for(shadow_times.entries, settings)
+  plan = planning.plan_for(shadow_times.entries, settings)
   sensors = analysis.process_all(
     contents.map(dump => dump.by_sensor),
     calibration.by_sensor,
@@ -65,7 +67,7 @@ test "clicks that were made before the entries were corrected agree with a slow 
   drawn.add_earlier_clicks(edit rng, edit mission)
   (sensors, plan) = processed(written.plainly(mission), mission.settings)
   expect read_csv(export.curves_csv(sensors, plan)).rows == model.curves(mission)
-  expect analysis.left_out_unasked(plan, mission.settings) == model.left_out_unasked(mission)
+  expect planning.left_out_unasked(plan, mission.settings) == model.left_out_unasked(mission)
 }
 
 test "however a mission is written out, the exports are the same" (seed: Int) {

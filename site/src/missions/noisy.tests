@@ -3,7 +3,7 @@ import test_tabs { BrowserTab, css, open_tab }
 import ../helpers {
   CsvFile, add_dump, correlation, download, downloaded_rows, go_to, read_csv, set, write,
 }
-import ../rules/analysis { Settings }
+import ../rules/settings { Settings }
 import ./small { dump_of }
 
 with test_tabs

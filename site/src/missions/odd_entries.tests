@@ -1,7 +1,7 @@
 // Missions with doubled, false and missed shadow entries, which were worked out by hand.
 import test_tabs { BrowserTab, css }
 import ../helpers { downloaded_rows, go_to, problems, set, warnings }
-import ../rules/analysis { Settings }
+import ../rules/settings { Settings }
 import ./small
 
 with test_tabs

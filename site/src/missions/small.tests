@@ -2,7 +2,7 @@
 import json
 import test_tabs { BrowserTab, open_tab }
 import ../helpers { lines }
-import ../rules/analysis { Settings }
+import ../rules/settings { Settings }
 import ../sources { Dump, Sources }
 
 pub const counts = [100, 300, 200, 500, 400, 120, 340, 220, 560, 420]

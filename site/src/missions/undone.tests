@@ -2,7 +2,7 @@
 import random { Rng }
 import test_tabs { BrowserTab, becomes_true, css, open_tab }
 import ../helpers { Field, Setting, fates, go_to, open_field, open_setting }
-import ../rules/analysis { Settings }
+import ../rules/settings { Settings }
 import ./drawn { one_of }
 import ./small
 

@@ -3,7 +3,7 @@
 // A browser keeps an input's undo steps when the page replaces its text, and then applies them to
 // the new text, which joins the two. Only a new input has no steps, so each kind uses `renewal`.
 import ../project
-import ../rules/analysis { Settings }
+import ../rules/settings { Settings }
 
 // Gives an input a new `key` whenever it's to show something other than what was entered in it.
 helper renewal<T: Copy + Owned + Equal>(shown: T) {

@@ -2,7 +2,7 @@
 import widgets/toasts
 import ../formats/typed
 import ../project
-import ../rules/analysis { Settings }
+import ../rules/settings { Settings }
 import ./inputs { NumberInput, TextInput }
 
 pub view SlicesField() {

@@ -1,8 +1,8 @@
 // Warnings that a curve may be wrong, which are given in more than one place.
 import ../formats/show
 import ../project
-import ../rules/analysis
 import ../rules/modes
+import ../rules/planning
 import ../rules/spacing
 import ../rules/unmatched
 
@@ -27,7 +27,7 @@ view PassedOver() {
 
 view LeftOut() {
   period = project.period else return
-  left_out = analysis.left_out_unasked(project.plan, project.settings)
+  left_out = planning.left_out_unasked(project.plan, project.settings)
   orbits = project.plan.orbits.all.size.with_noun("orbit", "orbits")
   verb = if left_out == 1 { "was" } else { "were" }
   measure = if project.plan.given_period is none { "median length" } else { "given period" }
