@@ -1,8 +1,8 @@
 // Reads the settings that are typed as text. Each reader returns none for what it refuses.
 import ../rules/comparison { Degrees, Tolerance }
-import ../rules/fold { Smoothing }
 import ../rules/modes { SettlingMinutes }
 import ../rules/orbits { Minutes, PeriodMinutes }
+import ../rules/smoothing { Smoothing }
 
 pub fn read_period(text: Str) -> PeriodMinutes? {
   PeriodMinutes.of(try Minutes.read(try without_commas(text)))

@@ -3,9 +3,9 @@
 // degree.
 import random { Rng }
 import ../rules/comparison { Tolerance }
-import ../rules/fold { Smoothing }
 import ../rules/orbits { PeriodMinutes }
 import ../rules/settings { Settings }
+import ../rules/smoothing { Smoothing }
 import ../rules/ticks { Choice }
 
 pub data Sent { sensor: Text, time: Int, counts: Int }

@@ -1,8 +1,9 @@
 // Runs one sensor's samples through every stage, and records what became of each.
-import ./fold { Placed, Smoothing, Summary }
+import ./fold { Placed, Summary }
 import ./lookup { Table }
 import ./orbits { Orbits, PeriodMinutes, SliceCount }
 import ./repeats { Received, Sample }
+import ./smoothing { Smoothing }
 import ./stuck { Reading }
 import ./units { Counts, Instant, ms_per_minute }
 

@@ -1,9 +1,9 @@
 // How the engineer has set the pipeline up. It's saved in the browser.
 import json { Json }
 import ./comparison { Tolerance }
-import ./fold { Smoothing }
 import ./modes { SettlingMinutes }
 import ./orbits { Orbit, PeriodMinutes, SliceCount }
+import ./smoothing { Smoothing }
 import ./stuck
 import ./ticks { Choice, chosen, is_near }
 
