@@ -26,6 +26,7 @@ pub live is_unreadable = @saved_sources.is_unavailable or @saved_sources.unreada
 pub live is_untouched = not @saved_sources.all.has(current)
 pub live pasted = @saved_sources.all.get(current) else @example_sources
 pub live made_up = @pasted.made_up(@example_sources)
+pub live is_all_made_up = @pasted.is_all_made_up(@example_sources)
 pub live are_settings_unreadable = @saved_settings.is_unreadable
 pub live settings = @saved_settings.value
 

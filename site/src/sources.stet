@@ -21,12 +21,6 @@ pub fn Dump.title(self) -> Text {
   if @name.is_blank() { "Unnamed dump" } else { @name }
 }
 
-// The tables, the entries and the model count even when they're blank. A blank log doesn't, since
-// the example has none.
-pub fn Sources.count(self) -> Int {
-  @dumps.size + if @mode_log.is_blank() { 3 } else { 4 }
-}
-
 pub fn Sources.in_use(self) -> List<Source> {
   @dumps.filter(dump => dump.is_used).map(dump => Source.dump(dump.id))
     + [Source.calibration, Source.shadows, Source.model, Source.mode_log]
@@ -81,6 +75,15 @@ pub fn Sources.made_up(self, example: Sources) -> List<Source> {
   if @shadows == example.shadows { found.push(:shadows) }
   if @model == example.model { found.push(:model) }
   found
+}
+
+// The example has no mode log, so a blank one is nobody's.
+pub fn Sources.is_all_made_up(self, example: Sources) -> Bool {
+  @dumps.all(dump => dump.is_from(example))
+    and @calibration == example.calibration
+    and @shadows == example.shadows
+    and @model == example.model
+    and @mode_log.is_blank()
 }
 
 pub fn Sources.without_made_up(self, example: Sources) -> Sources {

@@ -2,7 +2,7 @@
 import csv
 import zone
 import ../rules/lookup { Input }
-import ../rules/units { Counts, Instant, Millidegrees, ms_per_minute }
+import ../rules/units { Celsius, Counts, Instant, Millidegrees, ms_per_minute }
 
 const separators: [csv.Separator; 3] = ['\t', ';', ',']
 
@@ -10,7 +10,6 @@ const separators: [csv.Separator; 3] = ['\t', ';', ',']
 pub const no_sample = "NaN"
 
 type Seconds = Decimal(6)
-type Celsius = Decimal(3)
 
 // Lines count from 1. A row is spaced if it has no comma, tab or semicolon.
 pub data Row { line: Int, cells: List<Text>, is_spaced: Bool } where cells.size > 0

@@ -3,7 +3,8 @@ import csv
 import fields
 import ../rules/comparison { Tolerance }
 import ../rules/parts { Part }
-import ./show { Celsius, Hundredths }
+import ../rules/units { Celsius }
+import ./show { Hundredths }
 import ./tables { Models }
 
 // The mode is blank for the overall curve.
@@ -39,8 +40,8 @@ fn row_for(part: Part, models: Models, period: Int, tolerance: Tolerance) -> Row
     slices: found?.slices else 0,
     mean_c: found.map(one => show.celsius(one.mean)),
     rms_c: found.map(one => show.celsius(one.rms)),
-    worst_c: found.map(one => show.celsius(one.widest.amount)),
-    worst_min: found.map(one => show.in_minutes(one.widest.at_ms)),
+    worst_c: found.map(one => show.celsius(one.worst.amount)),
+    worst_min: found.map(one => show.in_minutes(one.worst.at_ms)),
     tolerance_c: show.celsius(tolerance.units),
     verdict: verdict.label,
   }

@@ -6,7 +6,8 @@ import ../rules/fold { Summary }
 import ../rules/parts { Part }
 import ../rules/pipeline { Judged, Plan, Sensor }
 import ../rules/repeats { Received }
-import ./show { Celsius, Hundredths }
+import ../rules/units { Celsius }
+import ./show { Hundredths }
 
 // Slices count from 1. The angles are exact for every orbit, and the minutes are a typical one's.
 // `smoothed_c` is none while smoothing is off, and the files then have no such column.

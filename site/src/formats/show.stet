@@ -1,8 +1,7 @@
 // How quantities are written, on the page and in the exports.
 import time
-import ../rules/units { Instant, ms_per_minute }
+import ../rules/units { Celsius, Instant, ms_per_minute }
 
-pub type Celsius = Decimal(3)
 pub type Hundredths = Decimal(2)
 
 pub fn celsius(millidegrees: Int) -> Celsius { Celsius.units(millidegrees) }

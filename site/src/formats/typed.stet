@@ -1,8 +1,9 @@
 // Reads the settings that are typed as text. Each reader returns none for what it refuses.
-import ../rules/comparison { Degrees, Tolerance }
+import ../rules/comparison { Tolerance }
 import ../rules/modes { SettlingMinutes }
 import ../rules/orbits { Minutes, PeriodMinutes }
 import ../rules/smoothing { Smoothing }
+import ../rules/units { Celsius }
 
 pub fn read_period(text: Str) -> PeriodMinutes? {
   PeriodMinutes.of(try Minutes.read(try without_commas(text)))
@@ -16,7 +17,7 @@ pub fn read_settling(text: Str) -> SettlingMinutes? {
 
 pub fn read_smoothing(text: Str) -> Smoothing? { Smoothing.of(try text.to_int()) }
 
-pub fn read_tolerance(text: Str) -> Tolerance? { Tolerance.of(try Degrees.read(text)) }
+pub fn read_tolerance(text: Str) -> Tolerance? { Tolerance.of(try Celsius.read(text)) }
 
 // A comma may only come between thousands, so that 94,6 isn't taken for 946.
 fn without_commas(text: Str) -> Text? {

@@ -10,11 +10,12 @@ import ../rules/ticks { Choice }
 
 pub data Sent { sensor: Text, time: Int, counts: Int }
 
-pub data Knot { sensor: Text, counts: Int, temperature: Int }
+// Its input is counts in a calibration table, and milliseconds after entry in a model.
+pub data Knot { sensor: Text, input: Int, temperature: Int }
 
 pub data Change { time: Int, mode: Text }
 
-// The mode is blank for the overall curve. Each knot has milliseconds in place of counts.
+// The mode is blank for the overall curve.
 pub data Prediction { sensor: Text, mode: Text, knots: List<Knot> }
 
 // The true entries are in order, and so are each sensor's knots. The false entries are pasted with
@@ -71,7 +72,7 @@ pub fn add_modes(edit rng: Rng, edit mission: Mission) {
     for mode in rng.sample(modes + [Text("")], 3) {
       times = [one_of(edit rng, [0, 0, 10]), 15, one_of(edit rng, [30, 80, 80])]
       knots =
-        times.map(at => Knot { sensor, counts: at * minute, temperature: rng.between(-9000, 9000) })
+        times.map(at => Knot { sensor, input: at * minute, temperature: rng.between(-9000, 9000) })
       mission.predictions.push(Prediction { sensor, mode, knots })
     }
   }
@@ -155,7 +156,7 @@ fn draw_sent(edit rng: Rng, sensor: Str, entries: [Int], lowest: Int) -> List<Se
 fn draw_knots(edit rng: Rng, sensor: Str, lowest: Int) -> List<Knot> {
   var knots = List<Knot>(), counts = lowest
   for _ in 0..rng.between(2, 4) {
-    knots.push(Knot { sensor, counts, temperature: rng.between(-40_000, 60_000) })
+    knots.push(Knot { sensor, input: counts, temperature: rng.between(-40_000, 60_000) })
     counts += rng.between(1, 6)
   }
 

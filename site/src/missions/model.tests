@@ -84,27 +84,30 @@ fn judgment(mission: Mission, sensor: Str, mode: Str) -> Text {
   prediction = mission.predictions.first_where(one => one.sensor == sensor and one.mode == mode)
     else return "0,,,,,{decimal(tolerance, 3)},no model"
 
-  var gaps = List<Int>(), worst = 0, worst_ms = 0
+  var differences = List<Int>(), worst = 0, worst_ms = 0
   outcomes = outcomes_in(mission, sensor, mode)
   for slice in 1..=count {
     ms = (2 * slice - 1) * period(mission) / (2 * count)
     predicted = convert(prediction.knots, ms) else continue
     measured = smoothed(mission, outcomes, slice) else continue
-    gap = measured - predicted
-    if gaps.all(other => other.abs() < gap.abs()) { (worst, worst_ms) = (gap, ms) }
-    gaps.push(gap)
+    difference = measured - predicted
+    if differences.all(other => other.abs() < difference.abs()) {
+      (worst, worst_ms) = (difference, ms)
+    }
+
+    differences.push(difference)
   }
 
-  if gaps.is_empty() { return "0,,,,,{decimal(tolerance, 3)},no data" }
-  mean = gaps.sum().sign() * nearest(gaps.sum().abs(), gaps.size)
+  if differences.is_empty() { return "0,,,,,{decimal(tolerance, 3)},no data" }
+  mean = differences.sum().sign() * nearest(differences.sum().abs(), differences.size)
   var rms = 0
-  squares = gaps.sum(gap => gap * gap)
-  while (2 * rms + 1) * (2 * rms + 1) * gaps.size <= 4 * squares { rms += 1 }
+  squares = differences.sum(difference => difference * difference)
+  while (2 * rms + 1) * (2 * rms + 1) * differences.size <= 4 * squares { rms += 1 }
 
-  is_over = gaps.any(gap => gap.abs() > tolerance)
-  verdict = if is_over { "fail" } else if gaps.size < count { "partial" } else { "pass" }
+  is_over = differences.any(difference => difference.abs() > tolerance)
+  verdict = if is_over { "fail" } else if differences.size < count { "partial" } else { "pass" }
   degrees = [mean, rms, worst].map(one => decimal(one, 3)).join(",")
-  "{gaps.size},{degrees},{decimal(nearest(worst_ms, 600), 2)},{decimal(tolerance, 3)},{verdict}"
+  "{differences.size},{degrees},{decimal(nearest(worst_ms, 600), 2)},{decimal(tolerance, 3)},{verdict}"
 }
 
 fn modes_of(mission: Mission) -> List<Text> {
@@ -167,13 +170,12 @@ fn outcome(mission: Mission, sensor: Str, time: Int) -> Outcome {
   :kept(orbit, slice, temperature)
 }
 
-fn convert(knots: [drawn.Knot], counts: Int) -> Int? {
+fn convert(knots: [drawn.Knot], input: Int) -> Int? {
   for at in 1..knots.size {
     (left, right) = (knots[at - 1], knots[at])
-    if left.counts <= counts <= right.counts {
-      weighted =
-        left.temperature * (right.counts - counts) + right.temperature * (counts - left.counts)
-      return nearest(weighted, right.counts - left.counts)
+    if left.input <= input <= right.input {
+      weighted = left.temperature * (right.input - input) + right.temperature * (input - left.input)
+      return nearest(weighted, right.input - left.input)
     }
   }
 

@@ -9,7 +9,7 @@ pub data Pasted { dumps: List<Text>, calibration: Text, shadows: Text }
 // One dump, with everything once and in order.
 pub fn plainly(mission: Mission) -> Pasted {
   samples = mission.sent.map(one => "{decimal(one.time, 3)},{one.sensor},{one.counts}")
-  knots = mission.knots.map(knot => "{knot.sensor},{knot.counts},{decimal(knot.temperature, 3)}")
+  knots = mission.knots.map(knot => "{knot.sensor},{knot.input},{decimal(knot.temperature, 3)}")
   Pasted {
     dumps: [samples.join("\n")],
     calibration: knots.join("\n"),
@@ -111,7 +111,7 @@ fn calibration(edit rng: Rng, mission: Mission) -> Text {
   var sheet = Sheet {}
   if rng.chance(0.5) { sheet.add_row(edit rng, ["sensor", "counts", "°C"], ",") }
   for knot in jumbled(edit rng, mission.knots) {
-    counts = spelled.counts(edit rng, knot.counts)
+    counts = spelled.counts(edit rng, knot.input)
     temperature = spelled.temperature(edit rng, knot.temperature)
     between = spelled.separator(edit rng)
     sheet.add_row(edit rng, [knot.sensor, counts, temperature], between)
@@ -148,7 +148,7 @@ pub fn predictions(edit rng: Rng, mission: Mission) -> Text {
   var rows = List<List<Text>>(), sheet = Sheet {}
   for one in mission.predictions {
     for knot in one.knots {
-      rows.push([one.sensor, "{knot.counts / 60_000}", decimal(knot.temperature, 3), one.mode])
+      rows.push([one.sensor, "{knot.input / 60_000}", decimal(knot.temperature, 3), one.mode])
     }
   }
 

@@ -2,9 +2,9 @@
 // entry.
 import ./fold { Summary }
 import ./lookup { Table }
+import ./units { Celsius }
 
-pub type Degrees = Decimal(3)
-pub type Tolerance = Degrees where 0 <= it <= 100
+pub type Tolerance = Celsius where 0 <= it <= 100
 
 // A curve gets the first of these that applies.
 pub table Verdict | label: Str {
@@ -16,9 +16,9 @@ pub table Verdict | label: Str {
 }
 
 // In thousandths of a degree. It's positive where the satellite is warmer than its model.
-pub data Gap { at_ms: Int, amount: Int }
+pub data Difference { at_ms: Int, amount: Int }
 
-pub data Comparison { slices: Int, mean: Int, rms: Int, widest: Gap }
+pub data Comparison { slices: Int, mean: Int, rms: Int, worst: Difference }
 
 pub fn judge(
   curve: [Summary?],
@@ -46,33 +46,36 @@ pub fn judge(
 
   known = model else return (none, :no_model)
   found = compare(curve, known, period) else return (none, :no_data)
-  if found.widest.amount.abs() > tolerance.units { return (found, :failed) }
+  if found.worst.amount.abs() > tolerance.units { return (found, :failed) }
   (found, if found.slices < curve.size { :partial } else { :passed })
 }
 
 spec fn deserved(curve: [Summary?], model: Table, period: Int, tolerance: Int) -> Verdict {
-  if every slice in 0..curve.size { gap_at(curve, slice, model, period) is none } {
+  if every slice in 0..curve.size { difference_at(curve, slice, model, period) is none } {
     return :no_data
   }
 
   is_over = any slice in 0..curve.size {
-    gap_at(curve, slice, model, period) is some(gap) and gap.amount.abs() > tolerance
+    difference_at(curve, slice, model, period) is some(one) and one.amount.abs() > tolerance
   }
 
   if is_over { return :failed }
-  if any slice in 0..curve.size { gap_at(curve, slice, model, period) is none } { return :partial }
+  if any slice in 0..curve.size { difference_at(curve, slice, model, period) is none } {
+    return :partial
+  }
+
   :passed
 }
 
 // Each smoothed median, which is the median while smoothing is off, is compared with the model at
 // the middle of its slice. A slice that's empty, or that the model doesn't reach, takes no part.
-fn gap_at(curve: [Summary?], slice: Int, model: Table, period: Int) -> Gap? {
+fn difference_at(curve: [Summary?], slice: Int, model: Table, period: Int) -> Difference? {
   require 0 <= slice < curve.size
 
   at_ms = middle_of(slice, curve.size, period)
   measured = try curve[slice]
   predicted = try model.temperature_at(at_ms)
-  Gap { at_ms, amount: measured.smoothed - predicted }
+  Difference { at_ms, amount: measured.smoothed - predicted }
 }
 
 // It's cut to the millisecond.
@@ -85,38 +88,39 @@ fn middle_of(slice: Int, count: Int, period: Int) -> Int {
   (2 * slice + 1) * period / (2 * count)
 }
 
-fn gaps_in(curve: [Summary?], model: Table, period: Int) -> List<Gap> {
-  claim every gap: Gap {
-    result.has(gap) == any slice in 0..curve.size { gap_at(curve, slice, model, period) == gap }
+fn differences_in(curve: [Summary?], model: Table, period: Int) -> List<Difference> {
+  claim every one: Difference {
+    result.has(one)
+      == any slice in 0..curve.size { difference_at(curve, slice, model, period) == one }
   }
 
   claim (result.size < curve.size)
-    == any slice in 0..curve.size { gap_at(curve, slice, model, period) is none }
+    == any slice in 0..curve.size { difference_at(curve, slice, model, period) is none }
 
-  var gaps = List<Gap>()
+  var differences = List<Difference>()
   for slice in 0..curve.size {
-    if gap_at(curve, slice, model, period) is some(gap) { gaps.push(gap) }
+    if difference_at(curve, slice, model, period) is some(one) { differences.push(one) }
   }
 
-  gaps
+  differences
 }
 
 pub fn compare(curve: [Summary?], model: Table, period: Int) -> Comparison? {
-  spec compared = gaps_in(curve, model, period)
+  spec compared = differences_in(curve, model, period)
   claim (result is none) == compared.is_empty()
   claim if result is some(found) {
     found.slices == compared.size
-      and compared.has(found.widest)
-      and compared.all(gap => gap.amount.abs() <= found.widest.amount.abs())
+      and compared.has(found.worst)
+      and compared.all(one => one.amount.abs() <= found.worst.amount.abs())
   }
 
-  gaps = gaps_in(curve, model, period)
-  widest = try gaps.max_by(gap => gap.amount.abs())
+  differences = differences_in(curve, model, period)
+  worst = try differences.max_by(one => one.amount.abs())
   Comparison {
-    slices: gaps.size,
-    mean: nearest(gaps.sum(gap => gap.amount), gaps.size),
-    rms: nearest_root(gaps.sum(gap => gap.amount * gap.amount), gaps.size),
-    widest,
+    slices: differences.size,
+    mean: nearest(differences.sum(one => one.amount), differences.size),
+    rms: nearest_root(differences.sum(one => one.amount * one.amount), differences.size),
+    worst,
   }
 }
 

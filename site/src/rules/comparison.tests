@@ -26,7 +26,7 @@ test "a half is rounded away from zero, and anything less toward it" {
 }
 
 test "the earliest of the largest differences is the worst, with its sign" {
-  expect against_zero([none, 1, -7, 7])?.widest == Gap { at_ms: 2500, amount: -7 }
+  expect against_zero([none, 1, -7, 7])?.worst == Difference { at_ms: 2500, amount: -7 }
   expect against_zero([none, none]) is none
 }
 

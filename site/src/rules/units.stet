@@ -11,4 +11,7 @@ pub type Counts = Int where -0x8000_0000 <= it <= 0xffff_ffff
 // Thousandths of a degree Celsius, from absolute zero to well past where any satellite boils.
 pub type Millidegrees = Int where -273_150 <= it <= 10_000_000
 
+// Degrees with three decimals, as a temperature or a difference is read and written.
+pub type Celsius = Decimal(3)
+
 pub const ms_per_minute = 60_000

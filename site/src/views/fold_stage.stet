@@ -50,7 +50,7 @@ view CurvePanel(sensor: Sensor, period: Int) {
       <div class="row"><SlicesField/><SmoothingField/></div>
     </header>
     <CurveChart sensor={sensor} period={period}/>
-    <ModelGap sensor={sensor} period={period}/>
+    <ModelComparison sensor={sensor} period={period}/>
     if @off_table > 0 {
       <p class="warning caveat">
         "{@off_table.with_noun("sample", "samples")} fell outside the calibration table, so the true extremes may lie beyond this curve."
@@ -60,7 +60,7 @@ view CurvePanel(sensor: Sensor, period: Int) {
   </section>
 }
 
-view ModelGap(sensor: Sensor, period: Int) {
+view ModelComparison(sensor: Sensor, period: Int) {
   model = project.model.table_for(sensor.name, mode_choice.mode) else return
   found = comparison.compare(sensor.curve, model, period) else return
 
@@ -68,8 +68,8 @@ view ModelGap(sensor: Sensor, period: Int) {
     "{smoothing.compared} minus model averages " <b>{show.difference(found.mean)}</b>
     " over {found.slices.with_noun("slice", "slices")}, with a root mean square of "
     <b>"{show.celsius(found.rms)} °C"</b> ", and reaches "
-    <b>{show.difference(found.widest.amount)}</b>
-    " at {show.in_minutes(found.widest.at_ms)} min."
+    <b>{show.difference(found.worst.amount)}</b>
+    " at {show.in_minutes(found.worst.at_ms)} min."
   </p>
 }
 

@@ -1,4 +1,4 @@
-// Where the dumps, the calibration tables and the shadow entries come in.
+// Where the dumps, calibration tables, shadow entries, thermal model and mode log come in.
 import icons { Icon }
 import page
 import uploads

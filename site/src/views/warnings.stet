@@ -82,7 +82,7 @@ pub view MadeUpWarning() {
   if project.made_up.is_empty() { return }
 
   <p class="warning made-up">
-    if project.made_up.size == project.pasted.count() {
+    if project.is_all_made_up {
       "This is a made-up example."
     } else {
       "Still made up: {show.list(made_up_names())}."
