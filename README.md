@@ -93,6 +93,7 @@ pick out an orbit, unfold the orbits onto a timeline, or leave some out.
 - In a dump, a heading is any line that begins with the word time, timestamp, datetime, date, utc or
   epoch. In the other sources, it's a first line with no digits, even `soon,HOT`, and it's passed
   over unreported.
+- A dump needs a heading if a sensor's name is a number, which would otherwise be taken for counts.
 - A line that can't be read is reported, and none of it is used.
 
 ## The rules
